@@ -1,0 +1,22 @@
+# Notes
+
+## Open questions
+SPEC.md is silent on these. Each has been decided for now, and the owner may want otherwise.
+
+1. **Which year has the eve of New Year's Day?** With rites on the eve, a death on 1/1 is honored
+   on the *last* day of each lunar year, so that every year holds exactly one rite. For the same
+   reason, a death on 12/30 stays on the 29th of a short last month, even where the custom is
+   `next_day`, and a rite that would move to a weekend in another year moves the other way.
+2. **May a combined rite move if only some of its ancestors are marked movable?** No. All must be.
+3. **Are the days of notice working days?** Yes. Saturdays, Sundays and public holidays don't count.
+4. **Is an ancestor honored in the year of death?** No, since the first anniversary is in the next
+   year. The exception is the death on 1/1 above, whose first eve ends the year of death.
+
+## Rules that must always hold
+1. Every ancestor is honored exactly once in each lunar year, even one with a repeated month.
+2. A rite is on the day that the family's customs give, unless the family marked it as movable.
+   Then it's on a weekend, less than a week from that day.
+3. A date outside the supplied tables is refused, and never guessed.
+4. The generations that are too old for rites at home are in the shared rite, and nobody else is.
+5. Every gathering has a host, and no household hosts again in a year before the others have.
+6. Every household gets its full notice, however the public holidays fall.
