@@ -1,0 +1,189 @@
+// The table of lunar months. Nothing here works a month out: what the table lacks is refused.
+import csv
+import time
+
+// A day as a count from 1970-01-01. `Date.day_number` and `Date.from_day_number` convert.
+pub type Day = time.DayNumber
+
+pub type MonthNumber = Int where 1 <= it <= 12
+pub type MonthLength = Int where 29 <= it <= 30
+pub type DayOfMonth = Int where 1 <= it <= 30
+
+// A leap month follows the regular month whose number it repeats.
+pub data Month {
+  year: time.Year,
+  number: MonthNumber,
+  leap: Bool,
+  first_day: Day,
+  days: MonthLength,
+}
+
+pub fn Month.last_day(self) -> Int { @first_day + @days - 1 }
+
+pub fn Month.has(self, day: Int) -> Bool { @first_day <= day <= @last_day() }
+
+Month is Shown {
+  fn text(self) -> Text {
+    "{if @leap { "leap " } else { "" }}month {@number} of {@year}"
+  }
+}
+
+// A date of the lunar calendar with no year, such as a memorial date.
+pub data MonthDay { month: MonthNumber, day: DayOfMonth, leap: Bool = false }
+
+MonthDay is Shown {
+  fn text(self) -> Text { "{if @leap { "leap " } else { "" }}{@month}/{@day}" }
+}
+
+pub data Date { year: time.Year, month_day: MonthDay }
+
+pub type BadTable =
+  | empty
+  | starts_midyear(Month)
+  | ends_midyear(Month)
+  | ends_too_late(Month)
+  | out_of_order(previous: Month, next: Month)
+  | not_adjacent(previous: Month, next: Month)
+  | second_leap_month(Month)
+
+BadTable is Shown {
+  fn text(self) -> Text {
+    match self {
+      :empty => "the table has no months"
+      :starts_midyear(month) => "the table needs whole years, but starts with {month}"
+      :ends_midyear(month) => "the table needs whole years, but ends with {month}"
+      :ends_too_late(month) => "{month} ends after 9999-12-31"
+      :out_of_order(previous, next) => "{next} can't come straight after {previous}"
+      :not_adjacent(previous, next) => "{next} doesn't start on the day after {previous} ends"
+      :second_leap_month(month) => "{month} is the second leap month of its year"
+    }
+  }
+}
+
+// Holds what was asked for, and then the first and the last that the table has.
+pub type OutsideTable =
+  | year(wanted: Int, first: time.Year, last: time.Year)
+  | date(wanted: time.Date, first: time.Date, last: time.Date)
+
+OutsideTable is Shown {
+  fn text(self) -> Text {
+    match self {
+      :year(wanted, first, last) =>
+        "lunar year {wanted} is outside the table of months, which covers {first} to {last}"
+      :date(wanted, first, last) =>
+        "{wanted} is outside the table of months, which covers {first} to {last}"
+    }
+  }
+}
+
+// One or more whole lunar years, with no day missing or repeated.
+pub type Table { pub readonly months: List<Month> }
+  claim @months.size > 0
+  claim every i in 1..@months.size { @months[i].first_day == @months[i - 1].last_day() + 1 }
+
+pub fn Table.new(take months: List<Month>) -> Table {
+  claim if succeeds { result.months == old months }
+
+  first = months.first() else fail BadTable.empty
+  if first.number != 1 or first.leap { fail BadTable.starts_midyear(first) }
+
+  var leap_years = Set<Int>()
+  for i in 1..months.size {
+    previous = months[i - 1]
+    month = months[i]
+    if not is_named_next(previous, month) { fail BadTable.out_of_order(previous, month) }
+    if month.first_day != previous.last_day() + 1 { fail BadTable.not_adjacent(previous, month) }
+    if month.leap and not leap_years.add(month.year) { fail BadTable.second_leap_month(month) }
+  }
+
+  last = months[months.size - 1]
+  if last.number != 12 { fail BadTable.ends_midyear(last) }
+  if Day.of(last.last_day()) is none { fail BadTable.ends_too_late(last) }
+
+  Table { months }
+}
+
+fn is_named_next(previous: Month, next: Month) -> Bool {
+  if next.leap {
+    next.year == previous.year and next.number == previous.number
+  } else if previous.number == 12 {
+    next.year == previous.year + 1 and next.number == 1
+  } else {
+    next.year == previous.year and next.number == previous.number + 1
+  }
+}
+
+data Row {
+  year: time.Year,
+  month: MonthNumber,
+  leap: Bool,
+  first_day: time.Date,
+  days: MonthLength,
+}
+
+Row is csv.Csv
+
+// Reads CSV that has the columns year, month, leap, first_day and days.
+pub fn Table.from_csv(text: Str) -> Table {
+  rows = csv.decode<Row>(text, ',', csv.RecordOptions { trim_cells: true })
+  Table.new(rows.map(row => Month {
+    year: row.year,
+    number: row.month,
+    leap: row.leap,
+    first_day: row.first_day.day_number(),
+    days: row.days,
+  }))
+}
+
+// Returns the lunar date of a solar one.
+pub fn Table.date_of(self, date: time.Date) -> Date {
+  spec wanted = date.day_number()
+
+  claim succeeds == @months.any(month => month.has(wanted))
+  claim if succeeds {
+    any month in @months {
+      month.year == result.year
+        and month.number == result.month_day.month
+        and month.leap == result.month_day.leap
+        and month.first_day + result.month_day.day - 1 == wanted
+    }
+  }
+
+  day = date.day_number()
+  month = @months.first_where(month => month.has(day)) else {
+    first = time.Date.from_day_number(@months[0].first_day)
+    last = time.Date.from_day_number(@months[@months.size - 1].last_day())
+    fail OutsideTable.date(date, first, last)
+  }
+
+  Date {
+    year: month.year,
+    month_day: MonthDay { month: month.number, day: day - month.first_day + 1, leap: month.leap },
+  }
+}
+
+// One lunar year of a table: its twelve regular months, and its leap month if it has one.
+pub type Year {
+  pub readonly number: time.Year,
+  pub readonly months: List<Month>,
+  pub readonly first_day: Day,
+  pub readonly last_day: Day,
+} where last_day - first_day + 1 >= 12 * 29
+
+pub fn Table.year(self, number: Int) -> Year {
+  claim succeeds == @months.any(month => month.year == number)
+  claim if succeeds {
+    result.number == number
+      and result.months == @months.filter(month => month.year == number)
+      and result.first_day == result.months[0].first_day
+      and result.last_day == result.months[result.months.size - 1].last_day()
+  }
+
+  months = @months.filter(month => month.year == number)
+  first = months.first()
+    else fail OutsideTable.year(number, @months[0].year, @months[@months.size - 1].year)
+  last_day = months[months.size - 1].last_day()
+  Year { number: first.year, first_day: first.first_day, last_day, months }
+}
+
+pub fn Year.has(self, day: Int) -> Bool { @first_day <= day <= @last_day }

@@ -1,0 +1,31 @@
+// What the tests of several modules share.
+import time
+import ./lunar
+
+pub const months_csv: [u8] = embed "../example/months.csv"
+
+// The Korean calendar for 2025 to 2030. 2025 repeats month 6, and 2028 repeats month 5.
+pub fn korean_table() -> lunar.Table {
+  lunar.Table.from_csv(months_csv.utf8() else panic("the example is UTF-8"))
+}
+
+pub fn date(text: Str) -> time.Date { time.Date.parse(text) else panic("that's a date") }
+
+pub fn day(text: Str) -> lunar.Day { date(text).day_number() }
+
+// Any shape that a table may give a year, including those that the moon never would.
+pub data YearShape { is_long: [Bool; 13], leap_month: lunar.MonthNumber? }
+
+pub fn months_of(year: time.Year, first_day: lunar.Day, shape: YearShape) -> List<lunar.Month> {
+  var months = List<lunar.Month>(), next_day = first_day
+  for number in 1..=12 {
+    for leap in [false, true] {
+      if leap and shape.leap_month != number { continue }
+      days = if shape.is_long[months.size] { 30 } else { 29 }
+      months.push(lunar.Month { year, number, leap, first_day: next_day, days })
+      next_day += days
+    }
+  }
+
+  months
+}
