@@ -1,5 +1,6 @@
 // The table of lunar months. Nothing here works a month out: what the table lacks is refused.
 import csv
+import json { Json }
 import time
 
 // A day as a count from 1970-01-01. `Date.day_number` and `Date.from_day_number` convert.
@@ -29,7 +30,7 @@ Month is Shown {
 }
 
 // A date of the lunar calendar with no year, such as a memorial date.
-pub data MonthDay { month: MonthNumber, day: DayOfMonth, leap: Bool = false }
+pub data MonthDay is Json { month: MonthNumber, day: DayOfMonth, leap: Bool = false }
 
 MonthDay is Shown {
   fn text(self) -> Text { "{if @leap { "leap " } else { "" }}{@month}/{@day}" }

@@ -1,13 +1,15 @@
 // What the tests of several modules share.
 import time
+import ./family { Family }
 import ./lunar
 
 pub const months_csv: [u8] = embed "../example/months.csv"
+pub const family_json: [u8] = embed "../example/family.json"
 
 // The Korean calendar for 2025 to 2030. 2025 repeats month 6, and 2028 repeats month 5.
-pub fn korean_table() -> lunar.Table {
-  lunar.Table.from_csv(months_csv.utf8() else panic("the example is UTF-8"))
-}
+pub fn korean_table() -> lunar.Table { lunar.Table.from_csv(months_csv.utf8_lossy()) }
+
+pub fn kims() -> Family { Family.from_json(family_json.utf8_lossy()) }
 
 pub fn date(text: Str) -> time.Date { time.Date.parse(text) else panic("that's a date") }
 

@@ -1,0 +1,108 @@
+// What the secretary records about the family.
+import json { Json }
+import time
+import unicode
+import ./customs { Customs }
+import ./lunar { MonthDay }
+
+pub type Name = Text where is_name(it), "must be one line of text, and not blank"
+
+fn is_name(text: Str) -> Bool {
+  not text.is_blank() and not text.chars.any(char => char.is_unsafe_to_print())
+}
+
+// Generations are counted down from the founder, who is 1, as in the lineage's register.
+pub type Generation = Int where it >= 1
+
+pub data Ancestor {
+  name: Name,
+  generation: Generation,
+  memorial: MonthDay? = none,  // An ancestor who is only honored in the shared rite needs none.
+  died_in: time.Year? = none,  // Without this lunar year, the ancestor is honored in every year.
+  movable: Bool = false,
+  combined_rite: Name? = none,  // Ancestors who name the same rite are honored together.
+}
+
+// The head of the lineage, from a lunar year until the next head's.
+pub data Head { from_year: time.Year, generation: Generation }
+
+// The annual rite for all the older generations.
+pub data SharedRite { date: MonthDay, movable: Bool = false }
+
+pub data Family {
+  name: Name,
+  customs: Customs,
+  shared_rite: SharedRite,
+  heads: List<Head>,
+  ancestors: List<Ancestor>,
+}
+
+Family is Json
+
+// A misspelled field is refused, since skipping it could move a rite.
+pub fn Family.from_json(text: Str) -> Family { json.decode_strict<Family>(text) }
+
+pub type BadFamily =
+  | repeated_ancestor(name: Text, generation: Int)
+  | lone_combined_rite(Text)
+  | two_heads(year: Int)
+
+BadFamily is Shown {
+  fn text(self) -> Text {
+    match self {
+      :repeated_ancestor(name, generation) => "{name} is listed twice in generation {generation}"
+      :lone_combined_rite(name) => "only one ancestor names the combined rite \"{name}\""
+      :two_heads(year) => "two heads begin in {year}"
+    }
+  }
+}
+
+// Refuses records that contradict each other, or that look like a slip of the pen.
+pub fn Family.check(self) {
+  claim if succeeds {
+    every ancestor in @ancestors { @ancestors.count_of(ancestor) == 1 }
+  }
+
+  // A name may recur in another generation, since a register often names a wife by her clan alone.
+  ancestor_keys = @ancestors.map(each => (unicode.name_key(each.name), each.generation))
+  if find_repeat(ancestor_keys) is some(at) {
+    fail BadFamily.repeated_ancestor(@ancestors[at].name, @ancestors[at].generation)
+  }
+
+  // A misspelled rite would part a couple without a word.
+  for name, uses in @ancestors.filter_map(each => each.combined_rite).group_by(name => name) {
+    if uses.size == 1 { fail BadFamily.lone_combined_rite(name) }
+  }
+
+  if find_repeat(@heads.map(head => head.from_year)) is some(at) {
+    fail BadFamily.two_heads(@heads[at].from_year)
+  }
+}
+
+// Returns the position of the first key that equals an earlier one.
+fn find_repeat<K: Key + Copy + Owned>(keys: [K]) -> Size? {
+  claim if result is none {
+    every i in 0..keys.size {
+      every j in 0..i { keys[j] != keys[i] }
+    }
+  }
+
+  var seen = Set<K>()
+  for at, key in keys {
+    if not seen.add(key) { return at }
+  }
+
+  none
+}
+
+// Returns the head of the lineage in a lunar year, or none if the records start later.
+pub fn Family.head_in(self, year: Int) -> Head? {
+  claim (result is none) == @heads.all(head => head.from_year > year)
+  claim if result is some(head) {
+    @heads.has(head)
+      and head.from_year <= year
+      and not @heads.any(other => head.from_year < other.from_year <= year)
+  }
+
+  @heads.filter(head => head.from_year <= year).max_by(head => head.from_year)
+}
