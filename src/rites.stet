@@ -1,0 +1,148 @@
+// Decides which rites a lunar year has, who is honored in each, and on what day.
+import ./family { Ancestor, Family, Head }
+import ./lunar { Day, MonthDay, Year }
+import ./week
+
+pub type Kind = shared | combined(name: Text) | own(name: Text, generation: Int)
+
+pub data Rite {
+  kind: Kind,
+  ancestors: List<Ancestor>,  // They're in the order of the family's records.
+  date: MonthDay,             // This is the memorial date, or the shared rite's date.
+  due: Day,                   // This is the day that the customs give.
+  day: Day,                   // The rite is held on this day, which differs if it has moved.
+}
+
+pub type MissingRecord = head(year: Int) | memorial(name: Text, year: Int)
+
+MissingRecord is Shown {
+  fn text(self) -> Text {
+    match self {
+      :head(year) => "the family lists no head for lunar year {year}"
+      :memorial(name, year) => "{name} has a rite at home in {year}, but no memorial date"
+    }
+  }
+}
+
+// Rites begin with the first anniversary. Its eve is still in the year of a death on 1/1.
+pub fn is_honored(family: Family, ancestor: Ancestor, year: Int) -> Bool {
+  died_in = ancestor.died_in else return true
+  died_in < year
+    or (died_in == year
+      and family.customs.on_eve
+      and ancestor.memorial == MonthDay { month: 1, day: 1 })
+}
+
+fn kind_for(family: Family, head: Head, ancestor: Ancestor) -> Kind {
+  if head.generation - ancestor.generation > family.customs.generations_at_home { return :shared }
+  if ancestor.combined_rite is some(name) { return :combined(name) }
+  :own(ancestor.name, ancestor.generation)
+}
+
+// A rite is only off its day if it's on a nearby weekend, and the family marked all of it movable.
+pub spec fn moves_only_if_marked(family: Family, rite: Rite) -> Bool {
+  spec marked = if rite.kind is :shared {
+    family.shared_rite.movable
+  } else {
+    every ancestor in rite.ancestors { ancestor.movable }
+  }
+
+  if marked {
+    week.is_weekend(rite.day) and -5 <= rite.day - rite.due <= 5
+  } else {
+    rite.day == rite.due
+  }
+}
+
+pub spec fn sorts_generations(family: Family, head: Head, rite: Rite) -> Bool {
+  every ancestor in rite.ancestors {
+    (rite.kind is :shared)
+      == (ancestor.generation < head.generation - family.customs.generations_at_home)
+  }
+}
+
+fn schedule(family: Family, year: Year, take kind: Kind, take ancestors: List<Ancestor>) -> Rite {
+  require ancestors.size > 0
+  claim if succeeds {
+    result.kind == old kind
+      and result.ancestors == old ancestors
+      and year.has(result.day)
+      and moves_only_if_marked(family, result)
+  }
+
+  (date, on_eve, is_movable) = if kind is :shared {
+    (family.shared_rite.date, false, family.shared_rite.movable)
+  } else {
+    first = ancestors[0]
+    memorial = first.memorial else fail MissingRecord.memorial(first.name, year.number)
+    (memorial, family.customs.on_eve, ancestors.all(ancestor => ancestor.movable))
+  }
+
+  due = family.customs.due_day(year, date, on_eve)
+  day = if is_movable { family.customs.weekend_day(year, due) } else { due }
+  Rite { kind, ancestors, date, due, day }
+}
+
+pub spec fn times_honored(rites: [Rite], ancestor: Ancestor) -> Int {
+  rites.sum(rite => rite.ancestors.sum(each => Int(each == ancestor)))
+}
+
+// Returns the year's rites, in the order in which the records first name an ancestor of each.
+pub fn of_year(family: Family, year: Year) -> List<Rite> {
+  claim if succeeds {
+    every ancestor in family.ancestors {
+      times_honored(result, ancestor) == Int(is_honored(family, ancestor, year.number))
+    }
+  }
+
+  claim if succeeds {
+    family.head_in(year.number) is some(head) and every rite in result {
+      year.has(rite.day)
+        and moves_only_if_marked(family, rite)
+        and sorts_generations(family, head, rite)
+    }
+  }
+
+  family.check()
+  head = family.head_in(year.number) else fail MissingRecord.head(year.number)
+  honored = family.ancestors.filter(ancestor => is_honored(family, ancestor, year.number))
+  groups = honored.group_by(ancestor => kind_for(family, head, ancestor))
+  spec entries = groups.entry_list()
+  prove every group in entries {
+    every ancestor in group.value { kind_for(family, head, ancestor) == group.key }
+  }
+
+  prove every wanted in family.ancestors {
+    entries.sum(group => group.value.sum(ancestor => Int(ancestor == wanted)))
+      == honored.sum(ancestor => Int(ancestor == wanted))
+  } by {
+    sum_by_groups(
+      honored,
+      ancestor => kind_for(family, head, ancestor),
+      groups,
+      ancestor => Int(ancestor == wanted),
+    )
+  }
+
+  var rites = List<Rite>()
+  for at, group in groups.entry_list() {
+    invariant every wanted in family.ancestors {
+      times_honored(rites, wanted)
+        == entries[..at].sum(done => done.value.sum(ancestor => Int(ancestor == wanted)))
+    }
+
+    invariant every rite in rites {
+      year.has(rite.day)
+        and moves_only_if_marked(family, rite)
+        and sorts_generations(family, head, rite)
+    }
+
+    rites.push(schedule(family, year, group.key, group.value))
+  }
+
+  prove every wanted in family.ancestors {
+    honored.sum(ancestor => Int(ancestor == wanted)) == honored.count_of(wanted)
+  }
+
+  rites
+}
