@@ -1,0 +1,78 @@
+// The library's entry point, which turns the secretary's records into one lunar year's gatherings.
+import ./family { Ancestor, Family }
+import ./lunar { Day, Table, Year }
+import ./rites { Rite, is_honored, moves_only_if_marked, sorts_generations, times_honored }
+
+pub data Gathering { day: Day, rites: List<Rite> }
+
+// The gatherings are in order of date.
+pub data Plan { year: Year, gatherings: List<Gathering> }
+
+pub fn for_year(months: Table, family: Family, year_number: Int) -> Plan {
+  // A year that the table lacks is refused.
+  claim if succeeds { months.months.any(month => month.year == year_number) }
+
+  // Every ancestor is honored exactly once, from the first anniversary on.
+  claim if succeeds {
+    every ancestor in family.ancestors {
+      result.gatherings.sum(gathering => times_honored(gathering.rites, ancestor))
+        == Int(is_honored(family, ancestor, year_number))
+    }
+  }
+
+  // Each rite is held inside the year, on its own day unless it's movable, for the right
+  // generations.
+  claim if succeeds {
+    result.year.number == year_number
+      and family.head_in(year_number) is some(head)
+      and every gathering in result.gatherings {
+        every rite in gathering.rites {
+          rite.day == gathering.day
+            and result.year.has(rite.day)
+            and moves_only_if_marked(family, rite)
+            and sorts_generations(family, head, rite)
+        }
+      }
+  }
+
+  year = months.year(year_number)
+  occasions = gather(rites.of_year(family, year), family.customs.combine_same_day)
+  Plan { year, gatherings: occasions.map(held => Gathering { day: held[0].day, rites: held }) }
+}
+
+// Returns the rites of each gathering, in order of date. The shared rite is always a gathering of
+// its own, and comes first on its day.
+fn gather(all: [Rite], combine_same_day: Bool) -> List<List<Rite>> {
+  claim every held in result {
+    held.size > 0 and every rite in held { all.has(rite) and rite.day == held[0].day }
+  }
+
+  claim every ancestor: Ancestor {
+    result.sum(held => times_honored(held, ancestor)) == times_honored(all, ancestor)
+  }
+
+  in_order = all.sorted_by(rite => (rite.day, rite.kind is not :shared))
+  var occasions = List<List<Rite>>()
+  for at, rite in in_order {
+    invariant every held in occasions {
+      held.size > 0 and every each in held { all.has(each) and each.day == held[0].day }
+    }
+
+    invariant every ancestor: Ancestor {
+      occasions.sum(held => times_honored(held, ancestor))
+        == times_honored(in_order[..at], ancestor)
+    }
+
+    if combine_same_day and edit occasions.last() is some(held) and can_join(held[0], rite) {
+      held.push(rite)
+    } else {
+      occasions.push([rite])
+    }
+  }
+
+  occasions
+}
+
+fn can_join(earlier: Rite, later: Rite) -> Bool {
+  earlier.day == later.day and earlier.kind is not :shared
+}

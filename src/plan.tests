@@ -1,0 +1,43 @@
+import time
+import ./family { SharedRite }
+import ./samples { kims, korean_table }
+
+fn plan_for(family: Family, year: Int) -> Plan { for_year(korean_table(), family, year) }
+
+// Gives each gathering's date, and the number of its rites.
+fn outline(family: Family, year: Int) -> List<(Text, Int)> {
+  plan_for(family, year).gatherings
+    .map(each => ("{time.Date.from_day_number(each.day)}", each.rites.size))
+}
+
+test "a missing thirtieth can bring two rites together, if the family combines them" {
+  var family = kims()
+  expect outline(family, 2027) == [
+    ("2027-05-04", 2),
+    ("2027-06-13", 1),
+    ("2027-09-19", 1),
+    ("2027-11-13", 1),
+    ("2027-11-28", 1),
+  ]
+
+  family.customs.combine_same_day = false
+  expect outline(family, 2027)[..2] == [("2027-05-04", 1), ("2027-05-04", 1)]
+}
+
+test "the shared rite is never combined with one at home" {
+  var family = kims()
+  family.shared_rite = SharedRite { date: lunar.MonthDay { month: 3, day: 28 } }
+  if each(false, true) {
+    family.ancestors = family.ancestors[2..] + family.ancestors[..2]
+  }
+
+  expect outline(family, 2027)[..2] == [("2027-05-04", 1), ("2027-05-04", 2)]
+}
+
+test "a family with no ancestors has no gatherings" {
+  expect outline(Family { ..kims(), ancestors: [] }, 2027) == []
+}
+
+test "a year outside the table is refused" {
+  expect plan_for(kims(), each(2024, 2031)) fails lunar.OutsideTable.year(_, 2025, 2030)
+}
