@@ -18,5 +18,5 @@ SPEC.md is silent on these. Each has been decided for now, and the owner may wan
    Then it's on a weekend, less than a week from that day.
 3. A date outside the supplied tables is refused, and never guessed.
 4. The generations that are too old for rites at home are in the shared rite, and nobody else is.
-5. Every gathering has a host, and no household hosts again in a year before the others have.
+5. Every gathering has a host, and in a year no host has two more gatherings than another.
 6. Every household gets its full notice, however the public holidays fall.

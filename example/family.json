@@ -24,5 +24,13 @@
      "combined_rite": "Jong-han and his wife", "movable": true},
     {"name": "Kim Hyeon-dong", "generation": 27, "memorial": {"month": 3, "day": 29}, "died_in": 1998},
     {"name": "Kim Yeong-su", "generation": 28, "memorial": {"month": 11, "day": 2}, "died_in": 2026}
-  ]
+  ],
+  "households": [
+    {"name": "Andong"},
+    {"name": "Daegu"},
+    {"name": "Seoul"},
+    {"name": "Jeju", "hosts": false},
+    {"name": "Toronto", "hosts": false}
+  ],
+  "first_turn_year": 2025
 }

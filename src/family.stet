@@ -29,12 +29,18 @@ pub data Head { from_year: time.Year, generation: Generation }
 // The annual rite for all the older generations.
 pub data SharedRite { date: MonthDay, movable: Bool = false }
 
+// Households take their turns in the order in which they're listed. One that lives too far away
+// can be left out of the turns.
+pub data Household { name: Name, hosts: Bool = true }
+
 pub data Family {
   name: Name,
   customs: Customs,
   shared_rite: SharedRite,
   heads: List<Head>,
   ancestors: List<Ancestor>,
+  households: List<Household>,
+  first_turn_year: time.Year,  // In this lunar year, the first household has the first turn.
 }
 
 Family is Json
@@ -46,6 +52,8 @@ pub type BadFamily =
   | repeated_ancestor(name: Text, generation: Int)
   | lone_combined_rite(Text)
   | two_heads(year: Int)
+  | repeated_household(Text)
+  | no_host
 
 BadFamily is Shown {
   fn text(self) -> Text {
@@ -53,6 +61,8 @@ BadFamily is Shown {
       :repeated_ancestor(name, generation) => "{name} is listed twice in generation {generation}"
       :lone_combined_rite(name) => "only one ancestor names the combined rite \"{name}\""
       :two_heads(year) => "two heads begin in {year}"
+      :repeated_household(name) => "the household {name} is listed twice"
+      :no_host => "no household can host"
     }
   }
 }
@@ -62,6 +72,8 @@ pub fn Family.check(self) {
   claim if succeeds {
     every ancestor in @ancestors { @ancestors.count_of(ancestor) == 1 }
   }
+
+  claim if succeeds { @households.any(household => household.hosts) }
 
   // A name may recur in another generation, since a register often names a wife by her clan alone.
   ancestor_keys = @ancestors.map(each => (unicode.name_key(each.name), each.generation))
@@ -77,6 +89,12 @@ pub fn Family.check(self) {
   if find_repeat(@heads.map(head => head.from_year)) is some(at) {
     fail BadFamily.two_heads(@heads[at].from_year)
   }
+
+  if find_repeat(@households.map(household => unicode.name_key(household.name))) is some(at) {
+    fail BadFamily.repeated_household(@households[at].name)
+  }
+
+  if not @households.any(household => household.hosts) { fail BadFamily.no_host }
 }
 
 // Returns the position of the first key that equals an earlier one.

@@ -58,3 +58,12 @@ test "each year has one head, in whatever order they're listed" {
   family.heads.push(Head { from_year: 2028, generation: 30 })
   expect family.check() fails :two_heads(2028)
 }
+
+test "households need different names, and one of them has to host" {
+  var family = kims()
+  family.households[1].name = "andong"
+  expect family.check() fails :repeated_household("andong")
+
+  family.households = kims().households[each(3, 5)..]
+  expect family.check() fails :no_host
+}

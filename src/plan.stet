@@ -1,9 +1,10 @@
 // The library's entry point, which turns the secretary's records into one lunar year's gatherings.
-import ./family { Ancestor, Family }
+import ./family { Ancestor, Family, Name }
+import ./hosting
 import ./lunar { Day, Table, Year }
 import ./rites { Rite, is_honored, moves_only_if_marked, sorts_generations, times_honored }
 
-pub data Gathering { day: Day, rites: List<Rite> }
+pub data Gathering { day: Day, rites: List<Rite>, host: Name }
 
 // The gatherings are in order of date.
 pub data Plan { year: Year, gatherings: List<Gathering> }
@@ -35,9 +36,29 @@ pub fn for_year(months: Table, family: Family, year_number: Int) -> Plan {
       }
   }
 
+  // Every gathering's host is a household that takes turns.
+  claim if succeeds {
+    every gathering in result.gatherings {
+      any household in family.households { household.hosts and household.name == gathering.host }
+    }
+  }
+
   year = months.year(year_number)
   occasions = gather(rites.of_year(family, year), family.customs.combine_same_day)
-  Plan { year, gatherings: occasions.map(held => Gathering { day: held[0].day, rites: held }) }
+  shared_at = occasions.find_where(held => held[0].kind is :shared)
+
+  var gatherings = List<Gathering>()
+  for at, held in occasions {
+    invariant every ancestor in family.ancestors {
+      gatherings.sum(gathering => times_honored(gathering.rites, ancestor))
+        == occasions[..at].sum(done => times_honored(done, ancestor))
+    }
+
+    host = hosting.host_of(family, year.number, hosting.turn_of(at, shared_at))
+    gatherings.push(Gathering { day: held[0].day, rites: held, host })
+  }
+
+  Plan { year, gatherings }
 }
 
 // Returns the rites of each gathering, in order of date. The shared rite is always a gathering of

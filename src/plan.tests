@@ -41,3 +41,30 @@ test "a family with no ancestors has no gatherings" {
 test "a year outside the table is refused" {
   expect plan_for(kims(), each(2024, 2031)) fails lunar.OutsideTable.year(_, 2025, 2030)
 }
+
+fn hosts_in(family: Family, year: Int) -> List<Text> {
+  plan_for(family, year).gatherings.map(gathering => gathering.host)
+}
+
+test "the shared rite takes the first turn, and the rites at home follow by date" {
+  // The shared rite is the fourth gathering, and 2027 starts with the third household.
+  expect hosts_in(kims(), 2027) == ["Andong", "Daegu", "Seoul", "Seoul", "Andong"]
+}
+
+test "the shared rite passes down the list each year, even before the first turn's year" {
+  family = Family { ..kims(), first_turn_year: 2027 }
+  hosts = [2025, 2026, 2027, 2028, 2029, 2030].flat_map(year => {
+    plan_for(family, year).gatherings
+      .filter(each => each.rites[0].kind is :shared)
+      .map(each => each.host)
+  })
+
+  expect hosts == ["Daegu", "Seoul", "Andong", "Daegu", "Seoul", "Andong"]
+}
+
+test "over a round of years with the same gatherings, every host has as many" {
+  hosts = [2028, 2029, 2030].flat_map(year => hosts_in(kims(), year))
+  expect hosts.size == 15
+  name = each("Andong", "Daegu", "Seoul")
+  expect hosts.count(host => host == name) == 5
+}
