@@ -26,11 +26,11 @@
     {"name": "Kim Yeong-su", "generation": 28, "memorial": {"month": 11, "day": 2}, "died_in": 2026}
   ],
   "households": [
-    {"name": "Andong"},
-    {"name": "Daegu"},
-    {"name": "Seoul"},
-    {"name": "Jeju", "hosts": false},
-    {"name": "Toronto", "hosts": false}
+    {"name": "Andong", "notice_days": 5},
+    {"name": "Daegu", "notice_days": 5},
+    {"name": "Seoul", "notice_days": 5},
+    {"name": "Jeju", "notice_days": 10, "hosts": false},
+    {"name": "Toronto", "notice_days": 30, "hosts": false}
   ],
   "first_turn_year": 2025
 }

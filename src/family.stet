@@ -4,6 +4,7 @@ import time
 import unicode
 import ./customs { Customs }
 import ./lunar { MonthDay }
+import ./notice { WorkingDays }
 
 pub type Name = Text where is_name(it), "must be one line of text, and not blank"
 
@@ -31,7 +32,7 @@ pub data SharedRite { date: MonthDay, movable: Bool = false }
 
 // Households take their turns in the order in which they're listed. One that lives too far away
 // can be left out of the turns.
-pub data Household { name: Name, hosts: Bool = true }
+pub data Household { name: Name, notice_days: WorkingDays, hosts: Bool = true }
 
 pub data Family {
   name: Name,

@@ -2,14 +2,18 @@
 import ./family { Ancestor, Family, Name }
 import ./hosting
 import ./lunar { Day, Table, Year }
+import ./notice { Holidays, is_deadline }
 import ./rites { Rite, is_honored, moves_only_if_marked, sorts_generations, times_honored }
 
-pub data Gathering { day: Day, rites: List<Rite>, host: Name }
+pub data Invitation { household: Name, send_by: Day }
+
+// There's an invitation for each household, including the host, in the order of the records.
+pub data Gathering { day: Day, rites: List<Rite>, host: Name, invitations: List<Invitation> }
 
 // The gatherings are in order of date.
 pub data Plan { year: Year, gatherings: List<Gathering> }
 
-pub fn for_year(months: Table, family: Family, year_number: Int) -> Plan {
+pub fn for_year(months: Table, holidays: Holidays, family: Family, year_number: Int) -> Plan {
   // A year that the table lacks is refused.
   claim if succeeds { months.months.any(month => month.year == year_number) }
 
@@ -43,6 +47,13 @@ pub fn for_year(months: Table, family: Family, year_number: Int) -> Plan {
     }
   }
 
+  // Every household is invited to every gathering, with its full notice.
+  claim if succeeds {
+    every gathering in result.gatherings {
+      gives_notice(holidays, family, gathering.day, gathering.invitations)
+    }
+  }
+
   year = months.year(year_number)
   occasions = gather(rites.of_year(family, year), family.customs.combine_same_day)
   shared_at = occasions.find_where(held => held[0].kind is :shared)
@@ -55,10 +66,37 @@ pub fn for_year(months: Table, family: Family, year_number: Int) -> Plan {
     }
 
     host = hosting.host_of(family, year.number, hosting.turn_of(at, shared_at))
-    gatherings.push(Gathering { day: held[0].day, rites: held, host })
+    day = held[0].day
+    gatherings.push(Gathering {
+      day,
+      rites: held,
+      host,
+      invitations: invite(holidays, family, day),
+    })
   }
 
   Plan { year, gatherings }
+}
+
+spec fn gives_notice(
+  holidays: Holidays,
+  family: Family,
+  day: Int,
+  invitations: [Invitation],
+) -> Bool {
+  invitations.size == family.households.size and every at, household in family.households {
+    invitations[at].household == household.name
+      and is_deadline(holidays, invitations[at].send_by, day, household.notice_days)
+  }
+}
+
+fn invite(holidays: Holidays, family: Family, day: Day) -> List<Invitation> {
+  claim if succeeds { gives_notice(holidays, family, day, result) }
+
+  family.households.map(household => Invitation {
+    household: household.name,
+    send_by: holidays.deadline(day, household.notice_days),
+  })
 }
 
 // Returns the rites of each gathering, in order of date. The shared rite is always a gathering of

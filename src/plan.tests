@@ -1,8 +1,12 @@
 import time
 import ./family { SharedRite }
-import ./samples { kims, korean_table }
+import ./samples { date, day, kims, korean_holidays, korean_table }
 
-fn plan_for(family: Family, year: Int) -> Plan { for_year(korean_table(), family, year) }
+// Plans any year of the example's table, as if there were no holidays but those of 2027 and 2028.
+fn plan_for(family: Family, year: Int) -> Plan {
+  holidays = Holidays { ..korean_holidays(), from: date("2024-01-01"), through: date("2031-12-31") }
+  for_year(korean_table(), holidays, family, year)
+}
 
 // Gives each gathering's date, and the number of its rites.
 fn outline(family: Family, year: Int) -> List<(Text, Int)> {
@@ -67,4 +71,23 @@ test "over a round of years with the same gatherings, every host has as many" {
   expect hosts.size == 15
   name = each("Andong", "Daegu", "Seoul")
   expect hosts.count(host => host == name) == 5
+}
+
+test "each household's notice is counted from the day that a rite has moved to" {
+  moved = plan_for(kims(), 2027).gatherings[2]
+  expect (moved.rites[0].due, moved.day) == (day("2027-09-21"), day("2027-09-19"))
+  expect moved.invitations[2..] == [
+    Invitation { household: "Seoul", send_by: day("2027-09-08") },
+    Invitation { household: "Jeju", send_by: day("2027-09-01") },
+    Invitation { household: "Toronto", send_by: day("2027-08-03") },
+  ]
+}
+
+test "a year whose holidays aren't listed is refused" {
+  expect for_year(
+    korean_table(),
+    korean_holidays(),
+    kims(),
+    each(2026, 2029),
+  ) fails notice.OutsideHolidays { .. }
 }

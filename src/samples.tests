@@ -2,14 +2,19 @@
 import time
 import ./family { Family }
 import ./lunar
+import ./notice { Holidays }
 
 pub const months_csv: [u8] = embed "../example/months.csv"
 pub const family_json: [u8] = embed "../example/family.json"
+pub const holidays_json: [u8] = embed "../example/holidays.json"
 
 // The Korean calendar for 2025 to 2030. 2025 repeats month 6, and 2028 repeats month 5.
 pub fn korean_table() -> lunar.Table { lunar.Table.from_csv(months_csv.utf8_lossy()) }
 
 pub fn kims() -> Family { Family.from_json(family_json.utf8_lossy()) }
+
+// These cover 2027 and 2028.
+pub fn korean_holidays() -> Holidays { Holidays.from_json(holidays_json.utf8_lossy()) }
 
 pub fn date(text: Str) -> time.Date { time.Date.parse(text) else panic("that's a date") }
 
