@@ -23,6 +23,12 @@ pub fn Month.last_day(self) -> Int { @first_day + @days - 1 }
 
 pub fn Month.has(self, day: Int) -> Bool { @first_day <= day <= @last_day() }
 
+fn Month.month_day(self, day: Day) -> MonthDay {
+  require @has(day)
+
+  MonthDay { month: @number, day: day - @first_day + 1, leap: @leap }
+}
+
 Month is Shown {
   fn text(self) -> Text {
     "{if @leap { "leap " } else { "" }}month {@number} of {@year}"
@@ -157,10 +163,7 @@ pub fn Table.date_of(self, date: time.Date) -> Date {
     fail OutsideTable.date(date, first, last)
   }
 
-  Date {
-    year: month.year,
-    month_day: MonthDay { month: month.number, day: day - month.first_day + 1, leap: month.leap },
-  }
+  Date { year: month.year, month_day: month.month_day(day) }
 }
 
 // One lunar year of a table: its twelve regular months, and its leap month if it has one.
@@ -188,3 +191,10 @@ pub fn Table.year(self, number: Int) -> Year {
 }
 
 pub fn Year.has(self, day: Int) -> Bool { @first_day <= day <= @last_day }
+
+pub fn Year.month_day(self, day: Day) -> MonthDay {
+  require @has(day)
+
+  month = @months.first_where(month => month.has(day)) else panic("a year's months leave no gap")
+  month.month_day(day)
+}

@@ -3,10 +3,16 @@ import cli
 import io
 import system
 import time
+import ./family { BadFamily, Family }
 import ./lunar
+import ./notice { Holidays }
+import ./plan
+import ./report
 
-// Turns a lineage's lunar memorial dates into yearly gatherings.
+// Turns a lineage's lunar memorial dates into yearly gatherings. FOLDER holds months.csv,
+// family.json and holidays.json.
 type Command =
+  | plan(folder: cli.File, year: Int)         // list a lunar year's gatherings, hosts and deadlines
   | lunar(folder: cli.File, date: time.Date)  // give the lunar date of a day, such as 2027-02-07
 
 Command is cli.Cli
@@ -23,6 +29,18 @@ fn load_months(folder: Path) -> lunar.Table {
   load(folder, "months.csv", text => lunar.Table.from_csv(text))
 }
 
+fn show_plan(folder: Path, year: Int) -> Text {
+  months = load_months(folder)
+  holidays = load(folder, "holidays.json", text => Holidays.from_json(text))
+  family = load(folder, "family.json", text => Family.from_json(text))
+  planned = plan.for_year(months, holidays, family, year) catch e {
+    if e is BadFamily(problem) { fail Failure.bad_file("family.json: {problem}") }
+    fail Failure.refused("{e}")
+  }
+
+  report.text(family.name, planned)
+}
+
 fn show_lunar_date(folder: Path, date: time.Date) -> Text {
   months = load_months(folder)
   found = months.date_of(date) catch e { fail Failure.refused("{e}") }
@@ -31,6 +49,7 @@ fn show_lunar_date(folder: Path, date: time.Date) -> Text {
 
 fn run(command: Command) -> Text {
   match command {
+    :plan(folder, year) => show_plan(folder.path(), year)
     :lunar(folder, date) => show_lunar_date(folder.path(), date)
   }
 }

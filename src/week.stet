@@ -10,3 +10,7 @@ pub fn is_weekend(day: Day) -> Bool {
 
   days_since_monday(day) >= 5
 }
+
+const short_names: [Str; 7] = ["Mon", "Tue", "Wed", "Thu", "Fri", "Sat", "Sun"]
+
+pub fn short_name(day: Day) -> Str { short_names[days_since_monday(day)] }
