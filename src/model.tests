@@ -1,0 +1,202 @@
+// Compares whole plans with a slow model, which walks through the year a day at a time and shares
+// no logic with the library.
+import time { Date }
+import ./customs { Customs }
+import ./family { Ancestor, Family, Head, Household, SharedRite }
+import ./lunar { MonthDay, Table }
+import ./notice { Holidays }
+import ./plan
+import ./samples { YearShape, months_of }
+
+const year = 2000
+
+type Few = Int where 0 <= it <= 6
+
+// Dates are drawn from the edges of months and of the year, so that they collide and spill over.
+data EdgeDate { month: Few, day: Few, leap: Bool }
+
+fn EdgeDate.month_day(self) -> MonthDay {
+  MonthDay {
+    month: [1, 1, 2, 6, 11, 12, 12][@month],
+    day: [1, 1, 2, 15, 29, 30, 30][@day],
+    leap: @leap,
+  }
+}
+
+data Person { generation: Few, memorial: EdgeDate, died: Few?, movable: Bool, combined: Bool? }
+
+data World {
+  is_long: [Bool; 13],
+  leap_month: Few?,
+  first_weekday: Few,
+  customs: Customs,
+  generations_at_home: Few,
+  shared_date: EdgeDate,
+  shared_moves: Bool,
+  people: List<Person>,
+  other_households: [(Few, Bool)?; 4],
+  first_turn: Few,
+  holidays: List<u8>,
+}
+
+fn World.months(self) -> List<lunar.Month> {
+  leap_month = @leap_month.map(at => EdgeDate { month: at, day: 0, leap: true }.month_day().month)
+  months_of(year, 11_000 + @first_weekday, YearShape { is_long: @is_long, leap_month })
+}
+
+fn World.public_holidays(self) -> Holidays {
+  Holidays {
+    from: Date.from_day_number(10_000),
+    through: Date.from_day_number(12_000),
+    days: Map.of(@holidays, n => (Date.from_day_number(10_990 + Int(n) * 3 / 2), "holiday")),
+  }
+}
+
+fn World.records(self) -> Family {
+  var ancestors = List<Ancestor>()
+  for at, person in @people {
+    has_partner = @people.count(other => other.combined == person.combined) > 1
+    ancestors.push(Ancestor {
+      name: "ancestor {at}",
+      generation: person.generation + 1,
+      memorial: person.memorial.month_day(),
+      died_in: person.died.map(n => year + 1 - n),
+      movable: person.movable,
+      combined_rite: if has_partner { person.combined.map(label => "rite {label}") } else { none },
+    })
+  }
+
+  var households: List<Household> = [Household { name: "first", notice_days: 3 }]
+  for at, other in @other_households {
+    (notice, hosts) = other else continue
+    households.push(Household { name: "household {at}", notice_days: 1 + notice * notice, hosts })
+  }
+
+  Family {
+    name: "family",
+    customs: Customs { ..@customs, generations_at_home: @generations_at_home },
+    shared_rite: SharedRite { date: @shared_date.month_day(), movable: @shared_moves },
+    heads: [
+      Head { from_year: year + 1, generation: 7 },
+      Head { from_year: year, generation: 6 },
+      Head { from_year: 0, generation: 5 },
+    ],
+    ancestors,
+    households,
+    first_turn_year: year - @first_turn,
+  }
+}
+
+// The model
+data Leaf { solar: Date, lunar: MonthDay }
+
+fn almanac(months: [lunar.Month]) -> List<Leaf> {
+  var leaves = List<Leaf>(), solar = Date.from_day_number(months[0].first_day)
+  for month in months {
+    for day in 1..=month.days {
+      leaves.push(Leaf { solar, lunar: MonthDay { month: month.number, day, leap: month.leap } })
+      solar = solar.plus_days(1) else panic("the year is near 2000")
+    }
+  }
+
+  leaves
+}
+
+fn held_on(leaves: [Leaf], customs: Customs, date: MonthDay, on_eve: Bool, movable: Bool) -> Date {
+  is_repeated = leaves.any(leaf => leaf.lunar.leap and leaf.lunar.month == date.month)
+  wanted = MonthDay {
+    ..date,
+    leap: date.leap and is_repeated and customs.leap_month == :leap_month_if_any,
+  }
+
+  var at = leaves.find_last_where(
+    leaf => leaf.lunar == wanted
+      or leaf.lunar == MonthDay { ..wanted, day: wanted.day.clamp(1, 29) }
+  ) else panic("every month has 29 days")
+  if leaves[at].lunar != wanted and customs.missing_thirtieth == :next_day { at += 1 }
+
+  due = if on_eve { (at - 1).floor_mod(leaves.size) } else { min(at, leaves.size - 1) }
+  if not movable { return leaves[due].solar }
+
+  due_date = leaves[due].solar
+  weekends = leaves.map(leaf => leaf.solar).filter(solar => solar.weekday() >= 6)
+  weekends.min_by(solar => {
+    offset = time.days_between(due_date, solar)
+    is_unwanted =
+      (customs.weekend == :before and offset > 0) or (customs.weekend == :after and offset < 0)
+    (is_unwanted, offset.abs(), offset)
+  }) else panic("a year has weekends")
+}
+
+data Meeting { date: Date, names: List<Text>, host: Text = "", deadlines: List<Date> = [] }
+
+fn expected_meetings(leaves: [Leaf], holidays: Holidays, family: Family) -> List<Meeting> {
+  customs = family.customs
+  honored = family.ancestors.filter(each => {
+    died_in = each.died_in else return true
+    first_eve_is_early = customs.on_eve and each.memorial == MonthDay { month: 1, day: 1 }
+    year >= if first_eve_is_early { died_in } else { died_in + 1 }
+  })
+
+  elders = honored.filter(each => each.generation + customs.generations_at_home < 6)
+  at_home = honored.filter(each => not elders.has(each))
+
+  var meetings = List<Meeting>()
+  for ancestor in at_home {
+    together = at_home.filter(
+      other => other == ancestor
+        or (other.combined_rite is not none and other.combined_rite == ancestor.combined_rite)
+    )
+    if together[0] != ancestor { continue }
+
+    memorial = ancestor.memorial else panic("everyone here has one")
+    date = held_on(leaves, customs, memorial, customs.on_eve, together.all(each => each.movable))
+    names = together.map(each => each.name)
+    if customs.combine_same_day and meetings.find_where(other => other.date == date) is some(at) {
+      meetings[at].names.extend(names)
+    } else {
+      meetings.push(Meeting { date, names })
+    }
+  }
+
+  meetings.sort_by(meeting => meeting.date)
+  if not elders.is_empty() {
+    date = held_on(leaves, customs, family.shared_rite.date, false, family.shared_rite.movable)
+    meetings.insert(0, Meeting { date, names: elders.map(each => each.name) })
+  }
+
+  var queue = family.households.filter(each => each.hosts).map(each => each.name)
+  for _ in family.first_turn_year..year { queue.rotate_left(1) }
+  for edit meeting in meetings {
+    meeting.host = queue[0]
+    queue.rotate_left(1)
+
+    earlier = holidays.from.through(meeting.date)
+      .filter(date => date < meeting.date and date.weekday() <= 5 and not holidays.days.has(date))
+    meeting.deadlines = family.households.map(each => earlier[earlier.size - each.notice_days])
+  }
+
+  meetings.sorted_by(meeting => meeting.date)
+}
+
+fn World.planned(self) -> List<Meeting> {
+  planned = plan.for_year(Table.new(@months()), @public_holidays(), @records(), year)
+  planned.gatherings.map(gathering => Meeting {
+    date: Date.from_day_number(gathering.day),
+    names: gathering.rites.flat_map(rite => rite.ancestors.map(each => each.name)),
+    host: gathering.host,
+    deadlines: gathering.invitations.map(each => Date.from_day_number(each.send_by)),
+  })
+}
+
+test "a plan matches the model" (world: World) {
+  expect world.planned()
+    == expected_meetings(almanac(world.months()), world.public_holidays(), world.records())
+}
+
+test "in a year, no host has two more gatherings than another" (world: World) {
+  meetings = world.planned()
+  hosts = world.records().households.filter(household => household.hosts)
+  loads = hosts.map(host => meetings.count(meeting => meeting.host == host.name))
+  expect loads.all(load => loads.all(other => load <= other + 1))
+}
