@@ -146,7 +146,7 @@ pub fn Table.from_csv(text: Str) -> Table {
 pub fn Table.date_of(self, date: time.Date) -> Date {
   spec wanted = date.day_number()
 
-  claim succeeds == @months.any(month => month.has(wanted))
+  claim succeeds == @months.any(month => 0 <= wanted - month.first_day < month.days)
   claim if succeeds {
     any month in @months {
       month.year == result.year

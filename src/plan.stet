@@ -14,8 +14,11 @@ pub data Gathering { day: Day, rites: List<Rite>, host: Name, invitations: List<
 pub data Plan { year: Year, gatherings: List<Gathering> }
 
 pub fn for_year(months: Table, holidays: Holidays, family: Family, year_number: Int) -> Plan {
-  // A year that the table lacks is refused.
-  claim if succeeds { months.months.any(month => month.year == year_number) }
+  // A year that the table lacks is refused, and any other is taken from the table.
+  claim if succeeds {
+    months.months.any(month => month.year == year_number)
+      and result.year == months.year(year_number)
+  }
 
   // Every ancestor is honored exactly once, from the first anniversary on.
   claim if succeeds {
@@ -33,7 +36,7 @@ pub fn for_year(months: Table, holidays: Holidays, family: Family, year_number: 
       and every gathering in result.gatherings {
         every rite in gathering.rites {
           rite.day == gathering.day
-            and result.year.has(rite.day)
+            and result.year.first_day <= rite.day <= result.year.last_day
             and moves_only_if_marked(family, rite)
             and sorts_generations(family, head, rite)
         }

@@ -26,6 +26,13 @@ MissingRecord is Shown {
 
 // Rites begin with the first anniversary. Its eve is still in the year of a death on 1/1.
 pub fn is_honored(family: Family, ancestor: Ancestor, year: Int) -> Bool {
+  // Nobody is left out after the year of death, or honored before it.
+  claim if ancestor.died_in is some(death_year) {
+    year == death_year or result == (year > death_year)
+  } else {
+    result
+  }
+
   died_in = ancestor.died_in else return true
   died_in < year
     or (died_in == year
