@@ -82,3 +82,35 @@ test "plan reports a slip in the family's records" with scenarios {
       == failure(1, "Kim Yong-gyun has a rite at home in 2027, but no memorial date")
   })
 }
+
+table InputFile | path: Str           | contents: [u8] {
+  months        | "kim/months.csv"    | samples.months_csv
+  family        | "kim/family.json"   | samples.family_json
+  holidays      | "kim/holidays.json" | samples.holidays_json
+}
+
+// Digits are the likeliest slip, and the likeliest to get past a parser.
+type Damage = digit(Digit) | byte(u8) | cut
+type Digit = u8 where '0' <= it <= '9'
+
+test "a damaged file gives a plan or a refusal, and never a crash" (
+  file: InputFile,
+  position: u16,
+  damage: Damage,
+) with scenarios {
+  var damaged = copy file.contents
+  at = Int(position) % damaged.size
+  match damage {
+    :digit(digit) =>
+      damaged[at + (damaged[at..].find_where(byte => byte.is_digit()) else 0)] = digit
+    :byte(byte) => damaged[at] = byte
+    :cut => damaged.truncate(at)
+  }
+
+  with_example(() => {
+    write_file(file.path, damaged)
+    ran = run_command("plan kim 2027")
+    expect ran.exit_code <= 2
+    expect (ran.stdout == "") == (ran.exit_code != 0)
+  })
+}

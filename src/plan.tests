@@ -1,5 +1,5 @@
 import time
-import ./family { SharedRite }
+import ./family { Head, SharedRite }
 import ./samples { date, day, kims, korean_holidays, korean_table }
 
 // Plans any year of the example's table, as if there were no holidays but those of 2027 and 2028.
@@ -90,4 +90,18 @@ test "a year whose holidays aren't listed is refused" {
     kims(),
     each(2026, 2029),
   ) fails notice.OutsideHolidays { .. }
+}
+
+test "the first and last years of the solar calendar are planned or refused" {
+  shape = samples.YearShape { is_long: [true; 13], leap_month: none }
+  holidays = Holidays { from: date("0000-01-01"), through: date("9999-12-31"), days: Map() }
+  var family = Family { ..kims(), heads: [Head { from_year: 0, generation: Int.max_value() }] }
+
+  family.shared_rite.date = lunar.MonthDay { month: 12, day: 30 }
+  last = Table.new(samples.months_of(9999, day("9999-01-06"), shape))
+  expect for_year(last, holidays, family, 9999).gatherings[0].day == day("9999-12-26")
+
+  family.shared_rite.date = lunar.MonthDay { month: 1, day: 1 }
+  first = Table.new(samples.months_of(0, day("0000-01-01"), shape))
+  expect for_year(first, holidays, family, 0) fails notice.OutsideHolidays { .. }
 }
