@@ -20,3 +20,21 @@ SPEC.md is silent on these. Each has been decided for now, and the owner may wan
 4. The generations that are too old for rites at home are in the shared rite, and nobody else is.
 5. Every gathering has a host, and in a year no host has two more gatherings than another.
 6. Every household gets its full notice, however the public holidays fall.
+
+## Other rules
+- A table's last year is taken to be whole, so one that ends with month 12 has no leap month 12.
+- The eve is taken after the customs for leap months and thirtieths, and before a move to a weekend.
+- From a Wednesday, the `nearest` weekend is the one before. A rite that's due on a weekend stays.
+- The shared rite is never on the eve, and never combined with a rite at home. It follows the customs
+  for leap months and thirtieths, and isn't held in a year when nobody is in it.
+- A combined rite is held for the memorial date of its first listed ancestor who is honored at home
+  that year. If that ancestor has no date, the year is refused, as it is for anyone with an own rite.
+- A combined rite that only one ancestor names is refused, as a likely misspelling.
+- Two ancestors may share a name only in different generations, and two households may not.
+- A year before the first head's is refused.
+- Each year's turns start one household further down the list. The shared rite has the first turn,
+  and the other gatherings follow by date. So editing the list changes the hosts of past years too.
+- Every household is invited to every gathering, including its host. Notice counts the day of sending,
+  and not the day of the gathering.
+- A deadline may be earlier than the table of months, since it only needs the list of holidays. If any
+  count leaves that list, the whole year is refused.
