@@ -26,6 +26,7 @@ pub data Customs {
 }
 
 fn Customs.month_for(self, year: Year, date: MonthDay) -> lunar.Month {
+  claim never panics
   claim year.months.has(result) and result.number == date.month
   claim result.leap
     == (date.leap

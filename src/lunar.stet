@@ -1,4 +1,6 @@
 // The table of lunar months. Nothing here works a month out: what the table lacks is refused.
+part proofs/lunar
+
 import csv
 import json { Json }
 import time
@@ -83,12 +85,43 @@ OutsideTable is Shown {
   }
 }
 
+// `next` starts the day after `previous` ends, and either repeats it or has the next number.
+spec fn follows(previous: Month, next: Month) -> Bool {
+  spec months_on = 12 * (next.year - previous.year) + next.number - previous.number
+
+  next.first_day == previous.first_day + previous.days
+    and if next.leap { months_on == 0 and not previous.leap } else { months_on == 1 }
+}
+
+// The months run from a new year without a break, but may stop anywhere.
+spec fn run_from_new_year(months: [Month]) -> Bool {
+  months.size > 0
+    and months[0].number == 1
+    and not months[0].leap
+    and every i in 1..months.size { follows(months[i - 1], months[i]) }
+}
+
+spec fn are_whole_years(months: [Month]) -> Bool {
+  run_from_new_year(months)
+    and months[months.size - 1].number == 12
+    and Day.of(months[months.size - 1].last_day()) is not none
+}
+
+spec fn has_one_leap_month_at_most(months: [Month]) -> Bool {
+  every j in 0..months.size {
+    every i in 0..j {
+      if months[i].leap and months[j].leap { months[i].year != months[j].year }
+    }
+  }
+}
+
 // One or more whole lunar years, with no day missing or repeated.
 pub type Table { pub readonly months: List<Month> }
-  claim @months.size > 0
-  claim every i in 1..@months.size { @months[i].first_day == @months[i - 1].last_day() + 1 }
+  claim are_whole_years(@months)
 
 pub fn Table.new(take months: List<Month>) -> Table {
+  // Every sound table is accepted as it is, and no other.
+  claim succeeds == (are_whole_years(old months) and has_one_leap_month_at_most(old months))
   claim if succeeds { result.months == old months }
 
   first = months.first() else fail BadTable.empty
@@ -96,6 +129,16 @@ pub fn Table.new(take months: List<Month>) -> Table {
 
   var leap_years = Set<Int>()
   for i in 1..months.size {
+    invariant every k in 1..i { follows(months[k - 1], months[k]) }
+    invariant has_one_leap_month_at_most(months[..i])
+    invariant every k in 0..i {
+      if months[k].leap { leap_years.has(months[k].year) }
+    }
+
+    invariant every year in leap_years {
+      any k in 0..i { months[k].leap and months[k].year == year }
+    }
+
     previous = months[i - 1]
     month = months[i]
     if not is_named_next(previous, month) { fail BadTable.out_of_order(previous, month) }
@@ -146,6 +189,7 @@ pub fn Table.from_csv(text: Str) -> Table {
 pub fn Table.date_of(self, date: time.Date) -> Date {
   spec wanted = date.day_number()
 
+  claim never panics
   claim succeeds == @months.any(month => 0 <= wanted - month.first_day < month.days)
   claim if succeeds {
     any month in @months {
@@ -173,8 +217,18 @@ pub type Year {
   pub readonly first_day: Day,
   pub readonly last_day: Day,
 } where last_day - first_day + 1 >= 12 * 29
+  claim every wanted in 1..=12 {
+    @months.any(month => month.number == wanted and not month.leap)
+  }
+  claim every day: Day {
+    (@first_day <= day <= @last_day) == @months.any(month => month.has(day))
+  }
+  claim every month in @months {
+    @first_day <= month.first_day and month.last_day() <= @last_day
+  }
 
 pub fn Table.year(self, number: Int) -> Year {
+  claim never panics
   claim succeeds == @months.any(month => month.year == number)
   claim if succeeds {
     result.number == number
@@ -186,6 +240,8 @@ pub fn Table.year(self, number: Int) -> Year {
   months = @months.filter(month => month.year == number)
   first = months.first()
     else fail OutsideTable.year(number, @months[0].year, @months[@months.size - 1].year)
+  proof one_year_is_whole(@months, number)
+  proof year_has_every_month_and_day(months)
   last_day = months[months.size - 1].last_day()
   Year { number: first.year, first_day: first.first_day, last_day, months }
 }
@@ -194,6 +250,12 @@ pub fn Year.has(self, day: Int) -> Bool { @first_day <= day <= @last_day }
 
 pub fn Year.month_day(self, day: Day) -> MonthDay {
   require @has(day)
+  claim never panics
+  claim any month in @months {
+    month.number == result.month
+      and month.leap == result.leap
+      and month.first_day + result.day - 1 == day
+  }
 
   month = @months.first_where(month => month.has(day)) else panic("a year's months leave no gap")
   month.month_day(day)
