@@ -1,5 +1,6 @@
 // A family's own customs, and the day that they give a rite in a lunar year.
 import ./lunar { Day, MonthDay, Year }
+import ./rules
 import ./week
 
 // Where a death in a leap month is honored.
@@ -27,6 +28,8 @@ pub data Customs {
 
 fn Customs.month_for(self, year: Year, date: MonthDay) -> lunar.Month {
   claim never panics
+  claim result
+    == year.months.first_where(month => month.number == date.month and month.leap == result.leap)
   claim year.months.has(result) and result.number == date.month
   claim result.leap
     == (date.leap
@@ -54,7 +57,8 @@ fn Customs.anniversary(self, year: Year, date: MonthDay) -> Int {
 
 // Returns the day on which a rite for `date` falls due, before any move to a weekend.
 pub fn Customs.due_day(self, year: Year, date: MonthDay, on_eve: Bool) -> Day {
-  claim year.has(result)
+  claim year.has(result) and result == rules.customary_day(self, year, date, on_eve)
+  claim rules.is_near_anniversary(year, date, result)
 
   day = @anniversary(year, date) - Int(on_eve)
 
@@ -69,6 +73,7 @@ pub fn Customs.weekend_day(self, year: Year, due: Day) -> Day {
   require year.has(due)
   claim year.has(result) and week.is_weekend(result) and (result - due).abs() <= 5
   claim if week.is_weekend(due) { result == due }
+  claim result == rules.customary_weekend(self, year, due)
 
   if week.is_weekend(due) { return due }
 

@@ -226,6 +226,9 @@ pub type Year {
   claim every month in @months {
     @first_day <= month.first_day and month.last_day() <= @last_day
   }
+  claim every month in @months {
+    if month.first_day == @first_day { month.number == 1 }
+  }
 
 pub fn Table.year(self, number: Int) -> Year {
   claim never panics

@@ -4,6 +4,7 @@ import ./hosting
 import ./lunar { Day, Table, Year }
 import ./notice { Holidays, is_deadline }
 import ./rites { Rite, is_honored, moves_only_if_marked, sorts_generations, times_honored }
+import ./rules { follows_customs, is_near_anniversary }
 
 pub data Invitation { household: Name, send_by: Day }
 
@@ -41,6 +42,16 @@ pub fn for_year(months: Table, holidays: Holidays, family: Family, year_number: 
             and sorts_generations(family, head, rite)
         }
       }
+  }
+
+  // Each rite is on the day that the customs give its memorial date, and so is never far from it.
+  claim if succeeds {
+    every gathering in result.gatherings {
+      every rite in gathering.rites {
+        follows_customs(family, result.year, rite)
+          and is_near_anniversary(result.year, rite.date, rite.due)
+      }
+    }
   }
 
   // Every gathering's host is a household that takes turns.

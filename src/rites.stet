@@ -1,6 +1,7 @@
 // Decides which rites a lunar year has, who is honored in each, and on what day.
 import ./family { Ancestor, Family, Head }
 import ./lunar { Day, MonthDay, Year }
+import ./rules { follows_customs, is_near_anniversary }
 import ./week
 
 pub type Kind = shared | combined(name: Text) | own(name: Text, generation: Int)
@@ -75,6 +76,8 @@ fn schedule(family: Family, year: Year, take kind: Kind, take ancestors: List<An
       and result.ancestors == old ancestors
       and year.has(result.day)
       and moves_only_if_marked(family, result)
+      and follows_customs(family, year, result)
+      and is_near_anniversary(year, result.date, result.due)
   }
 
   (date, on_eve, is_movable) = if kind is :shared {
@@ -107,6 +110,8 @@ pub fn of_year(family: Family, year: Year) -> List<Rite> {
       year.has(rite.day)
         and moves_only_if_marked(family, rite)
         and sorts_generations(family, head, rite)
+        and follows_customs(family, year, rite)
+        and is_near_anniversary(year, rite.date, rite.due)
     }
   }
 
@@ -142,6 +147,8 @@ pub fn of_year(family: Family, year: Year) -> List<Rite> {
       year.has(rite.day)
         and moves_only_if_marked(family, rite)
         and sorts_generations(family, head, rite)
+        and follows_customs(family, year, rite)
+        and is_near_anniversary(year, rite.date, rite.due)
     }
 
     rites.push(schedule(family, year, group.key, group.value))

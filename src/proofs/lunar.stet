@@ -60,6 +60,10 @@ proof fn year_has_every_month_and_day(months: [Month]) {
     first_day <= month.first_day and month.last_day() <= last.last_day()
   }
 
+  claim every month in months {
+    if month.first_day == first_day { month.number == 1 }
+  }
+
   claim last.last_day() - first_day + 1 >= 29 * last.number
 
   if months.size > 1 {

@@ -1,0 +1,67 @@
+// The family's rules, as the claims state them. Nothing here is built, and nothing here may call
+// the code that it judges, since one slip would then be in both.
+import time
+import ./customs { Customs }
+import ./family { Family }
+import ./lunar { Day, MonthDay, Year }
+import ./rites { Rite }
+
+// The day that the customs give a lunar date in this year.
+pub spec fn customary_day(customs: Customs, year: Year, date: MonthDay, on_eve: Bool) -> Day {
+  is_repeated = year.months.any(month => month.leap and month.number == date.month)
+  in_leap = date.leap and is_repeated and customs.leap_month is :leap_month_if_any
+  month = year.months.first_where(each => each.number == date.month and each.leap == in_leap)
+    else return year.last_day  // A Year claims to have every regular month, so this never happens.
+
+  // In a short month, counting on to the 30th gives the next day.
+  days_in = if customs.missing_thirtieth is :next_day {
+    date.day
+  } else {
+    min(date.day, month.days)
+  }
+
+  day = month.first_day + days_in - if on_eve { 2 } else { 1 }
+  if day < year.first_day { year.last_day } else { min(day, year.last_day) }
+}
+
+// The day to which a movable rite goes.
+pub spec fn customary_weekend(customs: Customs, year: Year, due: Day) -> Int {
+  weekday = time.Date.from_day_number(due).weekday()  // Monday is 1.
+  if weekday >= 6 { return due }
+
+  (sunday, saturday) = (due - weekday, due + 6 - weekday)
+  prefers_sunday = customs.weekend is :before or (customs.weekend is :nearest and weekday <= 3)
+  if saturday > year.last_day or (prefers_sunday and sunday >= year.first_day) {
+    sunday
+  } else {
+    saturday
+  }
+}
+
+// The rite is for its first ancestor's memorial date, or for the shared rite's date and then never
+// on the eve. It's due and held on the very days that the customs give that date.
+pub spec fn follows_customs(family: Family, year: Year, rite: Rite) -> Bool {
+  first = rite.ancestors.first() else return false
+  is_shared = rite.kind is :shared
+  is_movable = if is_shared {
+    family.shared_rite.movable
+  } else {
+    rite.ancestors.all(each => each.movable)
+  }
+
+  (if is_shared { rite.date == family.shared_rite.date } else { first.memorial == rite.date })
+    and rite.due
+      == customary_day(family.customs, year, rite.date, family.customs.on_eve and not is_shared)
+    and rite.day
+      == if is_movable { customary_weekend(family.customs, year, rite.due) } else { rite.due }
+}
+
+// Whatever the customs, a rite is never due late or more than two days early, and never in a leap
+// month for a death in a regular one. The exception is the eve of 1/1, which ends the year.
+pub spec fn is_near_anniversary(year: Year, date: MonthDay, due: Int) -> Bool {
+  (date.month == 1 and date.day == 1 and due == year.last_day) or any month in year.months {
+    month.number == date.month
+      and (date.leap or not month.leap)
+      and date.day - 2 <= due - month.first_day + 1 <= date.day
+  }
+}
