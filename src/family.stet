@@ -74,6 +74,14 @@ pub fn Family.check(self) {
     every ancestor in @ancestors { @ancestors.count_of(ancestor) == 1 }
   }
 
+  claim if succeeds {
+    every one in @ancestors {
+      every other in @ancestors {
+        if one.name == other.name and one.generation == other.generation { one == other }
+      }
+    }
+  }
+
   claim if succeeds { @households.any(household => household.hosts) }
 
   // A name may recur in another generation, since a register often names a wife by her clan alone.

@@ -3,8 +3,11 @@ import ./family { Ancestor, Family, Name }
 import ./hosting
 import ./lunar { Day, Table, Year }
 import ./notice { Holidays, is_deadline }
-import ./rites { Rite, is_honored, moves_only_if_marked, sorts_generations, times_honored }
-import ./rules { follows_customs, is_near_anniversary }
+import ./rites { Rite }
+import ./rules {
+  follows_customs, has_its_company, is_near_anniversary, is_owed_a_rite, moves_only_if_marked,
+  sorts_generations, times_honored,
+}
 
 pub data Invitation { household: Name, send_by: Day }
 
@@ -21,16 +24,16 @@ pub fn for_year(months: Table, holidays: Holidays, family: Family, year_number: 
       and result.year == months.year(year_number)
   }
 
-  // Every ancestor is honored exactly once, from the first anniversary on.
+  // Every ancestor is honored exactly once, from the first anniversary on, and nobody else is.
   claim if succeeds {
-    every ancestor in family.ancestors {
+    every ancestor: Ancestor {
       result.gatherings.sum(gathering => times_honored(gathering.rites, ancestor))
-        == Int(is_honored(family, ancestor, year_number))
+        == Int(family.ancestors.has(ancestor) and is_owed_a_rite(family, year_number, ancestor))
     }
   }
 
   // Each rite is held inside the year, on its own day unless it's movable, for the right
-  // generations.
+  // generations. Those who name one combined rite are in it together, and any other is alone.
   claim if succeeds {
     result.year.number == year_number
       and family.head_in(year_number) is some(head)
@@ -40,6 +43,7 @@ pub fn for_year(months: Table, holidays: Holidays, family: Family, year_number: 
             and result.year.first_day <= rite.day <= result.year.last_day
             and moves_only_if_marked(family, rite)
             and sorts_generations(family, head, rite)
+            and has_its_company(family, head, year_number, rite)
         }
       }
   }
@@ -74,7 +78,7 @@ pub fn for_year(months: Table, holidays: Holidays, family: Family, year_number: 
 
   var gatherings = List<Gathering>()
   for at, held in occasions {
-    invariant every ancestor in family.ancestors {
+    invariant every ancestor: Ancestor {
       gatherings.sum(gathering => times_honored(gathering.rites, ancestor))
         == occasions[..at].sum(done => times_honored(done, ancestor))
     }
@@ -121,7 +125,7 @@ fn gather(all: [Rite], combine_same_day: Bool) -> List<List<Rite>> {
   }
 
   claim every ancestor: Ancestor {
-    result.sum(held => times_honored(held, ancestor)) == times_honored(all, ancestor)
+    result.sum(held => times_honored(held, ancestor)) == rules.times_honored(all, ancestor)
   }
 
   in_order = all.sorted_by(rite => (rite.day, rite.kind is not :shared))

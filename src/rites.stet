@@ -1,8 +1,12 @@
 // Decides which rites a lunar year has, who is honored in each, and on what day.
+part proofs/rites
+
 import ./family { Ancestor, Family, Head }
 import ./lunar { Day, MonthDay, Year }
-import ./rules { follows_customs, is_near_anniversary }
-import ./week
+import ./rules {
+  follows_customs, has_its_company, is_near_anniversary, is_owed_a_rite, moves_only_if_marked,
+  sorts_generations, times_honored,
+}
 
 pub type Kind = shared | combined(name: Text) | own(name: Text, generation: Int)
 
@@ -26,7 +30,9 @@ MissingRecord is Shown {
 }
 
 // Rites begin with the first anniversary. Its eve is still in the year of a death on 1/1.
-pub fn is_honored(family: Family, ancestor: Ancestor, year: Int) -> Bool {
+fn is_honored(family: Family, ancestor: Ancestor, year: Int) -> Bool {
+  claim result == is_owed_a_rite(family, year, ancestor)
+
   // Nobody is left out after the year of death, or honored before it.
   claim if ancestor.died_in is some(death_year) {
     year == death_year or result == (year > death_year)
@@ -45,28 +51,6 @@ fn kind_for(family: Family, head: Head, ancestor: Ancestor) -> Kind {
   if head.generation - ancestor.generation > family.customs.generations_at_home { return :shared }
   if ancestor.combined_rite is some(name) { return :combined(name) }
   :own(ancestor.name, ancestor.generation)
-}
-
-// A rite is only off its day if it's on a nearby weekend, and the family marked all of it movable.
-pub spec fn moves_only_if_marked(family: Family, rite: Rite) -> Bool {
-  spec marked = if rite.kind is :shared {
-    family.shared_rite.movable
-  } else {
-    every ancestor in rite.ancestors { ancestor.movable }
-  }
-
-  if marked {
-    week.is_weekend(rite.day) and -5 <= rite.day - rite.due <= 5
-  } else {
-    rite.day == rite.due
-  }
-}
-
-pub spec fn sorts_generations(family: Family, head: Head, rite: Rite) -> Bool {
-  every ancestor in rite.ancestors {
-    (rite.kind is :shared)
-      == (ancestor.generation < head.generation - family.customs.generations_at_home)
-  }
 }
 
 fn schedule(family: Family, year: Year, take kind: Kind, take ancestors: List<Ancestor>) -> Rite {
@@ -93,26 +77,27 @@ fn schedule(family: Family, year: Year, take kind: Kind, take ancestors: List<An
   Rite { kind, ancestors, date, due, day }
 }
 
-pub spec fn times_honored(rites: [Rite], ancestor: Ancestor) -> Int {
-  rites.sum(rite => rite.ancestors.sum(each => Int(each == ancestor)))
+spec fn keeps_the_rules(family: Family, head: Head, year: Year, rite: Rite) -> Bool {
+  year.has(rite.day)
+    and moves_only_if_marked(family, rite)
+    and follows_customs(family, year, rite)
+    and is_near_anniversary(year, rite.date, rite.due)
+    and sorts_generations(family, head, rite)
+    and has_its_company(family, head, year.number, rite)
 }
 
 // Returns the year's rites, in the order in which the records first name an ancestor of each.
 pub fn of_year(family: Family, year: Year) -> List<Rite> {
   claim if succeeds {
-    every ancestor in family.ancestors {
-      times_honored(result, ancestor) == Int(is_honored(family, ancestor, year.number))
+    every ancestor: Ancestor {
+      times_honored(result, ancestor)
+        == Int(family.ancestors.has(ancestor) and is_owed_a_rite(family, year.number, ancestor))
     }
   }
 
   claim if succeeds {
-    family.head_in(year.number) is some(head) and every rite in result {
-      year.has(rite.day)
-        and moves_only_if_marked(family, rite)
-        and sorts_generations(family, head, rite)
-        and follows_customs(family, year, rite)
-        and is_near_anniversary(year, rite.date, rite.due)
-    }
+    family.head_in(year.number) is some(head)
+      and every rite in result { keeps_the_rules(family, head, year, rite) }
   }
 
   family.check()
@@ -124,7 +109,15 @@ pub fn of_year(family: Family, year: Year) -> List<Rite> {
     every ancestor in group.value { kind_for(family, head, ancestor) == group.key }
   }
 
-  prove every wanted in family.ancestors {
+  prove every group in entries {
+    every ancestor in group.value {
+      group.value == rules.company_of(family, head, year.number, ancestor)
+    }
+  } by {
+    a_kind_is_a_company(family, head, year.number, ancestor, group.key)
+  }
+
+  prove every wanted: Ancestor {
     entries.sum(group => group.value.sum(ancestor => Int(ancestor == wanted)))
       == honored.sum(ancestor => Int(ancestor == wanted))
   } by {
@@ -138,23 +131,17 @@ pub fn of_year(family: Family, year: Year) -> List<Rite> {
 
   var rites = List<Rite>()
   for at, group in groups.entry_list() {
-    invariant every wanted in family.ancestors {
+    invariant every wanted: Ancestor {
       times_honored(rites, wanted)
         == entries[..at].sum(done => done.value.sum(ancestor => Int(ancestor == wanted)))
     }
 
-    invariant every rite in rites {
-      year.has(rite.day)
-        and moves_only_if_marked(family, rite)
-        and sorts_generations(family, head, rite)
-        and follows_customs(family, year, rite)
-        and is_near_anniversary(year, rite.date, rite.due)
-    }
+    invariant every rite in rites { keeps_the_rules(family, head, year, rite) }
 
     rites.push(schedule(family, year, group.key, group.value))
   }
 
-  prove every wanted in family.ancestors {
+  prove every wanted: Ancestor {
     honored.sum(ancestor => Int(ancestor == wanted)) == honored.count_of(wanted)
   }
 

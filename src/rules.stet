@@ -2,9 +2,10 @@
 // the code that it judges, since one slip would then be in both.
 import time
 import ./customs { Customs }
-import ./family { Family }
+import ./family { Ancestor, Family, Head }
 import ./lunar { Day, MonthDay, Year }
 import ./rites { Rite }
+import ./week
 
 // The day that the customs give a lunar date in this year.
 pub spec fn customary_day(customs: Customs, year: Year, date: MonthDay, on_eve: Bool) -> Day {
@@ -64,4 +65,70 @@ pub spec fn is_near_anniversary(year: Year, date: MonthDay, due: Int) -> Bool {
       and (date.leap or not month.leap)
       and date.day - 2 <= due - month.first_day + 1 <= date.day
   }
+}
+
+// A rite is only off its day if it's on a nearby weekend, and the family marked all of it movable.
+pub spec fn moves_only_if_marked(family: Family, rite: Rite) -> Bool {
+  spec marked = if rite.kind is :shared {
+    family.shared_rite.movable
+  } else {
+    every ancestor in rite.ancestors { ancestor.movable }
+  }
+
+  if marked {
+    week.is_weekend(rite.day) and -5 <= rite.day - rite.due <= 5
+  } else {
+    rite.day == rite.due
+  }
+}
+
+// Rites begin with the first anniversary, or with its eve, which for 1/1 is a year sooner.
+pub spec fn is_owed_a_rite(family: Family, year: Int, ancestor: Ancestor) -> Bool {
+  death_year = ancestor.died_in else return true
+  died_on_new_year =
+    ancestor.memorial is some(date) and date.month == 1 and date.day == 1 and not date.leap
+  year >= death_year + if died_on_new_year and family.customs.on_eve { 0 } else { 1 }
+}
+
+pub spec fn is_too_old_for_home(family: Family, head: Head, ancestor: Ancestor) -> Bool {
+  ancestor.generation < head.generation - family.customs.generations_at_home
+}
+
+pub spec fn sorts_generations(family: Family, head: Head, rite: Rite) -> Bool {
+  every ancestor in rite.ancestors {
+    (rite.kind is :shared) == is_too_old_for_home(family, head, ancestor)
+  }
+}
+
+pub spec fn belong_together(family: Family, head: Head, one: Ancestor, other: Ancestor) -> Bool {
+  match (is_too_old_for_home(family, head, one), is_too_old_for_home(family, head, other)) {
+    (true, true) => true
+    (false, false) =>
+      one == other or (one.combined_rite is not none and one.combined_rite == other.combined_rite)
+    else => false
+  }
+}
+
+// All who are honored in this ancestor's rite, in the order of the records.
+pub spec fn company_of(family: Family, head: Head, year: Int, ancestor: Ancestor) -> [Ancestor] {
+  family.ancestors.filter(
+    other => is_owed_a_rite(family, year, other) and belong_together(family, head, ancestor, other)
+  )
+}
+
+// The rite holds all who belong in it and nobody else, and goes by their name.
+pub spec fn has_its_company(family: Family, head: Head, year: Int, rite: Rite) -> Bool {
+  every ancestor in rite.ancestors {
+    rite.ancestors == company_of(family, head, year, ancestor) and match rite.kind {
+      :shared => true
+      :combined(name) => ancestor.combined_rite == name
+      :own(name, generation) => ancestor.combined_rite is none
+        and ancestor.name == name
+        and ancestor.generation == generation
+    }
+  }
+}
+
+pub spec fn times_honored(rites: [Rite], ancestor: Ancestor) -> Int {
+  rites.sum(rite => rite.ancestors.sum(each => Int(each == ancestor)))
 }
