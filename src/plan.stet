@@ -5,8 +5,8 @@ import ./lunar { Day, Table, Year }
 import ./notice { Holidays, is_deadline }
 import ./rites { Rite }
 import ./rules {
-  follows_customs, has_its_company, is_near_anniversary, is_owed_a_rite, moves_only_if_marked,
-  sorts_generations, times_honored,
+  follows_customs, has_its_company, is_near_anniversary, is_owed_a_rite, may_be_one_gathering,
+  may_come_before, moves_only_if_marked, sorts_generations, times_honored,
 }
 
 pub data Invitation { household: Name, send_by: Day }
@@ -58,6 +58,17 @@ pub fn for_year(months: Table, holidays: Holidays, family: Family, year_number: 
     }
   }
 
+  // The gatherings are in order of date, and rites share one exactly when the customs say so.
+  claim if succeeds {
+    every at, later in result.gatherings {
+      may_be_one_gathering(family.customs.combine_same_day, later.rites)
+        and every earlier in result.gatherings[..at] {
+          earlier.day <= later.day
+            and may_come_before(family.customs.combine_same_day, earlier.rites[0], later.rites[0])
+        }
+    }
+  }
+
   // Every gathering's host is a household that takes turns.
   claim if succeeds {
     every gathering in result.gatherings {
@@ -78,6 +89,10 @@ pub fn for_year(months: Table, holidays: Holidays, family: Family, year_number: 
 
   var gatherings = List<Gathering>()
   for at, held in occasions {
+    invariant gatherings.size == at and every k in 0..at {
+      gatherings[k].rites == occasions[k] and gatherings[k].day == occasions[k][0].day
+    }
+
     invariant every ancestor: Ancestor {
       gatherings.sum(gathering => times_honored(gathering.rites, ancestor))
         == occasions[..at].sum(done => times_honored(done, ancestor))
@@ -117,6 +132,15 @@ fn invite(holidays: Holidays, family: Family, day: Day) -> List<Invitation> {
   })
 }
 
+spec fn are_gathered(combine_same_day: Bool, occasions: [List<Rite>]) -> Bool {
+  (every held in occasions { may_be_one_gathering(combine_same_day, held) })
+    and every j in 0..occasions.size {
+      every i in 0..j {
+        may_come_before(combine_same_day, occasions[i][0], occasions[j][0])
+      }
+    }
+}
+
 // Returns the rites of each gathering, in order of date. The shared rite is always a gathering of
 // its own, and comes first on its day.
 fn gather(all: [Rite], combine_same_day: Bool) -> List<List<Rite>> {
@@ -128,7 +152,13 @@ fn gather(all: [Rite], combine_same_day: Bool) -> List<List<Rite>> {
     result.sum(held => times_honored(held, ancestor)) == rules.times_honored(all, ancestor)
   }
 
+  claim are_gathered(combine_same_day, result)
+
   in_order = all.sorted_by(rite => (rite.day, rite.kind is not :shared))
+  prove every j in 0..in_order.size {
+    every i in 0..j { may_come_before(false, in_order[i], in_order[j]) }
+  }
+
   var occasions = List<List<Rite>>()
   for at, rite in in_order {
     invariant every held in occasions {
@@ -138,6 +168,11 @@ fn gather(all: [Rite], combine_same_day: Bool) -> List<List<Rite>> {
     invariant every ancestor: Ancestor {
       occasions.sum(held => times_honored(held, ancestor))
         == times_honored(in_order[..at], ancestor)
+    }
+
+    invariant are_gathered(combine_same_day, occasions)
+    invariant every held in occasions {
+      every k in at..in_order.size { may_come_before(false, held[0], in_order[k]) }
     }
 
     if combine_same_day and edit occasions.last() is some(held) and can_join(held[0], rite) {

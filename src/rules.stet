@@ -129,6 +129,20 @@ pub spec fn has_its_company(family: Family, head: Head, year: Int, rite: Rite) -
   }
 }
 
+// A gathering has one rite, unless the family combines those at home. The shared rite is alone.
+pub spec fn may_be_one_gathering(combine_same_day: Bool, rites: [Rite]) -> Bool {
+  rites.size == 1
+    or (rites.size > 1 and combine_same_day and every rite in rites { rite.kind is not :shared })
+}
+
+// Gatherings go by date, with the shared rite first on its day. If the family combines rites, no
+// day has a second gathering at home. Each gathering is known here by its first rite.
+pub spec fn may_come_before(combine_same_day: Bool, earlier: Rite, later: Rite) -> Bool {
+  earlier.day < later.day
+    or (earlier.day == later.day
+      and (earlier.kind is :shared or (later.kind is not :shared and not combine_same_day)))
+}
+
 pub spec fn times_honored(rites: [Rite], ancestor: Ancestor) -> Int {
   rites.sum(rite => rite.ancestors.sum(each => Int(each == ancestor)))
 }
