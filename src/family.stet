@@ -68,6 +68,12 @@ BadFamily is Shown {
   }
 }
 
+pub spec fn have_different_names(households: [Household]) -> Bool {
+  every j in 0..households.size {
+    every i in 0..j { households[i].name != households[j].name }
+  }
+}
+
 // Refuses records that contradict each other, or that look like a slip of the pen.
 pub fn Family.check(self) {
   claim if succeeds {
@@ -82,7 +88,9 @@ pub fn Family.check(self) {
     }
   }
 
-  claim if succeeds { @households.any(household => household.hosts) }
+  claim if succeeds {
+    @households.any(household => household.hosts) and have_different_names(@households)
+  }
 
   // A name may recur in another generation, since a register often names a wife by her clan alone.
   ancestor_keys = @ancestors.map(each => (unicode.name_key(each.name), each.generation))

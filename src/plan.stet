@@ -1,5 +1,7 @@
 // The library's entry point, which turns the secretary's records into one lunar year's gatherings.
-import ./family { Ancestor, Family, Name }
+part proofs/plan
+
+import ./family { Ancestor, Family, Household, Name, have_different_names }
 import ./hosting
 import ./lunar { Day, Table, Year }
 import ./notice { Holidays, is_deadline }
@@ -76,6 +78,17 @@ pub fn for_year(months: Table, holidays: Holidays, family: Family, year_number: 
     }
   }
 
+  // The shared rite has the year's first turn, and the other gatherings follow by date.
+  claim if succeeds {
+    every at, gathering in result.gatherings {
+      rules.host_with_turn(family, year_number, turn_by_rule(result.gatherings, at))
+        == gathering.host
+    }
+  }
+
+  // No host has two more gatherings than another.
+  claim if succeeds { is_fair(family, result.gatherings) }
+
   // Every household is invited to every gathering, with its full notice.
   claim if succeeds {
     every gathering in result.gatherings {
@@ -98,6 +111,10 @@ pub fn for_year(months: Table, holidays: Holidays, family: Family, year_number: 
         == occasions[..at].sum(done => times_honored(done, ancestor))
     }
 
+    invariant every k in 0..at {
+      rules.host_with_turn(family, year_number, hosting.turn_of(k, shared_at)) == gatherings[k].host
+    }
+
     host = hosting.host_of(family, year.number, hosting.turn_of(at, shared_at))
     day = held[0].day
     gatherings.push(Gathering {
@@ -108,7 +125,42 @@ pub fn for_year(months: Table, holidays: Holidays, family: Family, year_number: 
     })
   }
 
+  prove every at in 0..gatherings.size { is_shared(gatherings, at) == (shared_at == at) }
+  prove every at in 0..gatherings.size {
+    turn_by_rule(gatherings, at) == hosting.turn_of(at, shared_at)
+  }
+
+  proof hosting_is_fair(family, year_number, shared_at, gatherings)
+
   Plan { year, gatherings }
+}
+
+spec fn turn_by_rule(gatherings: [Gathering], at: Int) -> Int {
+  if is_shared(gatherings, at) {
+    0
+  } else {
+    at + Int(any later in at..gatherings.size { is_shared(gatherings, later) })
+  }
+}
+
+spec fn is_shared(gatherings: [Gathering], at: Int) -> Bool {
+  gatherings.get(at) is some(gathering)
+    and gathering.rites.first() is some(rite)
+    and rite.kind is :shared
+}
+
+spec fn is_fair(family: Family, gatherings: [Gathering]) -> Bool {
+  every one in family.households {
+    every other in family.households {
+      if one.hosts and other.hosts {
+        times_hosting(gatherings, one.name) <= times_hosting(gatherings, other.name) + 1
+      }
+    }
+  }
+}
+
+spec fn times_hosting(gatherings: [Gathering], household: Name) -> Int {
+  gatherings.count(gathering => gathering.host == household)
 }
 
 spec fn gives_notice(
@@ -144,6 +196,7 @@ spec fn are_gathered(combine_same_day: Bool, occasions: [List<Rite>]) -> Bool {
 // Returns the rites of each gathering, in order of date. The shared rite is always a gathering of
 // its own, and comes first on its day.
 fn gather(all: [Rite], combine_same_day: Bool) -> List<List<Rite>> {
+  proved require rites.have_different_kinds(all)
   claim every held in result {
     held.size > 0 and every rite in held { all.has(rite) and rite.day == held[0].day }
   }

@@ -1,7 +1,7 @@
 // Decides which rites a lunar year has, who is honored in each, and on what day.
 part proofs/rites
 
-import ./family { Ancestor, Family, Head }
+import ./family { Ancestor, Family, Head, have_different_names }
 import ./lunar { Day, MonthDay, Year }
 import ./rules {
   follows_customs, has_its_company, is_near_anniversary, is_owed_a_rite, moves_only_if_marked,
@@ -86,6 +86,12 @@ spec fn keeps_the_rules(family: Family, head: Head, year: Year, rite: Rite) -> B
     and has_its_company(family, head, year.number, rite)
 }
 
+pub spec fn have_different_kinds(rites: [Rite]) -> Bool {
+  every j in 0..rites.size {
+    every i in 0..j { rites[i].kind != rites[j].kind }
+  }
+}
+
 // Returns the year's rites, in the order in which the records first name an ancestor of each.
 pub fn of_year(family: Family, year: Year) -> List<Rite> {
   claim if succeeds {
@@ -98,6 +104,11 @@ pub fn of_year(family: Family, year: Year) -> List<Rite> {
   claim if succeeds {
     family.head_in(year.number) is some(head)
       and every rite in result { keeps_the_rules(family, head, year, rite) }
+  }
+
+  claim if succeeds { have_different_kinds(result) }
+  claim if succeeds {
+    family.households.any(household => household.hosts) and have_different_names(family.households)
   }
 
   family.check()
@@ -137,6 +148,8 @@ pub fn of_year(family: Family, year: Year) -> List<Rite> {
     }
 
     invariant every rite in rites { keeps_the_rules(family, head, year, rite) }
+
+    invariant rites.size == at and every k in 0..at { rites[k].kind == entries[k].key }
 
     rites.push(schedule(family, year, group.key, group.value))
   }

@@ -2,7 +2,7 @@
 // the code that it judges, since one slip would then be in both.
 import time
 import ./customs { Customs }
-import ./family { Ancestor, Family, Head }
+import ./family { Ancestor, Family, Head, Name }
 import ./lunar { Day, MonthDay, Year }
 import ./rites { Rite }
 import ./week
@@ -135,12 +135,22 @@ pub spec fn may_be_one_gathering(combine_same_day: Bool, rites: [Rite]) -> Bool 
     or (rites.size > 1 and combine_same_day and every rite in rites { rite.kind is not :shared })
 }
 
-// Gatherings go by date, with the shared rite first on its day. If the family combines rites, no
-// day has a second gathering at home. Each gathering is known here by its first rite.
+// Gatherings go by date, with the one shared rite first on its day. If the family combines rites,
+// no day has a second gathering at home. Each gathering is known here by its first rite.
 pub spec fn may_come_before(combine_same_day: Bool, earlier: Rite, later: Rite) -> Bool {
-  earlier.day < later.day
-    or (earlier.day == later.day
-      and (earlier.kind is :shared or (later.kind is not :shared and not combine_same_day)))
+  match (earlier.kind is :shared, later.kind is :shared) {
+    (true, true) => false
+    (true, false) => earlier.day <= later.day
+    (false, true) => earlier.day < later.day
+    (false, false) => earlier.day < later.day or (earlier.day == later.day and not combine_same_day)
+  }
+}
+
+// The name of the household that has this turn of the year, if any household hosts.
+pub spec fn host_with_turn(family: Family, year: Int, turn: Int) -> Name? {
+  hosts = family.households.filter(household => household.hosts)
+  if hosts.size == 0 { return none }
+  hosts[(year - family.first_turn_year + turn).floor_mod(hosts.size)].name
 }
 
 pub spec fn times_honored(rites: [Rite], ancestor: Ancestor) -> Int {

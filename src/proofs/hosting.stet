@@ -1,0 +1,58 @@
+// Why taking turns round a list is fair.
+part of hosting
+
+// Counts how many of the first `turns` turns go to this place, in a round of `size` from `start`.
+spec fn turns_at(place: Int, size: Int, start: Int, turns: Int) -> Int {
+  decreases turns
+
+  if turns <= 0 or size <= 0 { return 0 }
+  turns_at(place, size, start, turns - 1) + Int((start + turns - 1).floor_mod(size) == place)
+}
+
+proof fn next_place(number: Int, size: Int) {
+  require size > 0
+  claim (number + 1).floor_mod(size)
+    == if number.floor_mod(size) == size - 1 { 0 } else { number.floor_mod(size) + 1 }
+}
+
+// Going round, a place that's passed gains a turn, and all places gain a round at the list's end.
+proof fn turns_stay_level(one: Int, other: Int, size: Int, start: Int, turns: Int) {
+  require 0 <= one < size, 0 <= other < size, turns >= 0
+  decreases turns
+
+  spec first = start.floor_mod(size)
+  spec next = (start + turns).floor_mod(size)
+
+  claim turns_at(one, size, start, turns) - Int(one < next) + Int(one < first)
+    == turns_at(other, size, start, turns) - Int(other < next) + Int(other < first)
+
+  if turns > 0 {
+    turns_stay_level(one, other, size, start, turns - 1)
+    next_place(start + turns - 1, size)
+  }
+}
+
+// Giving the shared rite turn 0 changes the order of the turns, but not which are taken.
+proof fn hosted_so_far(
+  hosts: [Household],
+  start: Int,
+  shared_at: Size?,
+  chosen: [Name],
+  place: Int,
+  done: Int,
+) {
+  require have_different_names(hosts), 0 <= place < hosts.size, 0 <= done <= chosen.size
+  require are_chosen_by_turn(hosts, start, shared_at, chosen)
+  decreases done
+
+  claim chosen[..done].count(name => name == hosts[place].name)
+    == if shared_at is some(at) and done <= at {
+      turns_at(place, hosts.size, start, done + 1) - turns_at(place, hosts.size, start, 1)
+    } else {
+      turns_at(place, hosts.size, start, done)
+    }
+
+  if done > 0 {
+    hosted_so_far(hosts, start, shared_at, chosen, place, done - 1)
+  }
+}
