@@ -74,8 +74,36 @@ pub spec fn have_different_names(households: [Household]) -> Bool {
   }
 }
 
+// Nobody is listed twice, however the name was typed, and no year has two heads. Each combined rite
+// has at least two ancestors, and there's a household to host.
+pub spec fn is_sound(family: Family) -> Bool {
+  all_differ(family.ancestors.map(each => (unicode.name_key(each.name), each.generation)))
+    and all_differ(family.households.map(each => unicode.name_key(each.name)))
+    and all_differ(family.heads.map(head => head.from_year))
+    and family.households.any(household => household.hosts)
+    and every ancestor in family.ancestors {
+      if ancestor.combined_rite is some(name) { times_named(family.ancestors, name) >= 2 }
+    }
+}
+
+spec fn all_differ<T: Exact + Equal>(items: [T]) -> Bool {
+  every j in 0..items.size {
+    every i in 0..j { items[i] != items[j] }
+  }
+}
+
+spec fn times_named(ancestors: [Ancestor], rite: Name) -> Int {
+  ancestors.count(ancestor => ancestor.combined_rite == rite)
+}
+
+proof fn uses_are_counted(ancestors: [Ancestor], rite: Name) {
+  claim ancestors.filter_map(each => each.combined_rite).filter(name => name == rite).size
+    == times_named(ancestors, rite)
+}
+
 // Refuses records that contradict each other, or that look like a slip of the pen.
 pub fn Family.check(self) {
+  claim succeeds == is_sound(self)
   claim if succeeds {
     every ancestor in @ancestors { @ancestors.count_of(ancestor) == 1 }
   }
@@ -99,7 +127,16 @@ pub fn Family.check(self) {
   }
 
   // A misspelled rite would part a couple without a word.
-  for name, uses in @ancestors.filter_map(each => each.combined_rite).group_by(name => name) {
+  rites = @ancestors.filter_map(each => each.combined_rite).group_by(name => name)
+  prove every name, uses in rites { uses.size == times_named(@ancestors, name) } by {
+    uses_are_counted(@ancestors, name)
+  }
+
+  prove every ancestor in @ancestors {
+    if ancestor.combined_rite is some(name) { rites.has(name) }
+  }
+
+  for name, uses in rites {
     if uses.size == 1 { fail BadFamily.lone_combined_rite(name) }
   }
 
@@ -116,11 +153,7 @@ pub fn Family.check(self) {
 
 // Returns the position of the first key that equals an earlier one.
 fn find_repeat<K: Key + Copy + Owned>(keys: [K]) -> Size? {
-  claim if result is none {
-    every i in 0..keys.size {
-      every j in 0..i { keys[j] != keys[i] }
-    }
-  }
+  claim (result is none) == all_differ(keys)
 
   var seen = Set<K>()
   for at, key in keys {

@@ -46,13 +46,21 @@ pub spec fn is_deadline(holidays: Holidays, send_by: Int, gathering: Int, notice
     and gathering - 1 <= holidays.through.day_number()
 }
 
+// The list of holidays reaches far enough, both ways, to count this notice.
+pub spec fn can_count(holidays: Holidays, gathering: Int, notice: Int) -> Bool {
+  gathering - 1 <= holidays.through.day_number()
+    and working_days(holidays, holidays.from.day_number(), gathering) >= notice
+}
+
+proof fn starting_sooner_counts_more(holidays: Holidays, sooner: Int, later: Int, end: Int) {
+  require sooner <= later
+  claim working_days(holidays, sooner, end) >= working_days(holidays, later, end)
+}
+
 // Returns the working day that is `notice` working days before the gathering.
 pub fn Holidays.deadline(self, gathering: Day, notice: WorkingDays) -> Day {
   claim if succeeds { is_deadline(self, result, gathering, notice) }
-  claim if fails {
-    gathering - 1 > @through.day_number()
-      or working_days(self, @from.day_number(), gathering) < notice
-  }
+  claim succeeds == can_count(self, gathering, notice)
 
   if gathering - 1 <= @through.day_number() {
     var counted = 0
@@ -60,6 +68,7 @@ pub fn Holidays.deadline(self, gathering: Day, notice: WorkingDays) -> Day {
       invariant counted == working_days(self, day, gathering) and counted < notice
 
       counted += Int(@is_working_day(day))
+      proof starting_sooner_counts_more(self, @from.day_number(), day, gathering)
       if counted == notice { return day }
     }
   }
