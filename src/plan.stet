@@ -20,6 +20,13 @@ pub data Gathering { day: Day, rites: List<Rite>, host: Name, invitations: List<
 pub data Plan { year: Year, gatherings: List<Gathering> }
 
 pub fn for_year(months: Table, holidays: Holidays, family: Family, year_number: Int) -> Plan {
+  claim never panics
+  claim terminates
+
+  // A year gets a plan exactly when the table, the records and the holidays all cover it.
+  claim succeeds
+    == (months.year(year_number) returns wanted and can_be_planned(holidays, family, wanted))
+
   // A year that the table lacks is refused, and any other is taken from the table.
   claim if succeeds {
     months.months.any(month => month.year == year_number)
@@ -115,6 +122,9 @@ pub fn for_year(months: Table, holidays: Holidays, family: Family, year_number: 
       rules.host_with_turn(family, year_number, hosting.turn_of(k, shared_at)) == gatherings[k].host
     }
 
+    invariant every k in 0..at { can_invite(holidays, family, occasions[k][0].day) }
+
+    prove held[0].ancestors.has(held[0].ancestors[0])
     host = hosting.host_of(family, year.number, hosting.turn_of(at, shared_at))
     day = held[0].day
     gatherings.push(Gathering {
@@ -133,6 +143,21 @@ pub fn for_year(months: Table, holidays: Holidays, family: Family, year_number: 
   proof hosting_is_fair(family, year_number, shared_at, gatherings)
 
   Plan { year, gatherings }
+}
+
+spec fn can_be_planned(holidays: Holidays, family: Family, year: Year) -> Bool {
+  rules.has_records_for(family, year)
+    and family.head_in(year.number) is some(head)
+    and every ancestor in family.ancestors {
+      if is_owed_a_rite(family, year.number, ancestor) {
+        rules.day_of_rite(family, head, year, ancestor) is some(day)
+          and can_invite(holidays, family, day)
+      }
+    }
+}
+
+spec fn can_invite(holidays: Holidays, family: Family, day: Int) -> Bool {
+  every household in family.households { notice.can_count(holidays, day, household.notice_days) }
 }
 
 spec fn turn_by_rule(gatherings: [Gathering], at: Int) -> Int {
@@ -176,6 +201,7 @@ spec fn gives_notice(
 }
 
 fn invite(holidays: Holidays, family: Family, day: Day) -> List<Invitation> {
+  claim succeeds == can_invite(holidays, family, day)
   claim if succeeds { gives_notice(holidays, family, day, result) }
 
   family.households.map(household => Invitation {
@@ -205,6 +231,10 @@ fn gather(all: [Rite], combine_same_day: Bool) -> List<List<Rite>> {
     result.sum(held => times_honored(held, ancestor)) == rules.times_honored(all, ancestor)
   }
 
+  claim every rite in all {
+    any held in result { held[0].day == rite.day }
+  }
+
   claim are_gathered(combine_same_day, result)
 
   in_order = all.sorted_by(rite => (rite.day, rite.kind is not :shared))
@@ -221,6 +251,10 @@ fn gather(all: [Rite], combine_same_day: Bool) -> List<List<Rite>> {
     invariant every ancestor: Ancestor {
       occasions.sum(held => times_honored(held, ancestor))
         == times_honored(in_order[..at], ancestor)
+    }
+
+    invariant every k in 0..at {
+      any held in occasions { held[0].day == in_order[k].day }
     }
 
     invariant are_gathered(combine_same_day, occasions)

@@ -55,12 +55,14 @@ fn kind_for(family: Family, head: Head, ancestor: Ancestor) -> Kind {
 
 fn schedule(family: Family, year: Year, take kind: Kind, take ancestors: List<Ancestor>) -> Rite {
   require ancestors.size > 0
+  claim succeeds == (old kind is :shared or (old ancestors)[0].memorial is not none)
   claim if succeeds {
     result.kind == old kind
       and result.ancestors == old ancestors
       and year.has(result.day)
       and moves_only_if_marked(family, result)
       and follows_customs(family, year, result)
+      and rules.day_for(family, year, result.kind is :shared, result.ancestors) == result.day
       and is_near_anniversary(year, result.date, result.due)
   }
 
@@ -84,6 +86,12 @@ spec fn keeps_the_rules(family: Family, head: Head, year: Year, rite: Rite) -> B
     and is_near_anniversary(year, rite.date, rite.due)
     and sorts_generations(family, head, rite)
     and has_its_company(family, head, year.number, rite)
+    and rite.ancestors.size > 0
+    and every ancestor in rite.ancestors {
+      family.ancestors.has(ancestor)
+        and is_owed_a_rite(family, year.number, ancestor)
+        and rules.day_of_rite(family, head, year, ancestor) == rite.day
+    }
 }
 
 pub spec fn have_different_kinds(rites: [Rite]) -> Bool {
@@ -94,6 +102,15 @@ pub spec fn have_different_kinds(rites: [Rite]) -> Bool {
 
 // Returns the year's rites, in the order in which the records first name an ancestor of each.
 pub fn of_year(family: Family, year: Year) -> List<Rite> {
+  claim succeeds == rules.has_records_for(family, year)
+  claim if succeeds {
+    every ancestor in family.ancestors {
+      if is_owed_a_rite(family, year.number, ancestor) {
+        any rite in result { rite.ancestors.has(ancestor) }
+      }
+    }
+  }
+
   claim if succeeds {
     every ancestor: Ancestor {
       times_honored(result, ancestor)
@@ -140,6 +157,10 @@ pub fn of_year(family: Family, year: Year) -> List<Rite> {
     )
   }
 
+  prove every ancestor in honored {
+    any group in entries { group.value.has(ancestor) }
+  }
+
   var rites = List<Rite>()
   for at, group in groups.entry_list() {
     invariant every wanted: Ancestor {
@@ -149,14 +170,26 @@ pub fn of_year(family: Family, year: Year) -> List<Rite> {
 
     invariant every rite in rites { keeps_the_rules(family, head, year, rite) }
 
-    invariant rites.size == at and every k in 0..at { rites[k].kind == entries[k].key }
+    invariant rites.size == at and every k in 0..at {
+      rites[k].kind == entries[k].key and rites[k].ancestors == entries[k].value
+    }
 
+    prove honored.has(group.value[0])
+    prove rules.day_of_rite(family, head, year, group.value[0])
+      == rules.day_for(family, year, group.key is :shared, group.value)
     rites.push(schedule(family, year, group.key, group.value))
   }
 
   prove every wanted: Ancestor {
     honored.sum(ancestor => Int(ancestor == wanted)) == honored.count_of(wanted)
   }
+
+  // This step and the next spare the prover a long search.
+  prove every ancestor in honored {
+    any rite in rites { rite.ancestors.has(ancestor) }
+  }
+
+  prove every ancestor in honored { rules.day_of_rite(family, head, year, ancestor) is not none }
 
   rites
 }

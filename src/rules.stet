@@ -2,7 +2,7 @@
 // the code that it judges, since one slip would then be in both.
 import time
 import ./customs { Customs }
-import ./family { Ancestor, Family, Head, Name }
+import ./family { Ancestor, Family, Head, Name, is_sound }
 import ./lunar { Day, MonthDay, Year }
 import ./rites { Rite }
 import ./week
@@ -127,6 +127,39 @@ pub spec fn has_its_company(family: Family, head: Head, year: Int, rite: Rite) -
         and ancestor.generation == generation
     }
   }
+}
+
+// The day on which this ancestor is honored. It's none if the rite needs a date that's missing.
+pub spec fn day_of_rite(family: Family, head: Head, year: Year, ancestor: Ancestor) -> Int? {
+  day_for(
+    family,
+    year,
+    is_too_old_for_home(family, head, ancestor),
+    company_of(family, head, year.number, ancestor),
+  )
+}
+
+pub spec fn day_for(family: Family, year: Year, is_shared: Bool, company: [Ancestor]) -> Int? {
+  date = if is_shared { family.shared_rite.date } else { try (try company.first()).memorial }
+  is_movable = if is_shared {
+    family.shared_rite.movable
+  } else {
+    company.all(each => each.movable)
+  }
+
+  due = customary_day(family.customs, year, date, family.customs.on_eve and not is_shared)
+  if is_movable { customary_weekend(family.customs, year, due) } else { due }
+}
+
+// The records are sound, the year has a head, and each of its rites has a date to go by.
+pub spec fn has_records_for(family: Family, year: Year) -> Bool {
+  is_sound(family)
+    and family.head_in(year.number) is some(head)
+    and every ancestor in family.ancestors {
+      if is_owed_a_rite(family, year.number, ancestor) {
+        day_of_rite(family, head, year, ancestor) is not none
+      }
+    }
 }
 
 // A gathering has one rite, unless the family combines those at home. The shared rite is alone.
