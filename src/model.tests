@@ -8,7 +8,8 @@ import ./notice { Holidays }
 import ./plan
 import ./samples { YearShape, months_of }
 
-const year = 2000
+// Every table has this year, and may have the one before and the one after.
+const middle_year = 2000
 
 type Few = Int where 0 <= it <= 6
 
@@ -25,9 +26,17 @@ fn EdgeDate.month_day(self) -> MonthDay {
 
 data Person { generation: Few, memorial: EdgeDate, died: Few?, movable: Bool, combined: Bool? }
 
+data EdgeYear { is_long: [Bool; 13], leap_month: Few? }
+
+fn EdgeYear.shape(self) -> YearShape {
+  leap_month = @leap_month.map(at => EdgeDate { month: at, day: 0, leap: true }.month_day().month)
+  YearShape { is_long: @is_long, leap_month }
+}
+
 data World {
-  is_long: [Bool; 13],
-  leap_month: Few?,
+  year_before: EdgeYear?,
+  middle: EdgeYear,
+  year_after: EdgeYear?,
   first_weekday: Few,
   customs: Customs,
   generations_at_home: Few,
@@ -40,15 +49,23 @@ data World {
 }
 
 fn World.months(self) -> List<lunar.Month> {
-  leap_month = @leap_month.map(at => EdgeDate { month: at, day: 0, leap: true }.month_day().month)
-  months_of(year, 11_000 + @first_weekday, YearShape { is_long: @is_long, leap_month })
+  var months = List<lunar.Month>(), next_day = 10_600 + @first_weekday
+  for at, drawn in [@year_before, some(@middle), @year_after] {
+    shape = (drawn else @middle).shape()
+    year = months_of(middle_year - 1 + at, next_day, shape)
+    next_day += year.sum(month => Int(month.days))
+    if drawn is not none { months.extend(year) }
+  }
+
+  months
 }
 
 fn World.public_holidays(self) -> Holidays {
+  days = @holidays.flat_map(n => [10_590, 10_950, 11_320].map(start => start + Int(n) * 3 / 2))
   Holidays {
     from: Date.from_day_number(10_000),
     through: Date.from_day_number(12_000),
-    days: Map.of(@holidays, n => (Date.from_day_number(10_990 + Int(n) * 3 / 2), "holiday")),
+    days: Map.of(days, day => (Date.from_day_number(day), "holiday")),
   }
 }
 
@@ -60,7 +77,7 @@ fn World.records(self) -> Family {
       name: "ancestor {at}",
       generation: person.generation + 1,
       memorial: person.memorial.month_day(),
-      died_in: person.died.map(n => year + 1 - n),
+      died_in: person.died.map(n => middle_year + 1 - n),
       movable: person.movable,
       combined_rite: if has_partner { person.combined.map(label => "rite {label}") } else { none },
     })
@@ -77,24 +94,29 @@ fn World.records(self) -> Family {
     customs: Customs { ..@customs, generations_at_home: @generations_at_home },
     shared_rite: SharedRite { date: @shared_date.month_day(), movable: @shared_moves },
     heads: [
-      Head { from_year: year + 1, generation: 7 },
-      Head { from_year: year, generation: 6 },
+      Head { from_year: middle_year + 1, generation: 7 },
+      Head { from_year: middle_year, generation: 6 },
       Head { from_year: 0, generation: 5 },
     ],
     ancestors,
     households,
-    first_turn_year: year - @first_turn,
+    first_turn_year: middle_year - @first_turn,
   }
 }
 
 // The model
-data Leaf { solar: Date, lunar: MonthDay }
+data Leaf { solar: Date, year: Int, lunar: MonthDay }
 
 fn almanac(months: [lunar.Month]) -> List<Leaf> {
   var leaves = List<Leaf>(), solar = Date.from_day_number(months[0].first_day)
   for month in months {
     for day in 1..=month.days {
-      leaves.push(Leaf { solar, lunar: MonthDay { month: month.number, day, leap: month.leap } })
+      leaves.push(Leaf {
+        solar,
+        year: month.year,
+        lunar: MonthDay { month: month.number, day, leap: month.leap },
+      })
+
       solar = solar.plus_days(1) else panic("the year is near 2000")
     }
   }
@@ -132,13 +154,15 @@ data Meeting { date: Date, names: List<Text>, host: Text = "", deadlines: List<D
 
 fn expected_meetings(leaves: [Leaf], holidays: Holidays, family: Family) -> List<Meeting> {
   customs = family.customs
+  year = leaves[0].year
+  head = [5, 6, 7][year - middle_year + 1]
   honored = family.ancestors.filter(each => {
     died_in = each.died_in else return true
     first_eve_is_early = customs.on_eve and each.memorial == MonthDay { month: 1, day: 1 }
     year >= if first_eve_is_early { died_in } else { died_in + 1 }
   })
 
-  elders = honored.filter(each => each.generation + customs.generations_at_home < 6)
+  elders = honored.filter(each => each.generation + customs.generations_at_home < head)
   at_home = honored.filter(each => not elders.has(each))
 
   var meetings = List<Meeting>()
@@ -167,6 +191,7 @@ fn expected_meetings(leaves: [Leaf], holidays: Holidays, family: Family) -> List
 
   var queue = family.households.filter(each => each.hosts).map(each => each.name)
   for _ in family.first_turn_year..year { queue.rotate_left(1) }
+  for _ in year..family.first_turn_year { queue.rotate_right(1) }
   for edit meeting in meetings {
     meeting.host = queue[0]
     queue.rotate_left(1)
@@ -179,7 +204,7 @@ fn expected_meetings(leaves: [Leaf], holidays: Holidays, family: Family) -> List
   meetings.sorted_by(meeting => meeting.date)
 }
 
-fn World.planned(self) -> List<Meeting> {
+fn World.planned(self, year: Int) -> List<Meeting> {
   planned = plan.for_year(Table.new(@months()), @public_holidays(), @records(), year)
   planned.gatherings.map(gathering => Meeting {
     date: Date.from_day_number(gathering.day),
@@ -190,13 +215,36 @@ fn World.planned(self) -> List<Meeting> {
 }
 
 test "a plan matches the model" (world: World) {
-  expect world.planned()
-    == expected_meetings(almanac(world.months()), world.public_holidays(), world.records())
+  all_leaves = almanac(world.months())
+  for year in middle_year - 2..=middle_year + 2 {
+    leaves = all_leaves.filter(leaf => leaf.year == year)
+    if leaves.is_empty() {
+      expect world.planned(year) fails lunar.OutsideTable.year(..)
+    } else {
+      expect world.planned(year)
+        == expected_meetings(leaves, world.public_holidays(), world.records())
+    }
+  }
 }
 
 test "in a year, no host has two more gatherings than another" (world: World) {
-  meetings = world.planned()
+  meetings = world.planned(middle_year)
   hosts = world.records().households.filter(household => household.hosts)
   loads = hosts.map(host => meetings.count(meeting => meeting.host == host.name))
   expect loads.all(load => loads.all(other => load <= other + 1))
+}
+
+test "every day of a table converts as the almanac has it" (world: World) {
+  months = Table.new(world.months())
+  leaves = almanac(world.months())
+  for leaf in leaves {
+    expect months.date_of(leaf.solar) == lunar.Date { year: leaf.year, month_day: leaf.lunar }
+  }
+
+  for outside in [
+    leaves[0].solar.day_number() - 1,
+    leaves[leaves.size - 1].solar.day_number() + 1,
+  ] {
+    expect months.date_of(Date.from_day_number(outside)) fails :date(..)
+  }
 }
