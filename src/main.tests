@@ -1,5 +1,7 @@
 // These tests run the real main on a simulated machine.
+import json
 import server/scenarios { CommandResult, run_command, write_file }
+import ./model { World, middle_year }
 import ./samples
 
 // Runs a test's commands on a machine that has the example's files in the folder kim.
@@ -51,6 +53,36 @@ test "plan prints the year" with scenarios {
     leap_year = run_command("plan kim 2028").stdout
     expect leap_year.contains("Thu 2028-01-27 to Mon 2029-02-12, with leap month 5\n")
     expect leap_year.contains("Sat 2028-07-01 (lunar leap 5/9), hosted by Seoul\n")
+  })
+}
+
+fn months_csv(months: [lunar.Month]) -> Text {
+  rows = months.map(month => {
+    first_day = time.Date.from_day_number(month.first_day)
+    "{month.year},{month.number},{month.leap},{first_day},{month.days}\n"
+  })
+
+  "year,month,leap,first_day,days\n" + rows.join("")
+}
+
+test "plan prints what the model does, from the three files" (world: World) with scenarios {
+  scenarios.run(main, autostart: false, () => {
+    write_file("lee/months.csv", months_csv(world.months()))
+    write_file("lee/family.json", json.encode(world.records()))
+    write_file("lee/holidays.json", json.encode(world.public_holidays()))
+    for year in middle_year - 1..=middle_year + 1 {
+      ran = run_command("plan lee {year}")
+      if world.expected_text(year) is some(stdout) {
+        expect ran == CommandResult { stdout }
+      } else {
+        first = if world.year_before is none { middle_year } else { middle_year - 1 }
+        last = if world.year_after is none { middle_year } else { middle_year + 1 }
+        expect ran == failure(
+          1,
+          "lunar year {year} is outside the table of months, which covers {first} to {last}",
+        )
+      }
+    }
   })
 }
 

@@ -1,5 +1,5 @@
 // Compares whole plans with a slow model, which walks through the year a day at a time and shares
-// no logic with the library.
+// no logic with the library. main.tests compares the printed plan with it too.
 import time { Date }
 import ./customs { Customs }
 import ./family { Ancestor, Family, Head, Household, SharedRite }
@@ -9,12 +9,12 @@ import ./plan
 import ./samples { YearShape, months_of }
 
 // Every table has this year, and may have the one before and the one after.
-const middle_year = 2000
+pub const middle_year = 2000
 
-type Few = Int where 0 <= it <= 6
+pub type Few = Int where 0 <= it <= 6
 
 // Dates are drawn from the edges of months and of the year, so that they collide and spill over.
-data EdgeDate { month: Few, day: Few, leap: Bool }
+pub data EdgeDate { month: Few, day: Few, leap: Bool }
 
 fn EdgeDate.month_day(self) -> MonthDay {
   MonthDay {
@@ -24,16 +24,16 @@ fn EdgeDate.month_day(self) -> MonthDay {
   }
 }
 
-data Person { generation: Few, memorial: EdgeDate, died: Few?, movable: Bool, combined: Bool? }
+pub data Person { generation: Few, memorial: EdgeDate, died: Few?, movable: Bool, combined: Bool? }
 
-data EdgeYear { is_long: [Bool; 13], leap_month: Few? }
+pub data EdgeYear { is_long: [Bool; 13], leap_month: Few? }
 
 fn EdgeYear.shape(self) -> YearShape {
   leap_month = @leap_month.map(at => EdgeDate { month: at, day: 0, leap: true }.month_day().month)
   YearShape { is_long: @is_long, leap_month }
 }
 
-data World {
+pub data World {
   year_before: EdgeYear?,
   middle: EdgeYear,
   year_after: EdgeYear?,
@@ -48,7 +48,7 @@ data World {
   holidays: List<u8>,
 }
 
-fn World.months(self) -> List<lunar.Month> {
+pub fn World.months(self) -> List<lunar.Month> {
   var months = List<lunar.Month>(), next_day = 10_600 + @first_weekday
   for at, drawn in [@year_before, some(@middle), @year_after] {
     shape = (drawn else @middle).shape()
@@ -60,7 +60,7 @@ fn World.months(self) -> List<lunar.Month> {
   months
 }
 
-fn World.public_holidays(self) -> Holidays {
+pub fn World.public_holidays(self) -> Holidays {
   days = @holidays.flat_map(n => [10_590, 10_950, 11_320].map(start => start + Int(n) * 3 / 2))
   Holidays {
     from: Date.from_day_number(10_000),
@@ -69,7 +69,7 @@ fn World.public_holidays(self) -> Holidays {
   }
 }
 
-fn World.records(self) -> Family {
+pub fn World.records(self) -> Family {
   var ancestors = List<Ancestor>()
   for at, person in @people {
     has_partner = @people.count(other => other.combined == person.combined) > 1
@@ -124,7 +124,7 @@ fn almanac(months: [lunar.Month]) -> List<Leaf> {
   leaves
 }
 
-fn held_on(leaves: [Leaf], customs: Customs, date: MonthDay, on_eve: Bool, movable: Bool) -> Date {
+fn due_on(leaves: [Leaf], customs: Customs, date: MonthDay, on_eve: Bool) -> Date {
   is_repeated = leaves.any(leaf => leaf.lunar.leap and leaf.lunar.month == date.month)
   wanted = MonthDay {
     ..date,
@@ -138,9 +138,12 @@ fn held_on(leaves: [Leaf], customs: Customs, date: MonthDay, on_eve: Bool, movab
   if leaves[at].lunar != wanted and customs.missing_thirtieth == :next_day { at += 1 }
 
   due = if on_eve { (at - 1).floor_mod(leaves.size) } else { min(at, leaves.size - 1) }
-  if not movable { return leaves[due].solar }
+  leaves[due].solar
+}
 
-  due_date = leaves[due].solar
+fn held_on(leaves: [Leaf], customs: Customs, due_date: Date, movable: Bool) -> Date {
+  if not movable { return due_date }
+
   weekends = leaves.map(leaf => leaf.solar).filter(solar => solar.weekday() >= 6)
   weekends.min_by(solar => {
     offset = time.days_between(due_date, solar)
@@ -150,7 +153,8 @@ fn held_on(leaves: [Leaf], customs: Customs, date: MonthDay, on_eve: Bool, movab
   }) else panic("a year has weekends")
 }
 
-data Meeting { date: Date, names: List<Text>, host: Text = "", deadlines: List<Date> = [] }
+data Service { title: Text, memorial: MonthDay, due: Date, honored: List<Ancestor> }
+data Meeting { date: Date, services: List<Service>, host: Text = "", deadlines: List<Date> = [] }
 
 fn expected_meetings(leaves: [Leaf], holidays: Holidays, family: Family) -> List<Meeting> {
   customs = family.customs
@@ -174,19 +178,29 @@ fn expected_meetings(leaves: [Leaf], holidays: Holidays, family: Family) -> List
     if together[0] != ancestor { continue }
 
     memorial = ancestor.memorial else panic("everyone here has one")
-    date = held_on(leaves, customs, memorial, customs.on_eve, together.all(each => each.movable))
-    names = together.map(each => each.name)
+    due = due_on(leaves, customs, memorial, customs.on_eve)
+    date = held_on(leaves, customs, due, together.all(each => each.movable))
+    title = ancestor.combined_rite.map(name => "Combined rite \"{name}\"") else "Rite"
+    service = Service { title, memorial, due, honored: together }
     if customs.combine_same_day and meetings.find_where(other => other.date == date) is some(at) {
-      meetings[at].names.extend(names)
+      meetings[at].services.push(service)
     } else {
-      meetings.push(Meeting { date, names })
+      meetings.push(Meeting { date, services: [service] })
     }
   }
 
   meetings.sort_by(meeting => meeting.date)
   if not elders.is_empty() {
-    date = held_on(leaves, customs, family.shared_rite.date, false, family.shared_rite.movable)
-    meetings.insert(0, Meeting { date, names: elders.map(each => each.name) })
+    due = due_on(leaves, customs, family.shared_rite.date, false)
+    date = held_on(leaves, customs, due, family.shared_rite.movable)
+    service = Service {
+      title: "Shared rite",
+      memorial: family.shared_rite.date,
+      due,
+      honored: elders,
+    }
+
+    meetings.insert(0, Meeting { date, services: [service] })
   }
 
   var queue = family.households.filter(each => each.hosts).map(each => each.name)
@@ -204,11 +218,70 @@ fn expected_meetings(leaves: [Leaf], holidays: Holidays, family: Family) -> List
   meetings.sorted_by(meeting => meeting.date)
 }
 
+fn solar_text(date: Date) -> Text {
+  "{["Mon", "Tue", "Wed", "Thu", "Fri", "Sat", "Sun"][date.weekday() - 1]} {date}"
+}
+
+fn lunar_text(date: MonthDay) -> Text {
+  if date.leap { "leap {date.month}/{date.day}" } else { "{date.month}/{date.day}" }
+}
+
+fn meeting_lines(leaves: [Leaf], family: Family, meeting: Meeting) -> List<Text> {
+  leaf = leaves.first_where(each => each.solar == meeting.date) else panic("it's held in the year")
+  var lines: List<Text> = [
+    "",
+    "{solar_text(leaf.solar)} (lunar {lunar_text(leaf.lunar)}), hosted by {meeting.host}",
+  ]
+  for service in meeting.services {
+    moved = if service.due == meeting.date { "" } else { ", moved from {solar_text(service.due)}" }
+    lines.push("  {service.title} for {lunar_text(service.memorial)}{moved}")
+    for each in service.honored { lines.push("    {each.name} (generation {each.generation})") }
+  }
+
+  earliest = meeting.deadlines.min() else panic("there's a household")
+  for date in earliest.through(meeting.date) {
+    var names = List<Text>()
+    for at, household in family.households {
+      if meeting.deadlines[at] == date { names.push(household.name) }
+    }
+
+    if not names.is_empty() {
+      lines.push("  Invite by {solar_text(date)}: {names.join(", ")}")
+    }
+  }
+
+  lines
+}
+
+// Returns what the secretary should see for this year, or none if the table lacks it.
+pub fn World.expected_text(self, year: Int) -> Text? {
+  leaves = almanac(@months()).filter(leaf => leaf.year == year)
+  span = "{solar_text((try leaves.first()).solar)} to {solar_text((try leaves.last()).solar)}"
+  leap =
+    leaves.first_where(leaf => leaf.lunar.leap).map(leaf => ", with leap month {leaf.lunar.month}")
+
+  family = @records()
+  meetings = expected_meetings(leaves, @public_holidays(), family)
+  var lines: List<Text> = ["{family.name}, lunar year {year}", span + (leap else "")]
+  if meetings.is_empty() { lines.extend(["", "No gatherings."]) }
+  for meeting in meetings { lines.extend(meeting_lines(leaves, family, meeting)) }
+  lines.join("\n") + "\n"
+}
+
 fn World.planned(self, year: Int) -> List<Meeting> {
   planned = plan.for_year(Table.new(@months()), @public_holidays(), @records(), year)
   planned.gatherings.map(gathering => Meeting {
     date: Date.from_day_number(gathering.day),
-    names: gathering.rites.flat_map(rite => rite.ancestors.map(each => each.name)),
+    services: gathering.rites.map(rite => Service {
+      title: match rite.kind {
+        :shared => "Shared rite"
+        :combined(name) => "Combined rite \"{name}\""
+        :own(_, _) => "Rite"
+      },
+      memorial: rite.date,
+      due: Date.from_day_number(rite.due),
+      honored: rite.ancestors,
+    }),
     host: gathering.host,
     deadlines: gathering.invitations.map(each => Date.from_day_number(each.send_by)),
   })
