@@ -11,6 +11,9 @@ SPEC.md is silent on these. Each has been decided for now, and the owner may wan
 3. **Are the days of notice working days?** Yes. Saturdays, Sundays and public holidays don't count.
 4. **Is an ancestor honored in the year of death?** No, since the first anniversary is in the next
    year. The exception is the death on 1/1 above, whose first eve ends the year of death.
+   That ancestor counts from the year of death even in a combined or shared rite, which may be held
+   before that eve. A death on *leap* 1/1 is no exception, so the eve of its first anniversary
+   passes with no rite. Should the exception follow the day on which the rite is really held?
 
 ## Rules that must always hold
 1. Every ancestor is honored exactly once in each lunar year, even one with a repeated month.
@@ -23,10 +26,12 @@ SPEC.md is silent on these. Each has been decided for now, and the owner may wan
 
 ## Other rules
 - A table's last year is taken to be whole, so one that ends with month 12 has no leap month 12.
+- A year has at most one leap month, and a table that gives it two is refused.
 - The eve is taken after the customs for leap months and thirtieths, and before a move to a weekend.
 - From a Wednesday, the `nearest` weekend is the one before. A rite that's due on a weekend stays.
 - The shared rite is never on the eve, and never combined with a rite at home. It follows the customs
   for leap months and thirtieths, and isn't held in a year when nobody is in it.
+- Gatherings are listed by date, and the shared rite comes first on its day.
 - A combined rite is held for the memorial date of its first listed ancestor who is honored at home
   that year. If that ancestor has no date, the year is refused, as it is for anyone with an own rite.
 - A combined rite that only one ancestor names is refused, as a likely misspelling.

@@ -44,6 +44,14 @@ test "a missing or faulty table is reported" with scenarios {
   })
 }
 
+test "a faulty command line exits with 2, and prints no plan" with scenarios {
+  arguments = each("", "plan kim", "plan kim soon", "lunar kim 2027-02-30")
+  with_example(() => {
+    ran = run_command(arguments)
+    expect (ran.exit_code, ran.stdout) == (2, "")
+  })
+}
+
 const plan_for_2027: [u8] = embed "../example/2027.txt"
 
 test "plan prints the year" with scenarios {
@@ -104,6 +112,22 @@ test "plan reports a slip in the family's records" with scenarios {
     write_file("kim/family.json", records.replace("Daegu", "Seoul"))
     expect run_command("plan kim 2027")
       == failure(2, "family.json: the household Seoul is listed twice")
+
+    write_file(
+      "kim/family.json",
+      records.replace(`"generation": 23`, `"generation": 22`).replace("Byeong-hak", "Sang-ro"),
+    )
+    expect run_command("plan kim 2027")
+      == failure(2, "family.json: Kim Sang-ro is listed twice in generation 22")
+
+    write_file("kim/family.json", records.replace("1999", "2028"))
+    expect run_command("plan kim 2027") == failure(2, "family.json: two heads begin in 2028")
+
+    write_file(
+      "kim/family.json",
+      records.replace(`"notice_days": 5`, `"notice_days": 5, "hosts": false`),
+    )
+    expect run_command("plan kim 2027") == failure(2, "family.json: no household can host")
 
     write_file("kim/family.json", records.replace(`"day": 30`, `"day": 31`))
     expect run_command("plan kim 2027")

@@ -83,7 +83,8 @@ pub fn World.records(self) -> Family {
     })
   }
 
-  var households: List<Household> = [Household { name: "first", notice_days: 3 }]
+  // Their names are out of alphabetical order, so that sorting them would be noticed.
+  var households: List<Household> = [Household { name: "main house", notice_days: 3 }]
   for at, other in @other_households {
     (notice, hosts) = other else continue
     households.push(Household { name: "household {at}", notice_days: 1 + notice * notice, hosts })

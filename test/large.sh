@@ -54,3 +54,9 @@ code=0
 test "$code" = 1
 test ! -s refused
 grep -q 'outside the table' message
+
+# A plan that couldn't be written mustn't pass for a whole one.
+code=0
+"$PROGRAM" plan large 9975 > /dev/full 2> message || code=$?
+test "$code" = 3
+grep -q 'the output is incomplete' message
