@@ -130,7 +130,6 @@ pub fn Table.new(take months: List<Month>) -> Table {
   var leap_years = Set<Int>()
   for i in 1..months.size {
     invariant every k in 1..i { follows(months[k - 1], months[k]) }
-    invariant has_one_leap_month_at_most(months[..i])
     invariant every k in 0..i {
       if months[k].leap { leap_years.has(months[k].year) }
     }

@@ -113,13 +113,10 @@ pub fn for_year(months: Table, holidays: Holidays, family: Family, year_number: 
       gatherings[k].rites == occasions[k] and gatherings[k].day == occasions[k][0].day
     }
 
+    // Making a gathering of each occasion neither drops an ancestor nor repeats one.
     invariant every ancestor: Ancestor {
       gatherings.sum(gathering => times_honored(gathering.rites, ancestor))
         == occasions[..at].sum(done => times_honored(done, ancestor))
-    }
-
-    invariant every k in 0..at {
-      rules.host_with_turn(family, year_number, hosting.turn_of(k, shared_at)) == gatherings[k].host
     }
 
     invariant every k in 0..at { can_invite(holidays, family, occasions[k][0].day) }
@@ -228,7 +225,7 @@ fn gather(all: [Rite], combine_same_day: Bool) -> List<List<Rite>> {
   }
 
   claim every ancestor: Ancestor {
-    result.sum(held => times_honored(held, ancestor)) == rules.times_honored(all, ancestor)
+    result.sum(held => times_honored(held, ancestor)) == times_honored(all, ancestor)
   }
 
   claim every rite in all {

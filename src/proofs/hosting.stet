@@ -9,12 +9,6 @@ spec fn turns_at(place: Int, size: Int, start: Int, turns: Int) -> Int {
   turns_at(place, size, start, turns - 1) + Int((start + turns - 1).floor_mod(size) == place)
 }
 
-proof fn next_place(number: Int, size: Int) {
-  require size > 0
-  claim (number + 1).floor_mod(size)
-    == if number.floor_mod(size) == size - 1 { 0 } else { number.floor_mod(size) + 1 }
-}
-
 // Going round, a place that's passed gains a turn, and all places gain a round at the list's end.
 proof fn turns_stay_level(one: Int, other: Int, size: Int, start: Int, turns: Int) {
   require 0 <= one < size, 0 <= other < size, turns >= 0
@@ -26,10 +20,7 @@ proof fn turns_stay_level(one: Int, other: Int, size: Int, start: Int, turns: In
   claim turns_at(one, size, start, turns) - Int(one < next) + Int(one < first)
     == turns_at(other, size, start, turns) - Int(other < next) + Int(other < first)
 
-  if turns > 0 {
-    turns_stay_level(one, other, size, start, turns - 1)
-    next_place(start + turns - 1, size)
-  }
+  if turns > 0 { turns_stay_level(one, other, size, start, turns - 1) }
 }
 
 // Giving the shared rite turn 0 changes the order of the turns, but not which are taken.

@@ -25,9 +25,6 @@ proof fn one_year_so_far(months: [Month], year: Int) {
   if months.size > 1 {
     before = months[..months.size - 1]
     one_year_so_far(before, year)
-    prove follows(before[before.size - 1], last)
-    prove kept
-      == before.filter(month => month.year == year) + if last.year == year { [last] } else { [] }
   }
 }
 
@@ -69,6 +66,5 @@ proof fn year_has_every_month_and_day(months: [Month]) {
   if months.size > 1 {
     before = months[..months.size - 1]
     year_has_every_month_and_day(before)
-    prove follows(before[before.size - 1], last)
   }
 }

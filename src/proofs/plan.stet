@@ -1,20 +1,6 @@
 // Carries what's proved of turns over to a plan's gatherings.
 part of plan
 
-proof fn hosts_have_different_names(households: [Household]) {
-  require have_different_names(households)
-  decreases households.size
-  claim have_different_names(households.filter(household => household.hosts))
-
-  if households.last() is some(last) {
-    before = households[..households.size - 1]
-    hosts_have_different_names(before)
-    prove every host in before.filter(household => household.hosts) { host.name != last.name }
-    prove households.filter(household => household.hosts)
-      == before.filter(household => household.hosts) + if last.hosts { [last] } else { [] }
-  }
-}
-
 proof fn hosting_is_fair(family: Family, year: Int, shared_at: Size?, gatherings: [Gathering]) {
   require have_different_names(family.households),
     family.households.any(household => household.hosts)
@@ -27,13 +13,8 @@ proof fn hosting_is_fair(family: Family, year: Int, shared_at: Size?, gatherings
 
   hosts = family.households.filter(household => household.hosts)
   chosen = gatherings.map(gathering => gathering.host)
-  hosts_have_different_names(family.households)
   hosting.turns_are_fair(hosts, year - family.first_turn_year, shared_at, chosen)
   prove every host in hosts {
     times_hosting(gatherings, host.name) == chosen.count(name => name == host.name)
-  }
-
-  prove every household in family.households {
-    if household.hosts { hosts.has(household) }
   }
 }
