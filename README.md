@@ -68,23 +68,46 @@ pub fn print_hosts(months_csv: Str, holidays_json: Str, family_json: Str) {
 ```
 
 ## What's proved, and what's tested
-These are **proved** of every plan that `plan.for_year` returns:
-- Each ancestor is honored exactly once, in any year after the year of death, and never in one
-  before it. An ancestor with no `died_in` is honored once in every year.
-- The year is one that the table has, and every rite is held between its first and last days.
-- A rite is held on the day that it's due, unless it's marked movable. Then it's on a weekend, at
-  most five days away. Working out the due day from the customs is only tested.
-- An ancestor is in the shared rite exactly when too many generations above that year's head.
-- Every host is a household that takes turns. That the turns are fair is only tested.
+It's **proved** that `plan.for_year` never crashes or loops forever, short of running out of memory.
+It returns a plan exactly when all of these hold, and otherwise refuses the year:
+- The table has the year, and the family has a head for it.
+- No ancestor or household is listed twice, no two heads begin in one year, each combined rite has
+  at least two ancestors, and some household hosts.
+- Each rite at home has a memorial date to go by.
+- The list of holidays covers every household's notice for every rite.
+
+These are **proved** of every plan. [src/rules.stet](src/rules.stet) has most of the exact wording.
+- Each of the family's ancestors is honored exactly once, from the year after death on, and nobody
+  else is. With rites on the eve, a death on 1/1 starts a year sooner. An ancestor with no `died_in`
+  is honored in every year.
+- An ancestor is in the shared rite exactly when too many generations above that year's head. Of the
+  rest, those who name one combined rite are honored together, and each other has a rite alone.
+- A rite is due on the day that the customs give its first ancestor's memorial date, or the shared
+  rite's date, which is never taken on the eve. Whatever the customs, that's never late or more than
+  two days early, apart from the eve of 1/1. A death in a regular month never goes by its repeat.
+- A rite is held on the day that it's due, unless it's marked movable. Then it's on the weekend day
+  that the customs choose, at most five days away. Either way it's inside the lunar year.
+- Gatherings are in order of date. Rites at home on one day share a gathering exactly when the family
+  combines them, and the shared rite never does.
+- Each gathering's host is the household whose turn it is, and in a year no host has two more
+  gatherings than another.
 - Every household has a deadline for every gathering. It's the last day that leaves the full notice,
   and the list of holidays covers every day that was counted.
 
-It's also proved that a solar date is converted exactly when the table has it, and as the table says.
+It's also **proved** that a list of months is accepted as a table exactly when it's whole years, with
+no gap, overlap, misnumbered month or second leap month in a year, and ends by 9999-12-31. A solar
+date is converted exactly when the table has it, and as the table says.
 
-The rest is **tested**: due days, the choice of weekend, combining, turns, the year of death, and that
-sound records get a plan at all, by examples and against a model that walks through generated years a
-day at a time. Reading the files and printing a plan are tested by examples and with damaged files. A
-script plans for 100,000 ancestors and 1,000 households, which takes about half a second.
+**The proofs stop** at the library's values. They rely on Stet's own libraries for solar dates and
+weekdays, and for whether two spellings are one name. These are only **tested**:
+- Reading the three files and printing a plan. The command's output is compared with a model that
+  walks a day at a time through generated tables of up to three years. It's also run on examples and
+  on damaged files.
+- Which reason a refusal gives, its wording, and the exit codes, by examples.
+- The order of the rites within a gathering, and of gatherings at home on one day, against the model.
+- That hosting evens out over several years, by one example in which each year has as many gatherings.
+- Size. A script plans for 100,000 ancestors and 1,000 households, which takes about half a second.
 
-A table is **checked when it's read**, for gaps, overlaps and misnumbered months. Nothing checks it
-against the moon.
+The files are **checked when they're read**, for values out of range, misspelled fields in the JSON
+and holidays outside their list's span. Nothing checks the months against the moon, or that the
+holidays are all there.

@@ -1,5 +1,6 @@
-// The family's rules, as the claims state them. Nothing here is built, and nothing here may call
-// the code that it judges, since one slip would then be in both.
+// The family's rules, as the claims state them. Nothing here is built. Keep it apart from the code
+// that it judges, or one slip would be in both. The two helpers that it does call, `head_in` and
+// `is_weekend`, have claims of their own that settle their answers.
 import time
 import ./customs { Customs }
 import ./family { Ancestor, Family, Head, Name, is_sound }
