@@ -54,6 +54,25 @@ test "a combined rite passes to the next ancestor's date when the first joins th
   expect rite_for(family, 2028, lady_yi).date == MonthDay { month: 8, day: 22 }
 }
 
+test "a combined rite is one rite however its name was typed, and goes by the first spelling" {
+  // Korean syllables can be stored whole or as their letters, and look the same either way.
+  (first, second) = each(
+    ("합사", "\u{1112}\u{1161}\u{11b8}\u{1109}\u{1161}"),
+    ("Elders", "Elders "),
+    ("Elders", "elders"),
+  )
+
+  var family = kims()
+  for position in yong_gyun..=lady_yi { family.ancestors[position].combined_rite = first }
+  for position in each(jong_han, lady_yi)..=lady_yi {
+    family.ancestors[position].combined_rite = second
+  }
+
+  rite = rite_for(family, 2027, lady_yi)
+  expect rite.ancestors == family.ancestors[yong_gyun..=lady_yi]
+  expect rite.kind == :combined(first)
+}
+
 test "rites begin with the first anniversary" {
   var family = kims()
   expect not rites_of(family, each(2025, 2026)).any(rite => rite.kind is :own("Kim Yeong-su", _))
