@@ -82,7 +82,9 @@ pub spec fn is_sound(family: Family) -> Bool {
     and all_differ(family.heads.map(head => head.from_year))
     and family.households.any(household => household.hosts)
     and every ancestor in family.ancestors {
-      if ancestor.combined_rite is some(name) { times_named(family.ancestors, name) >= 2 }
+      if ancestor.combined_rite is some(name) {
+        times_named(family.ancestors, unicode.name_key(name)) >= 2
+      }
     }
 }
 
@@ -92,8 +94,8 @@ spec fn all_differ<T: Exact + Equal>(items: [T]) -> Bool {
   }
 }
 
-spec fn times_named(ancestors: [Ancestor], rite: Name) -> Int {
-  ancestors.count(ancestor => ancestor.combined_rite == rite)
+spec fn times_named(ancestors: [Ancestor], rite_key: Text) -> Int {
+  ancestors.count(each => each.combined_rite is some(name) and unicode.name_key(name) == rite_key)
 }
 
 proof fn uses_are_counted(ancestors: [Ancestor], rite: Name) {

@@ -24,7 +24,27 @@ fn EdgeDate.month_day(self) -> MonthDay {
   }
 }
 
-pub data Person { generation: Few, memorial: EdgeDate, died: Few?, movable: Bool, combined: Bool? }
+pub data Person {
+  generation: Few,
+  memorial: EdgeDate,
+  died: Few?,
+  movable: Bool,
+  combined: Bool?,
+  spelling: Few,
+}
+
+// Each row is one combined rite, in the ways that its name might be typed or pasted.
+const rite_spellings: [[Str; 4]; 2] = [
+  ["합사", "\u{1112}\u{1161}\u{11b8}\u{1109}\u{1161}", "합사 ", "\u{3000}합사"],
+  ["金 elders", "\u{f90a} elders", "金 Elders", " 金 ELDERS"],
+]
+
+fn Person.combined_rite(self) -> Text? { rite_spellings[Int(try @combined)][@spelling % 4] }
+
+fn rite_row(ancestor: Ancestor) -> Int? {
+  name = try ancestor.combined_rite
+  rite_spellings.find_where(row => row.any(spelling => spelling == name))
+}
 
 pub data EdgeYear { is_long: [Bool; 13], leap_month: Few? }
 
@@ -79,7 +99,7 @@ pub fn World.records(self) -> Family {
       memorial: person.memorial.month_day(),
       died_in: person.died.map(n => middle_year + 1 - n),
       movable: person.movable,
-      combined_rite: if has_partner { person.combined.map(label => "rite {label}") } else { none },
+      combined_rite: if has_partner { person.combined_rite() } else { none },
     })
   }
 
@@ -174,7 +194,7 @@ fn expected_meetings(leaves: [Leaf], holidays: Holidays, family: Family) -> List
   for ancestor in at_home {
     together = at_home.filter(
       other => other == ancestor
-        or (other.combined_rite is not none and other.combined_rite == ancestor.combined_rite)
+        or (other.combined_rite is not none and rite_row(other) == rite_row(ancestor))
     )
     if together[0] != ancestor { continue }
 

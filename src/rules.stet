@@ -2,6 +2,7 @@
 // that it judges, or one slip would be in both. The two helpers that it does call, `head_in` and
 // `is_weekend`, have claims of their own that settle their answers.
 import time
+import unicode
 import ./customs { Customs }
 import ./family { Ancestor, Family, Head, Name, is_sound }
 import ./lunar { Day, MonthDay, Year }
@@ -101,11 +102,17 @@ pub spec fn sorts_generations(family: Family, head: Head, rite: Rite) -> Bool {
   }
 }
 
+// Both name the same combined rite, however it was typed.
+spec fn name_one_rite(one: Ancestor, other: Ancestor) -> Bool {
+  one.combined_rite is some(first)
+    and other.combined_rite is some(second)
+    and unicode.name_key(first) == unicode.name_key(second)
+}
+
 pub spec fn belong_together(family: Family, head: Head, one: Ancestor, other: Ancestor) -> Bool {
   match (is_too_old_for_home(family, head, one), is_too_old_for_home(family, head, other)) {
     (true, true) => true
-    (false, false) =>
-      one == other or (one.combined_rite is not none and one.combined_rite == other.combined_rite)
+    (false, false) => one == other or name_one_rite(one, other)
     else => false
   }
 }
@@ -117,12 +124,12 @@ pub spec fn company_of(family: Family, head: Head, year: Int, ancestor: Ancestor
   )
 }
 
-// The rite holds all who belong in it and nobody else, and goes by their name.
+// The rite holds all who belong in it and nobody else, and is named as the first of them has it.
 pub spec fn has_its_company(family: Family, head: Head, year: Int, rite: Rite) -> Bool {
   every ancestor in rite.ancestors {
     rite.ancestors == company_of(family, head, year, ancestor) and match rite.kind {
       :shared => true
-      :combined(name) => ancestor.combined_rite == name
+      :combined(name) => rite.ancestors[0].combined_rite == name
       :own(name, generation) => ancestor.combined_rite is none
         and ancestor.name == name
         and ancestor.generation == generation
