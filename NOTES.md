@@ -35,6 +35,9 @@ SPEC.md is silent on these. Each has been decided for now, and the owner may wan
 - A combined rite is held for the memorial date of its first listed ancestor who is honored at home
   that year. If that ancestor has no date, the year is refused, as it is for anyone with an own rite.
 - A combined rite that only one ancestor names is refused, as a likely misspelling.
+- Two spellings are one name, of an ancestor, a household or a combined rite, if they differ only in
+  case, in spaces at either end, or in how Unicode stores the same letters. A combined rite is printed
+  as its first ancestor that year has it.
 - Two ancestors may share a name only in different generations, and two households may not.
 - A year before the first head's is refused.
 - Each year's turns start one household further down the list. The shared rite has the first turn,

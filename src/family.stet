@@ -98,14 +98,24 @@ spec fn times_named(ancestors: [Ancestor], rite_key: Text) -> Int {
   ancestors.count(each => each.combined_rite is some(name) and unicode.name_key(name) == rite_key)
 }
 
-proof fn uses_are_counted(ancestors: [Ancestor], rite: Name) {
-  claim ancestors.filter_map(each => each.combined_rite).filter(name => name == rite).size
-    == times_named(ancestors, rite)
+proof fn uses_are_counted(ancestors: [Ancestor], rite_key: Text) {
+  claim ancestors
+      .filter_map(each => each.combined_rite)
+      .filter(name => unicode.name_key(name) == rite_key).size
+    == times_named(ancestors, rite_key)
+}
+
+// Making a name's key could run out of memory, so a proof has to be told that these can be made.
+pub spec fn have_rite_keys(ancestors: [Ancestor]) -> Bool {
+  every ancestor in ancestors {
+    if ancestor.combined_rite is some(name) { unicode.name_key(name) returns _ }
+  }
 }
 
 // Refuses records that contradict each other, or that look like a slip of the pen.
 pub fn Family.check(self) {
   claim succeeds == is_sound(self)
+  claim if succeeds { have_rite_keys(@ancestors) }
   claim if succeeds {
     every ancestor in @ancestors { @ancestors.count_of(ancestor) == 1 }
   }
@@ -129,17 +139,20 @@ pub fn Family.check(self) {
   }
 
   // A misspelled rite would part a couple without a word.
-  rites = @ancestors.filter_map(each => each.combined_rite).group_by(name => name)
-  prove every name, uses in rites { uses.size == times_named(@ancestors, name) } by {
-    uses_are_counted(@ancestors, name)
+  rites = @ancestors.filter_map(each => each.combined_rite).group_by(name => unicode.name_key(name))
+  prove every key, uses in rites { uses.size == times_named(@ancestors, key) } by {
+    uses_are_counted(@ancestors, key)
   }
 
   prove every ancestor in @ancestors {
-    if ancestor.combined_rite is some(name) { rites.has(name) }
+    if ancestor.combined_rite is some(name) { rites.has(unicode.name_key(name)) }
   }
 
-  for name, uses in rites {
-    if uses.size == 1 { fail BadFamily.lone_combined_rite(name) }
+  for at, ancestor in @ancestors {
+    invariant have_rite_keys(@ancestors[..at])
+
+    name = ancestor.combined_rite else continue
+    if rites[unicode.name_key(name)].size == 1 { fail BadFamily.lone_combined_rite(name) }
   }
 
   if find_repeat(@heads.map(head => head.from_year)) is some(at) {

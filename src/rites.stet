@@ -1,7 +1,8 @@
 // Decides which rites a lunar year has, who is honored in each, and on what day.
 part proofs/rites
 
-import ./family { Ancestor, Family, Head, have_different_names }
+import unicode
+import ./family { Ancestor, Family, Head, have_different_names, have_rite_keys }
 import ./lunar { Day, MonthDay, Year }
 import ./rules {
   follows_customs, has_its_company, is_near_anniversary, is_owed_a_rite, moves_only_if_marked,
@@ -9,6 +10,11 @@ import ./rules {
 }
 
 pub type Kind = shared | combined(name: Text) | own(name: Text, generation: Int)
+
+// Two kinds are the same rite if their keys are equal, however a combined rite's name was typed.
+fn Kind.key(self) -> Kind {
+  if self is :combined(name) { :combined(unicode.name_key(name)) } else { self }
+}
 
 pub data Rite {
   kind: Kind,
@@ -130,11 +136,14 @@ pub fn of_year(family: Family, year: Year) -> List<Rite> {
 
   family.check()
   head = family.head_in(year.number) else fail MissingRecord.head(year.number)
+  prove every ancestor in family.ancestors { kind_for(family, head, ancestor).key() returns _ }
   honored = family.ancestors.filter(ancestor => is_honored(family, ancestor, year.number))
-  groups = honored.group_by(ancestor => kind_for(family, head, ancestor))
+  groups = honored.group_by(ancestor => kind_for(family, head, ancestor).key())
   spec entries = groups.entry_list()
   prove every group in entries {
-    every ancestor in group.value { kind_for(family, head, ancestor) == group.key }
+    every ancestor in group.value {
+      family.ancestors.has(ancestor) and kind_for(family, head, ancestor).key() == group.key
+    }
   }
 
   prove every group in entries {
@@ -151,7 +160,7 @@ pub fn of_year(family: Family, year: Year) -> List<Rite> {
   } by {
     sum_by_groups(
       honored,
-      ancestor => kind_for(family, head, ancestor),
+      ancestor => kind_for(family, head, ancestor).key(),
       groups,
       ancestor => Int(ancestor == wanted),
     )
@@ -171,13 +180,13 @@ pub fn of_year(family: Family, year: Year) -> List<Rite> {
     invariant every rite in rites { keeps_the_rules(family, head, year, rite) }
 
     invariant rites.size == at and every k in 0..at {
-      rites[k].kind == entries[k].key and rites[k].ancestors == entries[k].value
+      rites[k].kind.key() == entries[k].key and rites[k].ancestors == entries[k].value
     }
 
     prove honored.has(group.value[0])
     prove rules.day_of_rite(family, head, year, group.value[0])
       == rules.day_for(family, year, group.key is :shared, group.value)
-    rites.push(schedule(family, year, group.key, group.value))
+    rites.push(schedule(family, year, kind_for(family, head, group.value[0]), group.value))
   }
 
   prove every wanted: Ancestor {

@@ -11,27 +11,22 @@ proof fn filter_twice<T: Exact>(
   claim identical(items.filter(first).filter(second), items.filter(both))
 }
 
-proof fn a_kind_is_a_company(
-  family: Family,
-  head: Head,
-  year: Int,
-  ancestor: Ancestor,
-  kind: Kind,
-) {
-  require family.ancestors.has(ancestor), kind_for(family, head, ancestor) == kind
+proof fn a_kind_is_a_company(family: Family, head: Head, year: Int, ancestor: Ancestor, key: Kind) {
+  require family.ancestors.has(ancestor), kind_for(family, head, ancestor).key() == key
+  require have_rite_keys(family.ancestors)
   require every other in family.ancestors {
     if ancestor.name == other.name and ancestor.generation == other.generation { ancestor == other }
   }
 
   claim family.ancestors
       .filter(each => is_honored(family, each, year))
-      .filter(each => kind_for(family, head, each) == kind)
+      .filter(each => kind_for(family, head, each).key() == key)
     == rules.company_of(family, head, year, ancestor)
 
   filter_twice(
     family.ancestors,
     each => is_honored(family, each, year),
-    each => kind_for(family, head, each) == kind,
+    each => kind_for(family, head, each).key() == key,
     each => is_owed_a_rite(family, year, each)
       and rules.belong_together(family, head, ancestor, each),
   )
