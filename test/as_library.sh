@@ -1,0 +1,33 @@
+#!/bin/sh
+# Adds the library to a new project, as a user would, and runs the README's example there.
+set -eu
+
+library=$(cd "$(dirname "$0")/.." && pwd)
+scratch=$(mktemp -d)
+trap 'rm -rf "$scratch"' EXIT
+cd "$scratch"
+
+stet new user tool empty
+cd user
+stet add "$library" lineage/rite_calendar
+
+sed -n '/^```stet$/,/^```$/p' "$library/README.md" | grep -v '^```' > src/readme.stet
+cp "$library"/example/* src/
+cat > src/main.stet <<'STET'
+import ./readme
+
+const months: [u8] = embed "months.csv"
+const holidays: [u8] = embed "holidays.json"
+const family: [u8] = embed "family.json"
+
+fn main() { readme.print_hosts(months.utf8_lossy(), holidays.utf8_lossy(), family.utf8_lossy()) }
+STET
+
+stet run src/main.stet > hosts
+diff - hosts <<'HOSTS'
+2027-05-04 at Andong
+2027-06-13 at Daegu
+2027-09-19 at Seoul
+2027-11-13 at Seoul
+2027-11-28 at Andong
+HOSTS
