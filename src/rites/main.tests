@@ -1,8 +1,9 @@
 // These tests run the real main on a simulated machine.
 import json
 import server/scenarios { CommandResult, run_command, write_file }
-import ./model { World, middle_year }
-import ./samples
+import ../lunar
+import ../model { World, middle_year }
+import ../samples
 
 // Runs a test's commands on a machine that has the example's files in the folder kim.
 fn with_example(scene: fn()) {
@@ -52,7 +53,7 @@ test "a faulty command line exits with 2, and prints no plan" with scenarios {
   })
 }
 
-const plan_for_2027: [u8] = embed "../example/2027.txt"
+const plan_for_2027: [u8] = embed "../../example/2027.txt"
 
 test "plan prints the year" with scenarios {
   with_example(() => {

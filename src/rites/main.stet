@@ -1,13 +1,10 @@
 // The command that drives the library. It's the only module that reads files or prints.
+// It imports the library by name, so it can only use what anyone else can.
 import cli
 import io
+import rite_calendar { BadFamily, Family, Holidays, Table }
 import system
 import time
-import ./family { BadFamily, Family }
-import ./lunar
-import ./notice { Holidays }
-import ./plan
-import ./report
 
 // Turns a lineage's lunar memorial dates into yearly gatherings. FOLDER holds months.csv,
 // family.json and holidays.json.
@@ -25,20 +22,20 @@ fn load<T: Owned, E: Shown>(folder: Path, name: Str, parse: fn(Str) -> T fails E
   parse(text) catch e { fail Failure.bad_file("{name}: {e}") }
 }
 
-fn load_months(folder: Path) -> lunar.Table {
-  load(folder, "months.csv", text => lunar.Table.from_csv(text))
+fn load_months(folder: Path) -> Table {
+  load(folder, "months.csv", text => Table.from_csv(text))
 }
 
 fn show_plan(folder: Path, year: Int) -> Text {
   months = load_months(folder)
   holidays = load(folder, "holidays.json", text => Holidays.from_json(text))
   family = load(folder, "family.json", text => Family.from_json(text))
-  planned = plan.for_year(months, holidays, family, year) catch e {
+  planned = rite_calendar.plan_year(months, holidays, family, year) catch e {
     if e is BadFamily(problem) { fail Failure.bad_file("family.json: {problem}") }
     fail Failure.refused("{e}")
   }
 
-  report.text(family.name, planned)
+  rite_calendar.plan_text(family.name, planned)
 }
 
 fn show_lunar_date(folder: Path, date: time.Date) -> Text {
