@@ -3,9 +3,9 @@
 Turns a lineage's lunar memorial dates into yearly gatherings, each with a date, a host and
 invitation deadlines. It's a Stet library, with a small command that drives it.
 
-    stet build
-    tmp/main plan example 2027         # the gatherings of a lunar year
-    tmp/main lunar example 2028-06-23  # 2028-06-23 is leap 5/1 of lunar year 2028
+    stet build src/rites/main.stet -o tmp/rites
+    tmp/rites plan example 2027         # the gatherings of a lunar year
+    tmp/rites lunar example 2028-06-23  # 2028-06-23 is leap 5/1 of lunar year 2028
 
 The first prints [example/2027.txt](example/2027.txt), where a gathering looks like this:
 
@@ -48,27 +48,26 @@ holidays are samples, so check those against an official almanac.
 [NOTES.md](NOTES.md) has the finer rules, such as what happens around the new year.
 
 ## As a library
-`plan.for_year` is the entry point. It reads no files, and its inputs can be built as values too.
+Add this folder to a Stet project with `stet add FOLDER lineage/rite_calendar`.
+[rite_calendar.stet](rite_calendar.stet) lists what it offers. `plan_year` is the entry point. It
+reads no files, and its inputs can be built as values too.
 
 ```stet
+import lineage/rite_calendar { Family, Holidays, Table, plan_year }
 import time
-import /src/family { Family }
-import /src/lunar { Table }
-import /src/notice { Holidays }
-import /src/plan
 
 pub fn print_hosts(months_csv: Str, holidays_json: Str, family_json: Str) {
   months = Table.from_csv(months_csv)
   holidays = Holidays.from_json(holidays_json)
   family = Family.from_json(family_json)
-  for gathering in plan.for_year(months, holidays, family, 2027).gatherings {
+  for gathering in plan_year(months, holidays, family, 2027).gatherings {
     Console.print("{time.Date.from_day_number(gathering.day)} at {gathering.host}")
   }
 }
 ```
 
 ## What's proved, and what's tested
-It's **proved** that `plan.for_year` never crashes or loops forever, short of running out of memory.
+It's **proved** that `plan_year` never crashes or loops forever, short of running out of memory.
 It returns a plan exactly when all of these hold, and otherwise refuses the year:
 - The table has the year, and the family has a head for it.
 - No ancestor or household is listed twice, no two heads begin in one year, each combined rite has

@@ -47,7 +47,7 @@ pub data Family {
 Family is Json
 
 // A misspelled field is refused, since skipping it could move a rite.
-pub fn Family.from_json(text: Str) -> Family { json.decode_strict<Family>(text) }
+pub fn Family.from_json(text: Str) -> Family fails json.Error { json.decode_strict<Family>(text) }
 
 pub type BadFamily =
   | repeated_ancestor(name: Text, generation: Int)
@@ -113,7 +113,7 @@ pub spec fn have_rite_keys(ancestors: [Ancestor]) -> Bool {
 }
 
 // Refuses records that contradict each other, or that look like a slip of the pen.
-pub fn Family.check(self) {
+pub fn Family.check(self) fails BadFamily {
   claim succeeds == is_sound(self)
   claim if succeeds { have_rite_keys(@ancestors) }
   claim if succeeds {

@@ -119,7 +119,7 @@ spec fn has_one_leap_month_at_most(months: [Month]) -> Bool {
 pub type Table { pub readonly months: List<Month> }
   claim are_whole_years(@months)
 
-pub fn Table.new(take months: List<Month>) -> Table {
+pub fn Table.new(take months: List<Month>) -> Table fails BadTable {
   // Every sound table is accepted as it is, and no other.
   claim succeeds == (are_whole_years(old months) and has_one_leap_month_at_most(old months))
   claim if succeeds { result.months == old months }
@@ -173,7 +173,7 @@ data Row {
 Row is csv.Csv
 
 // Reads CSV that has the columns year, month, leap, first_day and days.
-pub fn Table.from_csv(text: Str) -> Table {
+pub fn Table.from_csv(text: Str) -> Table fails BadTable | csv.ParseError | csv.RecordError {
   rows = csv.decode<Row>(text, ',', csv.RecordOptions { trim_cells: true })
   Table.new(rows.map(row => Month {
     year: row.year,
@@ -185,7 +185,7 @@ pub fn Table.from_csv(text: Str) -> Table {
 }
 
 // Returns the lunar date of a solar one.
-pub fn Table.date_of(self, date: time.Date) -> Date {
+pub fn Table.date_of(self, date: time.Date) -> Date fails OutsideTable {
   spec wanted = date.day_number()
 
   claim never panics
@@ -229,7 +229,7 @@ pub type Year {
     if month.first_day == @first_day { month.number == 1 }
   }
 
-pub fn Table.year(self, number: Int) -> Year {
+pub fn Table.year(self, number: Int) -> Year fails OutsideTable {
   claim never panics
   claim succeeds == @months.any(month => month.year == number)
   claim if succeeds {

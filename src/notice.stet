@@ -10,7 +10,9 @@ pub data Holidays is Json { from: Date, through: Date, days: Map<Date, Text> }
   where from <= through and days.all((date, _) => from <= date <= through),
     "needs its days to be between \"from\" and \"through\", in that order"
 
-pub fn Holidays.from_json(text: Str) -> Holidays { json.decode_strict<Holidays>(text) }
+pub fn Holidays.from_json(text: Str) -> Holidays fails json.Error {
+  json.decode_strict<Holidays>(text)
+}
 
 pub type WorkingDays = Int where it >= 1
 
@@ -58,7 +60,7 @@ proof fn starting_sooner_counts_more(holidays: Holidays, sooner: Int, later: Int
 }
 
 // Returns the working day that is `notice` working days before the gathering.
-pub fn Holidays.deadline(self, gathering: Day, notice: WorkingDays) -> Day {
+pub fn Holidays.deadline(self, gathering: Day, notice: WorkingDays) -> Day fails OutsideHolidays {
   claim if succeeds { is_deadline(self, result, gathering, notice) }
   claim succeeds == can_count(self, gathering, notice)
 

@@ -1,4 +1,4 @@
-// The library's entry point, which turns the secretary's records into one lunar year's gatherings.
+// Turns the secretary's records into one lunar year's gatherings.
 part proofs/plan
 
 import ./family { Ancestor, Family, Household, Name, have_different_names }

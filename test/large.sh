@@ -1,7 +1,11 @@
 #!/bin/sh
 # Runs the built program, $PROGRAM, on a table that nearly fills the solar calendar, and on a
-# lineage far larger than a real one. It runs in an empty folder.
+# lineage far larger than a real one.
 set -eu
+
+scratch=$(mktemp -d)
+trap 'rm -rf "$scratch"' EXIT
+cd "$scratch"
 
 mkdir large
 python3 - <<'PYTHON'

@@ -22,9 +22,7 @@ fn load<T: Owned, E: Shown>(folder: Path, name: Str, parse: fn(Str) -> T fails E
   parse(text) catch e { fail Failure.bad_file("{name}: {e}") }
 }
 
-fn load_months(folder: Path) -> Table {
-  load(folder, "months.csv", text => Table.from_csv(text))
-}
+fn load_months(folder: Path) -> Table { load(folder, "months.csv", text => Table.from_csv(text)) }
 
 fn show_plan(folder: Path, year: Int) -> Text {
   months = load_months(folder)

@@ -1,0 +1,67 @@
+// Turns a lineage's lunar memorial dates into yearly gatherings. This is all that a user of the
+// library imports. The work is done in src/, where the types have their comments and methods.
+pub module
+
+import ./src/customs
+import ./src/family
+import ./src/lunar
+import ./src/notice
+import ./src/plan
+import ./src/report
+import ./src/rites
+
+// Plans a lunar year, or refuses it if the table, the holidays or the records don't cover it.
+pub fn plan_year(months: Table, holidays: Holidays, family: Family, year_number: Int) -> Plan
+    fails BadFamily | MissingRecord | OutsideHolidays | OutsideTable {
+  claim same as plan.for_year
+
+  plan.for_year(months, holidays, family, year_number)
+}
+
+// Writes a plan as text for the secretary.
+pub fn plan_text(family_name: Str, planned: Plan) -> Text { report.text(family_name, planned) }
+
+// The lunar calendar
+pub type Table = lunar.Table
+pub type Year = lunar.Year
+pub type Month = lunar.Month
+pub type MonthDay = lunar.MonthDay
+pub type LunarDate = lunar.Date
+pub type Day = lunar.Day
+pub type MonthNumber = lunar.MonthNumber
+pub type MonthLength = lunar.MonthLength
+pub type DayOfMonth = lunar.DayOfMonth
+
+// The family's records
+pub type Family = family.Family
+pub type Ancestor = family.Ancestor
+pub type Head = family.Head
+pub type SharedRite = family.SharedRite
+pub type Household = family.Household
+pub type Name = family.Name
+pub type Generation = family.Generation
+
+// Its customs
+pub type Customs = customs.Customs
+pub type LeapMonth = customs.LeapMonth
+pub type MissingThirtieth = customs.MissingThirtieth
+pub type Weekend = customs.Weekend
+pub type GenerationCount = customs.GenerationCount
+
+// Notice
+pub type Holidays = notice.Holidays
+pub type WorkingDays = notice.WorkingDays
+
+// A year's plan
+pub type Plan = plan.Plan
+pub type Gathering = plan.Gathering
+pub type Invitation = plan.Invitation
+pub type Rite = rites.Rite
+pub type RiteKind = rites.Kind
+
+// Why something is refused
+pub type BadTable = lunar.BadTable
+pub type BadFamily = family.BadFamily
+pub type MissingRecord = rites.MissingRecord
+pub type OutsideHolidays = notice.OutsideHolidays
+pub type OutsideTable = lunar.OutsideTable
