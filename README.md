@@ -82,8 +82,9 @@ These are **proved** of every plan. [src/rules.stet](src/rules.stet) has most of
 - An ancestor is in the shared rite exactly when too many generations above that year's head. Of the
   rest, those who name one combined rite are honored together, and each other has a rite alone.
 - A rite is due on the day that the customs give its first ancestor's memorial date, or the shared
-  rite's date, which is never taken on the eve. Whatever the customs, that's never late or more than
-  two days early, apart from the eve of 1/1. A death in a regular month never goes by its repeat.
+  rite's date, which is never taken on the eve. That's never late, apart from the eve of 1/1. It's
+  only early by a day for the eve, and a day for a missing thirtieth. A death in a regular month never
+  goes by its repeat.
 - A rite is held on the day that it's due, unless it's marked movable. Then it's on the weekend day
   that the customs choose, at most five days away. Either way it's inside the lunar year.
 - Gatherings are in order of date. Rites at home on one day share a gathering exactly when the family

@@ -58,7 +58,7 @@ fn Customs.anniversary(self, year: Year, date: MonthDay) -> Int {
 // Returns the day on which a rite for `date` falls due, before any move to a weekend.
 pub fn Customs.due_day(self, year: Year, date: MonthDay, on_eve: Bool) -> Day {
   claim year.has(result) and result == rules.customary_day(self, year, date, on_eve)
-  claim rules.is_near_anniversary(year, date, result)
+  claim rules.is_near_anniversary(year, date, on_eve, result)
 
   day = @anniversary(year, date) - Int(on_eve)
 

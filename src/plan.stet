@@ -62,7 +62,7 @@ pub fn for_year(months: Table, holidays: Holidays, family: Family, year_number: 
     every gathering in result.gatherings {
       every rite in gathering.rites {
         follows_customs(family, result.year, rite)
-          and is_near_anniversary(result.year, rite.date, rite.due)
+          and is_near_anniversary(result.year, rite.date, rules.is_on_eve(family, rite), rite.due)
       }
     }
   }

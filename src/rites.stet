@@ -69,7 +69,7 @@ fn schedule(family: Family, year: Year, take kind: Kind, take ancestors: List<An
       and moves_only_if_marked(family, result)
       and follows_customs(family, year, result)
       and rules.day_for(family, year, result.kind is :shared, result.ancestors) == result.day
-      and is_near_anniversary(year, result.date, result.due)
+      and is_near_anniversary(year, result.date, rules.is_on_eve(family, result), result.due)
   }
 
   (date, on_eve, is_movable) = if kind is :shared {
@@ -89,7 +89,7 @@ spec fn keeps_the_rules(family: Family, head: Head, year: Year, rite: Rite) -> B
   year.has(rite.day)
     and moves_only_if_marked(family, rite)
     and follows_customs(family, year, rite)
-    and is_near_anniversary(year, rite.date, rite.due)
+    and is_near_anniversary(year, rite.date, rules.is_on_eve(family, rite), rite.due)
     and sorts_generations(family, head, rite)
     and has_its_company(family, head, year.number, rite)
     and rite.ancestors.size > 0

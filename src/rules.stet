@@ -59,14 +59,23 @@ pub spec fn follows_customs(family: Family, year: Year, rite: Rite) -> Bool {
       == if is_movable { customary_weekend(family.customs, year, rite.due) } else { rite.due }
 }
 
-// Whatever the customs, a rite is never due late or more than two days early, and never in a leap
-// month for a death in a regular one. The exception is the eve of 1/1, which ends the year.
-pub spec fn is_near_anniversary(year: Year, date: MonthDay, due: Int) -> Bool {
-  (date.month == 1 and date.day == 1 and due == year.last_day) or any month in year.months {
+// Whatever the other customs, a rite is never due late, and never in a leap month for a death in a
+// regular one. It's only early by a day for the eve, and a day for a thirtieth that its month
+// lacks. The exception is the eve of 1/1, which ends the year.
+pub spec fn is_near_anniversary(year: Year, date: MonthDay, on_eve: Bool, due: Int) -> Bool {
+  spec is_new_years_eve = on_eve and date.month == 1 and date.day == 1 and due == year.last_day
+
+  is_new_years_eve or any month in year.months {
+    spec days_early = month.first_day + date.day - 1 - due
+
     month.number == date.month
       and (date.leap or not month.leap)
-      and date.day - 2 <= due - month.first_day + 1 <= date.day
+      and Int(on_eve) <= days_early <= Int(on_eve) + Int(date.day > month.days)
   }
+}
+
+pub spec fn is_on_eve(family: Family, rite: Rite) -> Bool {
+  family.customs.on_eve and rite.kind is not :shared
 }
 
 // A rite is only off its day if it's on a nearby weekend, and the family marked all of it movable.
