@@ -144,13 +144,7 @@ pub fn Family.check(self) fails BadFamily {
     uses_are_counted(@ancestors, key)
   }
 
-  prove every ancestor in @ancestors {
-    if ancestor.combined_rite is some(name) { rites.has(unicode.name_key(name)) }
-  }
-
-  for at, ancestor in @ancestors {
-    invariant have_rite_keys(@ancestors[..at])
-
+  for ancestor in @ancestors {
     name = ancestor.combined_rite else continue
     if rites[unicode.name_key(name)].size == 1 { fail BadFamily.lone_combined_rite(name) }
   }

@@ -129,6 +129,7 @@ pub fn Table.new(take months: List<Month>) -> Table fails BadTable {
 
   var leap_years = Set<Int>()
   for i in 1..months.size {
+    // The rows that have passed so far run on without a break.
     invariant every k in 1..i { follows(months[k - 1], months[k]) }
     invariant every k in 0..i {
       if months[k].leap { leap_years.has(months[k].year) }
