@@ -12,8 +12,21 @@ SPEC.md is silent on these. Each has been decided for now, and the owner may wan
 4. **Is an ancestor honored in the year of death?** No, since the first anniversary is in the next
    year. The exception is the death on 1/1 above, whose first eve ends the year of death.
    That ancestor counts from the year of death even in a combined or shared rite, which may be held
-   before that eve. A death on *leap* 1/1 is no exception, so the eve of its first anniversary
-   passes with no rite. Should the exception follow the day on which the rite is really held?
+   before that eve, and even on the day of the death, if the rite is for 1/2. A death on *leap* 1/1
+   is no exception, so the eve of its first anniversary passes with no rite. The alternative is to
+   make the exception only when the ancestor's rite is really held on the eve of the next 1/1.
+5. **With rites on the eve and `leap_month_if_any`, when is a death on leap 1/1 honored?** On the eve
+   of leap 1/1 in a year that has one, and otherwise on the year's last day. So around such a year,
+   two rites are a month apart and the next is nearly two years later. The alternative is always
+   the last day.
+6. **May two houses host on one day?** Yes. Gatherings that aren't combined take a turn each, so every
+   household is invited to both. The alternative is one host for all of a day's gatherings.
+7. **Should hosting even out over the years?** It only does so exactly while each year has as many
+   gatherings. Otherwise the totals drift apart, since no year looks at the ones before it. The
+   alternative is to carry the turns on, which needs the tables for every year since the first.
+8. **Should a slip in a lunar year be refused?** It isn't. The table's `year` isn't compared with its
+   solar dates, so it may count from another era, and a table that's a year out is accepted. Nor is
+   a `leap` memorial date compared with the months of `died_in`.
 
 ## Rules that must always hold
 1. Every ancestor is honored exactly once in each lunar year, even one with a repeated month.
@@ -36,8 +49,9 @@ SPEC.md is silent on these. Each has been decided for now, and the owner may wan
   that year. If that ancestor has no date, the year is refused, as it is for anyone with an own rite.
 - A combined rite that only one ancestor names is refused, as a likely misspelling.
 - Two spellings are one name, of an ancestor, a household or a combined rite, if they differ only in
-  case, in spaces at either end, or in how Unicode stores the same letters. A combined rite is printed
-  as its first ancestor that year has it.
+  case, in spaces at either end, or in how Unicode stores the same letters. A space inside a name, or
+  an invisible character, makes it another name. A combined rite is printed as its first ancestor
+  that year has it.
 - Two ancestors may share a name only in different generations, and two households may not.
 - A year before the first head's is refused.
 - Each year's turns start one household further down the list. The shared rite has the first turn,
@@ -46,3 +60,4 @@ SPEC.md is silent on these. Each has been decided for now, and the owner may wan
   and not the day of the gathering.
 - A deadline may be earlier than the table of months, since it only needs the list of holidays. If any
   count leaves that list, the whole year is refused.
+- The command won't follow a link from one of the three files to somewhere outside their folder.

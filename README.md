@@ -18,7 +18,7 @@ The first prints [example/2027.txt](example/2027.txt), where a gathering looks l
       Invite by Wed 2027-09-08: Andong, Daegu, Seoul
 
 The exit code is 1 if the files don't cover what was asked, 2 for a faulty file or command line, and
-3 if output was lost.
+3 if output was lost. A closed pipe ends it quietly, with 141.
 
 ## What the secretary supplies
 Copy the folder example/, and edit its three files. Its family is made up, and its months and
@@ -77,8 +77,8 @@ It returns a plan exactly when all of these hold, and otherwise refuses the year
 
 These are **proved** of every plan. [src/rules.stet](src/rules.stet) has most of the exact wording.
 - Each of the family's ancestors is honored exactly once, from the year after death on, and nobody
-  else is. With rites on the eve, a death on 1/1 starts a year sooner. An ancestor with no `died_in`
-  is honored in every year.
+  else is. With rites on the eve, a death on 1/1 of the regular month starts a year sooner. An
+  ancestor with no `died_in` is honored in every year.
 - An ancestor is in the shared rite exactly when too many generations above that year's head. Of the
   rest, those who name one combined rite are honored together, and each other has a rite alone.
 - A rite is due on the day that the customs give its first ancestor's memorial date, or the shared
@@ -99,13 +99,14 @@ no gap, overlap, misnumbered month or second leap month in a year, and ends by 9
 date is converted exactly when the table has it, and as the table says.
 
 **The proofs stop** at the library's values. They rely on Stet's own libraries for solar dates and
-weekdays, and for whether two spellings are one name. These are only **tested**:
+weekdays, and for whether two spellings are one name (NOTES.md says when). These are only **tested**:
 - Reading the three files and printing a plan. The command's output is compared with a model that
   walks a day at a time through generated tables of up to three years. It's also run on examples and
   on damaged files.
 - Which reason a refusal gives, its wording, and the exit codes, by examples.
 - The order of the rites within a gathering, and of gatherings at home on one day, against the model.
 - That hosting evens out over several years, by one example in which each year has as many gatherings.
+- That another project can add the library and run the example above, by a script.
 - Size. A script plans for 100,000 ancestors and 1,000 households, which takes about half a second.
 
 The files are **checked when they're read**, for values out of range, misspelled fields in the JSON
