@@ -84,21 +84,13 @@ test "rites begin with the first anniversary" {
   expect not rites_of(family, 2026).any(rite => rite.kind is :own("Kim Yeong-su", _))
 }
 
-// These two keep the present answers to open question 4 in NOTES.md.
+// This keeps the present answer to open question 4 in NOTES.md.
 test "a death on leap 1/1 has no rite in the year of death" {
   var family = kims()
   family.customs.leap_month = each(customs.LeapMonth.all)
   family.ancestors[yeong_su].memorial = MonthDay { month: 1, day: 1, leap: true }
   expect not rites_of(family, 2026).any(rite => rite.kind is :own("Kim Yeong-su", _))
   expect held_on(family, 2027, yeong_su) == "2028-01-26"
-}
-
-test "a death on 1/1 joins a combined or shared rite in the year of death, with rites on the eve" {
-  var family = kims()
-  position = each(0, lady_yi)
-  family.ancestors[position].memorial = MonthDay { month: 1, day: 1 }
-  family.ancestors[position].died_in = 2027
-  expect held_on(family, 2027, position) == held_on(kims(), 2027, position)
 }
 
 test "a record that a year needs is never guessed" {

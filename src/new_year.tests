@@ -1,0 +1,89 @@
+// Plans for a death on New Year's Day, in a family that holds its rites on the eve.
+import ./family { Ancestor, Family }
+import ./lunar { MonthDay, Table }
+import ./notice { Holidays }
+import ./plan
+import ./report
+import ./samples { date, kims, korean_table }
+
+const new_years_day = MonthDay { month: 1, day: 1 }
+
+fn kim(month: Int, day: Int) -> Ancestor {
+  Ancestor { name: "Kim", generation: 26, memorial: MonthDay { month, day } }
+}
+
+fn yi() -> Ancestor {
+  Ancestor { name: "Yi", generation: 26, memorial: new_years_day, died_in: 2027 }
+}
+
+fn alone(ancestor: Ancestor) -> Family { Family { ..kims(), ancestors: [ancestor] } }
+
+fn combined(ancestors: [Ancestor]) -> Family {
+  Family { ..kims(), ancestors: ancestors.map(each => Ancestor { ..each, combined_rite: "Both" }) }
+}
+
+// Returns the printed gatherings on one line, without their hosts and deadlines.
+fn outline(family: Family, year: Int, months: Table = korean_table()) -> Text {
+  holidays = Holidays { from: date("2026-01-01"), through: date("2030-12-31"), days: Map() }
+  report.text(family.name, plan.for_year(months, holidays, family, year))
+    .lines()[2..]
+    .filter(line => not line.is_blank() and not line.contains("Invite by"))
+    .map(line => line.cut_text(" (").0.trim())
+    .join("; ")
+}
+
+test "she isn't honored on the day of her death, in a combined rite for 1/2" {
+  family = combined([kim(1, 2), yi()])
+  expect outline(family, 2027) == `Sun 2027-02-07; Combined rite "Both" for 1/2; Kim`
+  expect outline(family, 2028) == `Thu 2028-01-27; Combined rite "Both" for 1/2; Kim; Yi`
+}
+
+test "until she's honored, she doesn't keep a combined rite from moving" {
+  family = combined([Ancestor { ..kim(3, 3), movable: true }, yi()])
+  expect outline(family, 2027)
+    == `Sat 2027-04-10; Combined rite "Both" for 3/3, moved from Thu 2027-04-08; Kim`
+  expect outline(family, 2028) == `Mon 2028-03-27; Combined rite "Both" for 3/3; Kim; Yi`
+}
+
+test "if she's listed first, a combined rite goes by her date from the year of her death" {
+  family = combined([yi(), kim(3, 3)])
+  expect outline(family, 2026) == `Sat 2026-04-18; Combined rite "Both" for 3/3; Kim`
+  expect outline(family, 2027) == `Wed 2028-01-26; Combined rite "Both" for 1/1; Yi; Kim`
+}
+
+test "she joins a combined rite for 1/1 in the year of her death" {
+  expect outline(combined([kim(1, 1), yi()]), 2027)
+    == `Wed 2028-01-26; Combined rite "Both" for 1/1; Kim; Yi`
+}
+
+test "she joins the shared rite in the year after her death, whatever its date" {
+  var family = alone(yi())
+  family.customs.generations_at_home = 0
+  expect outline(family, 2027) == "No gatherings."
+  expect outline(family, 2028)
+    == "Sat 2028-12-02; Shared rite for 10/15, moved from Thu 2028-11-30; Yi"
+
+  family.shared_rite.date = new_years_day
+  expect outline(family, 2027) == "No gatherings."
+}
+
+test "an ancestor who isn't honored at home that year doesn't decide whether she is" {
+  absent = each(
+    Ancestor { ..kim(3, 3), died_in: 2027 },
+    Ancestor { ..kim(3, 3), died_in: 2028 },
+    Ancestor { ..kim(3, 3), generation: 20 },
+  )
+  expect outline(combined([absent, yi()]), 2027)
+    .ends_with(`Wed 2028-01-26; Combined rite "Both" for 1/1; Yi`)
+
+  not_yet_dead = Ancestor { ..yi(), name: "Pak", died_in: 2028 }
+  expect outline(combined([not_yet_dead, kim(1, 2), yi()]), 2027)
+    == `Sun 2027-02-07; Combined rite "Both" for 1/2; Kim`
+}
+
+test "she doesn't join a rite for another date that happens to end the year" {
+  // The last month of 2028 is short, so its 30th is the next New Year's Day.
+  var family = combined([kim(12, 30), Ancestor { ..yi(), died_in: 2028 }])
+  family.customs.missing_thirtieth = :next_day
+  expect outline(family, 2028) == `Mon 2029-02-12; Combined rite "Both" for 12/30; Kim`
+}
