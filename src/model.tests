@@ -177,25 +177,34 @@ fn held_on(leaves: [Leaf], customs: Customs, due_date: Date, movable: Bool) -> D
 data Service { title: Text, memorial: MonthDay, due: Date, honored: List<Ancestor> }
 data Meeting { date: Date, services: List<Service>, host: Text = "", deadlines: List<Date> = [] }
 
+fn share_a_rite(one: Ancestor, other: Ancestor) -> Bool {
+  one == other or (one.combined_rite is not none and rite_row(one) == rite_row(other))
+}
+
+fn died_on_new_year(ancestor: Ancestor) -> Bool {
+  ancestor.memorial == MonthDay { month: 1, day: 1 }
+}
+
 fn expected_meetings(leaves: [Leaf], holidays: Holidays, family: Family) -> List<Meeting> {
   customs = family.customs
   year = leaves[0].year
   head = [5, 6, 7][year - middle_year + 1]
-  honored = family.ancestors.filter(each => {
-    died_in = each.died_in else return true
-    first_eve_is_early = customs.on_eve and each.memorial == MonthDay { month: 1, day: 1 }
-    year >= if first_eve_is_early { died_in } else { died_in + 1 }
-  })
 
-  elders = honored.filter(each => each.generation + customs.generations_at_home < head)
-  at_home = honored.filter(each => not elders.has(each))
+  var elders = List<Ancestor>(), at_home = List<Ancestor>()
+  for ancestor in family.ancestors {
+    is_elder = ancestor.generation + customs.generations_at_home < head
+    if ancestor.died_in is some(died_in) and died_in >= year {
+      if died_in > year or is_elder or not customs.on_eve { continue }
+      first = at_home.first_where(other => share_a_rite(other, ancestor)) else ancestor
+      if not died_on_new_year(ancestor) or not died_on_new_year(first) { continue }
+    }
+
+    if is_elder { elders.push(ancestor) } else { at_home.push(ancestor) }
+  }
 
   var meetings = List<Meeting>()
   for ancestor in at_home {
-    together = at_home.filter(
-      other => other == ancestor
-        or (other.combined_rite is not none and rite_row(other) == rite_row(ancestor))
-    )
+    together = at_home.filter(other => share_a_rite(other, ancestor))
     if together[0] != ancestor { continue }
 
     memorial = ancestor.memorial else panic("everyone here has one")
@@ -319,6 +328,26 @@ test "a plan matches the model" (world: World) {
         == expected_meetings(leaves, world.public_holidays(), world.records())
     }
   }
+}
+
+// Few drawn worlds have several recent deaths on 1/1, so this moves every death close to one.
+fn World.around_new_year(self) -> World {
+  var world = copy self
+  world.customs.on_eve = true
+  for edit person in world.people {
+    person.memorial.month %= 3
+    person.memorial.day %= 3
+    person.died = person.died.map(n => n % 3)
+  }
+
+  world
+}
+
+test "a plan matches the model when many have just died around the new year" (drawn: World) {
+  world = drawn.around_new_year()
+  leaves = almanac(world.months()).filter(leaf => leaf.year == middle_year)
+  expect world.planned(middle_year)
+    == expected_meetings(leaves, world.public_holidays(), world.records())
 }
 
 test "in a year, no host has two more gatherings than another" (world: World) {

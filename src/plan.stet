@@ -41,6 +41,22 @@ pub fn for_year(months: Table, holidays: Holidays, family: Family, year_number: 
     }
   }
 
+  // Whatever the rule for the year of death, it leaves nobody out of a later year, and puts nobody
+  // in a rite that's due before the eve of the first anniversary.
+  claim if succeeds {
+    every ancestor in family.ancestors {
+      if not (ancestor.died_in is some(death_year) and death_year >= year_number) {
+        result.gatherings.sum(gathering => times_honored(gathering.rites, ancestor)) == 1
+      }
+    }
+  }
+
+  claim if succeeds {
+    every gathering in result.gatherings {
+      every rite in gathering.rites { rules.honors_nobody_too_soon(family, result.year, rite) }
+    }
+  }
+
   // Each rite is held inside the year, on its own day unless it's movable, for the right
   // generations. Those who name one combined rite are in it together, and any other is alone.
   claim if succeeds {

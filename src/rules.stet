@@ -101,6 +101,23 @@ pub spec fn is_owed_a_rite(family: Family, year: Int, ancestor: Ancestor) -> Boo
   year >= death_year + if died_on_new_year and family.customs.on_eve { 0 } else { 1 }
 }
 
+// Nobody is honored before the year of death. In that year, it's only for a death on 1/1, in a rite
+// at home for 1/1 that's due on the year's last day, which is the eve of the first anniversary.
+pub spec fn honors_nobody_too_soon(family: Family, year: Year, rite: Rite) -> Bool {
+  every ancestor in rite.ancestors {
+    if ancestor.died_in is some(death_year) and death_year >= year.number {
+      death_year == year.number
+        and ancestor.memorial is some(date)
+        and date.month == 1
+        and date.day == 1
+        and is_on_eve(family, rite)
+        and rite.date.month == 1
+        and rite.date.day == 1
+        and rite.due == year.last_day
+    }
+  }
+}
+
 pub spec fn is_too_old_for_home(family: Family, head: Head, ancestor: Ancestor) -> Bool {
   ancestor.generation < head.generation - family.customs.generations_at_home
 }
