@@ -9,12 +9,8 @@ SPEC.md is silent on these. Each has been decided for now, and the owner may wan
    `next_day`, and a rite that would move to a weekend in another year moves the other way.
 2. **May a combined rite move if only some of its ancestors are marked movable?** No. All must be.
 3. **Are the days of notice working days?** Yes. Saturdays, Sundays and public holidays don't count.
-4. **Is an ancestor honored in the year of death?** No, since the first anniversary is in the next
-   year. The exception is the death on 1/1 above, whose first eve ends the year of death.
-   That ancestor counts from the year of death even in a combined or shared rite, which may be held
-   before that eve, and even on the day of the death, if the rite is for 1/2. A death on *leap* 1/1
-   is no exception, so the eve of its first anniversary passes with no rite. The alternative is to
-   make the exception only when the ancestor's rite is really held on the eve of the next 1/1.
+4. **Is a death on *leap* 1/1 honored in the year of death?** No, so the eve of its first
+   anniversary passes with no rite.
 5. **With rites on the eve and `leap_month_if_any`, when is a death on leap 1/1 honored?** On the eve
    of leap 1/1 in a year that has one, and otherwise on the year's last day. So around such a year,
    two rites are a month apart and the next is nearly two years later. The alternative is always
@@ -29,13 +25,16 @@ SPEC.md is silent on these. Each has been decided for now, and the owner may wan
    a `leap` memorial date compared with the months of `died_in`.
 
 ## Rules that must always hold
-1. Every ancestor is honored exactly once in each lunar year, even one with a repeated month.
+1. From the year after death on, every ancestor is honored exactly once in each lunar year, even one
+   with a repeated month.
 2. A rite is on the day that the family's customs give, unless the family marked it as movable.
    Then it's on a weekend, less than a week from that day.
 3. A date outside the supplied tables is refused, and never guessed.
 4. The generations that are too old for rites at home are in the shared rite, and nobody else is.
 5. Every gathering has a host, and in a year no host has two more gatherings than another.
 6. Every household gets its full notice, however the public holidays fall.
+7. Nobody is honored in the year of death, except in a rite at home that's due on that year's last
+   day, for a death on 1/1.
 
 ## Other rules
 - A table's last year is taken to be whole, so one that ends with month 12 has no leap month 12.
@@ -47,6 +46,10 @@ SPEC.md is silent on these. Each has been decided for now, and the owner may wan
 - Gatherings are listed by date, and the shared rite comes first on its day.
 - A combined rite is held for the memorial date of its first listed ancestor who is honored at home
   that year. If that ancestor has no date, the year is refused, as it is for anyone with an own rite.
+- An ancestor is honored in the year of death exactly when the family keeps the eve, the death was on
+  1/1, and the ancestor's rite is at home and goes by a memorial date of 1/1. In a combined rite, that
+  date may be the ancestor's own, if nobody who's honored at home that year is listed earlier.
+- Until an ancestor's rites begin, the ancestor has no bearing on a rite, or on whether it may move.
 - A combined rite that only one ancestor names is refused, as a likely misspelling.
 - Two spellings are one name, of an ancestor, a household or a combined rite, if they differ only in
   case, in spaces at either end, or in how Unicode stores the same letters. A space inside a name, or

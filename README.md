@@ -77,8 +77,9 @@ It returns a plan exactly when all of these hold, and otherwise refuses the year
 
 These are **proved** of every plan. [src/rules.stet](src/rules.stet) has most of the exact wording.
 - Each of the family's ancestors is honored exactly once, from the year after death on, and nobody
-  else is. With rites on the eve, a death on 1/1 of the regular month starts a year sooner. An
-  ancestor with no `died_in` is honored in every year.
+  else is. An ancestor with no `died_in` is honored in every year.
+- Rites start a year sooner exactly when the family keeps the eve, the death was on 1/1, and the
+  ancestor's rite is at home and for 1/1. That rite is due on the last day of the year of death.
 - An ancestor is in the shared rite exactly when too many generations above that year's head. Of the
   rest, those who name one combined rite are honored together, and each other has a rite alone.
 - A rite is due on the day that the customs give its first ancestor's memorial date, or the shared
@@ -107,7 +108,7 @@ weekdays, and for whether two spellings are one name (NOTES.md says when). These
 - The order of the rites within a gathering, and of gatherings at home on one day, against the model.
 - That hosting evens out over several years, by one example in which each year has as many gatherings.
 - That another project can add the library and run the example above, by a script.
-- Size. A script plans for 100,000 ancestors and 1,000 households, which takes about half a second.
+- Size. A script plans for 200,000 ancestors and 1,000 households, which takes about a second.
 
 The files are **checked when they're read**, for values out of range, misspelled fields in the JSON
 and holidays outside their list's span. Nothing checks the months against the moon, or that the

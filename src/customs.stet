@@ -55,16 +55,20 @@ fn Customs.anniversary(self, year: Year, date: MonthDay) -> Int {
   }
 }
 
+// With rites on the eve, a rite for this date ends the year.
+pub fn is_new_year(date: MonthDay) -> Bool { date == MonthDay { month: 1, day: 1 } }
+
 // Returns the day on which a rite for `date` falls due, before any move to a weekend.
 pub fn Customs.due_day(self, year: Year, date: MonthDay, on_eve: Bool) -> Day {
   claim year.has(result) and result == rules.customary_day(self, year, date, on_eve)
   claim rules.is_near_anniversary(year, date, on_eve, result)
 
-  day = @anniversary(year, date) - Int(on_eve)
-
   // Two days can lie outside the year: the eve of 1/1, and the day after a short last month. Either
   // would leave one year without its rite, so both are kept on this year's last day, which is the
   // eve of the next 1/1.
+  if on_eve and is_new_year(date) { return year.last_day }
+
+  day = @anniversary(year, date) - Int(on_eve)
   if year.has(day) { day } else { year.last_day }
 }
 

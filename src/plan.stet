@@ -35,9 +35,10 @@ pub fn for_year(months: Table, holidays: Holidays, family: Family, year_number: 
 
   // Every ancestor is honored exactly once, from the first anniversary on, and nobody else is.
   claim if succeeds {
-    every ancestor: Ancestor {
-      result.gatherings.sum(gathering => times_honored(gathering.rites, ancestor))
-        == Int(family.ancestors.has(ancestor) and is_owed_a_rite(family, year_number, ancestor))
+    family.head_in(year_number) is some(head) and every ancestor: Ancestor {
+      result.gatherings.sum(gathering => times_honored(gathering.rites, ancestor)) == Int(
+        family.ancestors.has(ancestor) and is_owed_a_rite(family, head, year_number, ancestor)
+      )
     }
   }
 
@@ -162,7 +163,7 @@ spec fn can_be_planned(holidays: Holidays, family: Family, year: Year) -> Bool {
   rules.has_records_for(family, year)
     and family.head_in(year.number) is some(head)
     and every ancestor in family.ancestors {
-      if is_owed_a_rite(family, year.number, ancestor) {
+      if is_owed_a_rite(family, head, year.number, ancestor) {
         rules.day_of_rite(family, head, year, ancestor) is some(day)
           and can_invite(holidays, family, day)
       }

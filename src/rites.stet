@@ -2,6 +2,7 @@
 part proofs/rites
 
 import unicode
+import ./customs { is_new_year }
 import ./family { Ancestor, Family, Head, have_different_names, have_rite_keys }
 import ./lunar { Day, MonthDay, Year }
 import ./rules {
@@ -35,22 +36,52 @@ MissingRecord is Shown {
   }
 }
 
-// Rites begin with the first anniversary. Its eve is still in the year of a death on 1/1.
-fn is_honored(family: Family, ancestor: Ancestor, year: Int) -> Bool {
-  claim result == is_owed_a_rite(family, year, ancestor)
+// Only a rite at home is held on the eve, and the eve of 1/1 is the last day of the year before.
+fn has_new_years_eve(family: Family, head: Head, ancestor: Ancestor) -> Bool {
+  family.customs.on_eve
+    and ancestor.memorial is some(date)
+    and is_new_year(date)
+    and kind_for(family, head, ancestor) is not :shared
+}
 
-  // Nobody is left out after the year of death, or honored before it.
-  claim if ancestor.died_in is some(death_year) {
-    year == death_year or result == (year > death_year)
-  } else {
-    result
-  }
-
+fn died_before(ancestor: Ancestor, year: Int) -> Bool {
   died_in = ancestor.died_in else return true
   died_in < year
-    or (died_in == year
-      and family.customs.on_eve
-      and ancestor.memorial == MonthDay { month: 1, day: 1 })
+}
+
+// Rites begin with the first anniversary. Its eve is still in the year of a death on 1/1.
+fn may_be_honored(family: Family, head: Head, ancestor: Ancestor, year: Int) -> Bool {
+  died_before(ancestor, year)
+    or (ancestor.died_in == year and has_new_years_eve(family, head, ancestor))
+}
+
+// A rite goes by the first of those who may be honored in it. Unless that puts it on the eve of
+// 1/1, it would come too soon for any who died this year, so they wait for the next.
+fn honored_among(family: Family, head: Head, year: Int, candidates: [Ancestor]) -> List<Ancestor> {
+  require candidates.size > 0
+  proved require every ancestor in candidates {
+    candidates == rules.candidates_with(family, head, year, ancestor)
+  }
+
+  claim result.size > 0 and result[0] == candidates[0]
+  claim result == candidates.filter(ancestor => is_owed_a_rite(family, head, year, ancestor))
+  claim every wanted: Ancestor {
+    result.sum(ancestor => Int(ancestor == wanted))
+      == if is_owed_a_rite(family, head, year, wanted) {
+        candidates.sum(ancestor => Int(ancestor == wanted))
+      } else {
+        0
+      }
+  } by {
+    count_of_filtered(candidates, ancestor => is_owed_a_rite(family, head, year, ancestor), wanted)
+  }
+
+  claim every ancestor in result { result == rules.company_of(family, head, year, ancestor) } by {
+    a_company_is_its_owed_candidates(family, head, year, ancestor)
+  }
+
+  ends_the_year = has_new_years_eve(family, head, candidates[0])
+  candidates.filter(ancestor => ends_the_year or died_before(ancestor, year))
 }
 
 fn kind_for(family: Family, head: Head, ancestor: Ancestor) -> Kind {
@@ -90,12 +121,13 @@ spec fn keeps_the_rules(family: Family, head: Head, year: Year, rite: Rite) -> B
     and moves_only_if_marked(family, rite)
     and follows_customs(family, year, rite)
     and is_near_anniversary(year, rite.date, rules.is_on_eve(family, rite), rite.due)
+    and rules.honors_nobody_too_soon(family, year, rite)
     and sorts_generations(family, head, rite)
     and has_its_company(family, head, year.number, rite)
     and rite.ancestors.size > 0
     and every ancestor in rite.ancestors {
       family.ancestors.has(ancestor)
-        and is_owed_a_rite(family, year.number, ancestor)
+        and is_owed_a_rite(family, head, year.number, ancestor)
         and rules.day_of_rite(family, head, year, ancestor) == rite.day
     }
 }
@@ -110,17 +142,18 @@ pub spec fn have_different_kinds(rites: [Rite]) -> Bool {
 pub fn of_year(family: Family, year: Year) -> List<Rite> {
   claim succeeds == rules.has_records_for(family, year)
   claim if succeeds {
-    every ancestor in family.ancestors {
-      if is_owed_a_rite(family, year.number, ancestor) {
+    family.head_in(year.number) is some(head) and every ancestor in family.ancestors {
+      if is_owed_a_rite(family, head, year.number, ancestor) {
         any rite in result { rite.ancestors.has(ancestor) }
       }
     }
   }
 
   claim if succeeds {
-    every ancestor: Ancestor {
-      times_honored(result, ancestor)
-        == Int(family.ancestors.has(ancestor) and is_owed_a_rite(family, year.number, ancestor))
+    family.head_in(year.number) is some(head) and every ancestor: Ancestor {
+      times_honored(result, ancestor) == Int(
+        family.ancestors.has(ancestor) and is_owed_a_rite(family, head, year.number, ancestor)
+      )
     }
   }
 
@@ -137,8 +170,8 @@ pub fn of_year(family: Family, year: Year) -> List<Rite> {
   family.check()
   head = family.head_in(year.number) else fail MissingRecord.head(year.number)
   prove every ancestor in family.ancestors { kind_for(family, head, ancestor).key() returns _ }
-  honored = family.ancestors.filter(ancestor => is_honored(family, ancestor, year.number))
-  groups = honored.group_by(ancestor => kind_for(family, head, ancestor).key())
+  candidates = family.ancestors.filter(each => may_be_honored(family, head, each, year.number))
+  groups = candidates.group_by(ancestor => kind_for(family, head, ancestor).key())
   spec entries = groups.entry_list()
   prove every group in entries {
     every ancestor in group.value {
@@ -148,7 +181,7 @@ pub fn of_year(family: Family, year: Year) -> List<Rite> {
 
   prove every group in entries {
     every ancestor in group.value {
-      group.value == rules.company_of(family, head, year.number, ancestor)
+      group.value == rules.candidates_with(family, head, year.number, ancestor)
     }
   } by {
     a_kind_is_a_company(family, head, year.number, ancestor, group.key)
@@ -156,17 +189,17 @@ pub fn of_year(family: Family, year: Year) -> List<Rite> {
 
   prove every wanted: Ancestor {
     entries.sum(group => group.value.sum(ancestor => Int(ancestor == wanted)))
-      == honored.sum(ancestor => Int(ancestor == wanted))
+      == candidates.sum(ancestor => Int(ancestor == wanted))
   } by {
     sum_by_groups(
-      honored,
+      candidates,
       ancestor => kind_for(family, head, ancestor).key(),
       groups,
       ancestor => Int(ancestor == wanted),
     )
   }
 
-  prove every ancestor in honored {
+  prove every ancestor in candidates {
     any group in entries { group.value.has(ancestor) }
   }
 
@@ -174,31 +207,75 @@ pub fn of_year(family: Family, year: Year) -> List<Rite> {
   for at, group in groups.entry_list() {
     invariant every wanted: Ancestor {
       times_honored(rites, wanted)
-        == entries[..at].sum(done => done.value.sum(ancestor => Int(ancestor == wanted)))
+        == if is_owed_a_rite(family, head, year.number, wanted) {
+          entries[..at].sum(done => done.value.sum(ancestor => Int(ancestor == wanted)))
+        } else {
+          0
+        }
     }
 
     invariant every rite in rites { keeps_the_rules(family, head, year, rite) }
 
-    invariant rites.size == at and every k in 0..at {
-      rites[k].kind.key() == entries[k].key and rites[k].ancestors == entries[k].value
+    invariant rites.size == at and every k in 0..at { rites[k].kind.key() == entries[k].key }
+
+    invariant every k in 0..at {
+      every ancestor in entries[k].value {
+        if is_owed_a_rite(family, head, year.number, ancestor) { rites[k].ancestors.has(ancestor) }
+      }
     }
 
-    prove honored.has(group.value[0])
-    prove rules.day_of_rite(family, head, year, group.value[0])
-      == rules.day_for(family, year, group.key is :shared, group.value)
-    rites.push(schedule(family, year, kind_for(family, head, group.value[0]), group.value))
+    honored = honored_among(family, head, year.number, group.value)
+    prove candidates.has(honored[0])
+    prove every ancestor in honored {
+      group.value.has(ancestor) and is_owed_a_rite(family, head, year.number, ancestor)
+    }
+
+    prove every ancestor in honored {
+      family.ancestors.has(ancestor) and kind_for(family, head, ancestor).key() == group.key
+    }
+
+    prove every ancestor in honored {
+      (group.key is :shared) == rules.is_too_old_for_home(family, head, ancestor)
+    }
+
+    prove every ancestor in honored {
+      rules.day_of_rite(family, head, year, ancestor)
+        == rules.day_for(family, year, group.key is :shared, honored)
+    }
+
+    prove rules.day_of_rite(family, head, year, honored[0])
+      == rules.day_for(family, year, group.key is :shared, honored)
+    rite = schedule(family, year, kind_for(family, head, honored[0]), honored)
+    prove rules.honors_nobody_too_soon(family, year, rite)
+    prove has_its_company(family, head, year.number, rite)
+    prove keeps_the_rules(family, head, year, rite)
+    rites.push(rite)
   }
 
   prove every wanted: Ancestor {
-    honored.sum(ancestor => Int(ancestor == wanted)) == honored.count_of(wanted)
+    candidates.sum(ancestor => Int(ancestor == wanted)) == candidates.count_of(wanted)
+  }
+
+  prove every k in 0..entries.size {
+    every ancestor in entries[k].value {
+      if is_owed_a_rite(family, head, year.number, ancestor) {
+        any rite in rites { rite.ancestors.has(ancestor) }
+      }
+    }
   }
 
   // This step and the next spare the prover a long search.
-  prove every ancestor in honored {
-    any rite in rites { rite.ancestors.has(ancestor) }
+  prove every ancestor in candidates {
+    if is_owed_a_rite(family, head, year.number, ancestor) {
+      any rite in rites { rite.ancestors.has(ancestor) }
+    }
   }
 
-  prove every ancestor in honored { rules.day_of_rite(family, head, year, ancestor) is not none }
+  prove every ancestor in candidates {
+    if is_owed_a_rite(family, head, year.number, ancestor) {
+      rules.day_of_rite(family, head, year, ancestor) is not none
+    }
+  }
 
   rites
 }

@@ -11,6 +11,8 @@ import ./week
 
 // The day that the customs give a lunar date in this year.
 pub spec fn customary_day(customs: Customs, year: Year, date: MonthDay, on_eve: Bool) -> Day {
+  if on_eve and date.month == 1 and date.day == 1 and not date.leap { return year.last_day }
+
   is_repeated = year.months.any(month => month.leap and month.number == date.month)
   in_leap = date.leap and is_repeated and customs.leap_month is :leap_month_if_any
   month = year.months.first_where(each => each.number == date.month and each.leap == in_leap)
@@ -93,12 +95,45 @@ pub spec fn moves_only_if_marked(family: Family, rite: Rite) -> Bool {
   }
 }
 
-// Rites begin with the first anniversary, or with its eve, which for 1/1 is a year sooner.
-pub spec fn is_owed_a_rite(family: Family, year: Int, ancestor: Ancestor) -> Bool {
+// The family keeps the eve, the death was on 1/1, and this ancestor's rite is at home.
+spec fn is_kept_on_new_years_eve(family: Family, head: Head, ancestor: Ancestor) -> Bool {
+  family.customs.on_eve
+    and ancestor.memorial is some(date)
+    and date.month == 1
+    and date.day == 1
+    and not date.leap
+    and not is_too_old_for_home(family, head, ancestor)
+}
+
+// The first anniversary has come by this year's end, or else its eve has, for a rite at home.
+pub spec fn is_candidate(family: Family, head: Head, year: Int, ancestor: Ancestor) -> Bool {
   death_year = ancestor.died_in else return true
-  died_on_new_year =
-    ancestor.memorial is some(date) and date.month == 1 and date.day == 1 and not date.leap
-  year >= death_year + if died_on_new_year and family.customs.on_eve { 0 } else { 1 }
+  year >= death_year + if is_kept_on_new_years_eve(family, head, ancestor) { 0 } else { 1 }
+}
+
+// The candidates for this ancestor's rite, in the order of the records.
+pub spec fn candidates_with(
+  family: Family,
+  head: Head,
+  year: Int,
+  ancestor: Ancestor,
+) -> [Ancestor] {
+  family.ancestors.filter(
+    other => is_candidate(family, head, year, other)
+      and belong_together(family, head, ancestor, other)
+  )
+}
+
+// Rites begin in the year after death. They begin a year sooner for a death on 1/1, if the rite is
+// held on the eve and goes by a death on 1/1, which may be this one.
+pub spec fn is_owed_a_rite(family: Family, head: Head, year: Int, ancestor: Ancestor) -> Bool {
+  opaque
+  death_year = ancestor.died_in else return true
+  if year != death_year { return year > death_year }
+
+  is_kept_on_new_years_eve(family, head, ancestor)
+    and candidates_with(family, head, year, ancestor).first() is some(first)
+    and is_kept_on_new_years_eve(family, head, first)
 }
 
 // Nobody is honored before the year of death. In that year, it's only for a death on 1/1, in a rite
@@ -146,7 +181,8 @@ pub spec fn belong_together(family: Family, head: Head, one: Ancestor, other: An
 // All who are honored in this ancestor's rite, in the order of the records.
 pub spec fn company_of(family: Family, head: Head, year: Int, ancestor: Ancestor) -> [Ancestor] {
   family.ancestors.filter(
-    other => is_owed_a_rite(family, year, other) and belong_together(family, head, ancestor, other)
+    other => is_owed_a_rite(family, head, year, other)
+      and belong_together(family, head, ancestor, other)
   )
 }
 
@@ -190,7 +226,7 @@ pub spec fn has_records_for(family: Family, year: Year) -> Bool {
   is_sound(family)
     and family.head_in(year.number) is some(head)
     and every ancestor in family.ancestors {
-      if is_owed_a_rite(family, year.number, ancestor) {
+      if is_owed_a_rite(family, head, year.number, ancestor) {
         day_of_rite(family, head, year, ancestor) is not none
       }
     }

@@ -31,6 +31,15 @@ ancestors = [
      "memorial": {"month": n // 30 % 12 + 1, "day": n // 360 % 30 + 1, "leap": n % 11 == 0}}
     for n in range(100_000)
 ]
+
+# All of these have just died on 1/1. Only those whose rite is led by one of them are honored.
+ancestors.append({"name": "어른", "generation": 30, "combined_rite": "봄",
+                  "memorial": {"month": 3, "day": 3}})
+ancestors += [
+    {"name": f"고인 {n}", "generation": 30, "combined_rite": ["봄", "설"][n % 2],
+     "memorial": {"month": 1, "day": 1}, "died_in": 9975}
+    for n in range(100_000)
+]
 with open("large/family.json", "w") as file:
     json.dump({
         "name": "큰 문중",
@@ -50,6 +59,8 @@ PYTHON
 grep -q 'with leap month' plan
 test "$(grep -c '^    조상' plan)" = 100000
 test "$(grep '^    조상' plan | sort -u | wc -l)" -eq 100000
+test "$(grep -c '^    고인' plan)" = 50000
+test "$(grep -c '^    고인 [0-9]*[13579] ' plan)" = 50000
 
 test "$("$PROGRAM" lunar large 0001-02-01)" = "0001-02-01 is 1/1 of lunar year 1"
 

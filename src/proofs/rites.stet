@@ -19,15 +19,40 @@ proof fn a_kind_is_a_company(family: Family, head: Head, year: Int, ancestor: An
   }
 
   claim family.ancestors
-      .filter(each => is_honored(family, each, year))
+      .filter(each => may_be_honored(family, head, each, year))
       .filter(each => kind_for(family, head, each).key() == key)
+    == rules.candidates_with(family, head, year, ancestor)
+
+  filter_twice(
+    family.ancestors,
+    each => may_be_honored(family, head, each, year),
+    each => kind_for(family, head, each).key() == key,
+    each => rules.is_candidate(family, head, year, each)
+      and rules.belong_together(family, head, ancestor, each),
+  )
+}
+
+proof fn a_company_is_its_owed_candidates(
+  family: Family,
+  head: Head,
+  year: Int,
+  ancestor: Ancestor,
+) {
+  claim rules.candidates_with(family, head, year, ancestor)
+      .filter(each => is_owed_a_rite(family, head, year, each))
     == rules.company_of(family, head, year, ancestor)
 
   filter_twice(
     family.ancestors,
-    each => is_honored(family, each, year),
-    each => kind_for(family, head, each).key() == key,
-    each => is_owed_a_rite(family, year, each)
+    each => rules.is_candidate(family, head, year, each)
+      and rules.belong_together(family, head, ancestor, each),
+    each => is_owed_a_rite(family, head, year, each),
+    each => is_owed_a_rite(family, head, year, each)
       and rules.belong_together(family, head, ancestor, each),
   )
+}
+
+proof fn count_of_filtered(ancestors: [Ancestor], is_kept: fn(Ancestor) -> Bool, wanted: Ancestor) {
+  claim ancestors.filter(is_kept).sum(ancestor => Int(ancestor == wanted))
+    == if is_kept(wanted) { ancestors.sum(ancestor => Int(ancestor == wanted)) } else { 0 }
 }
