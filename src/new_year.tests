@@ -1,5 +1,6 @@
 // Plans for a death on New Year's Day, in a family that holds its rites on the eve.
-import ./family { Ancestor, Family }
+import ./customs { LeapMonth }
+import ./family { Ancestor, Family, SharedRite }
 import ./lunar { MonthDay, Table }
 import ./notice { Holidays }
 import ./plan
@@ -7,6 +8,7 @@ import ./report
 import ./samples { date, kims, korean_table }
 
 const new_years_day = MonthDay { month: 1, day: 1 }
+const leap_new_years_day = MonthDay { month: 1, day: 1, leap: true }
 
 fn kim(month: Int, day: Int) -> Ancestor {
   Ancestor { name: "Kim", generation: 26, memorial: MonthDay { month, day } }
@@ -86,4 +88,56 @@ test "she doesn't join a rite for another date that happens to end the year" {
   var family = combined([kim(12, 30), Ancestor { ..yi(), died_in: 2028 }])
   family.customs.missing_thirtieth = :next_day
   expect outline(family, 2028) == `Mon 2029-02-12; Combined rite "Both" for 12/30; Kim`
+}
+
+// The example's table, with 2028 repeating month 1 and not month 5. Leap 1 begins on 2028-02-25.
+fn leap_table() -> Table {
+  var months = copy korean_table().months, position = 0
+  for edit month in months {
+    if month.year != 2028 { continue }
+    month.number = max(position, 1)
+    month.leap = position == 1
+    position += 1
+  }
+
+  Table.new(months)
+}
+
+test "a death on leap 1/1 is honored on the eve of its first anniversary" {
+  var family = alone(Ancestor { ..yi(), memorial: leap_new_years_day, died_in: 2028 })
+  family.customs.leap_month = each(LeapMonth.all)
+  expect outline(family, 2027, leap_table()) == "No gatherings."
+  expect outline(family, 2028, leap_table()) == "Mon 2029-02-12; Rite for leap 1/1; Yi"
+  expect outline(family, 2029, leap_table()) == "Sat 2030-02-02; Rite for leap 1/1; Yi"
+}
+
+test "an older death on leap 1/1 ends every year, even one that repeats month 1" {
+  var family = alone(Ancestor { ..yi(), memorial: leap_new_years_day, died_in: none })
+  family.customs.leap_month = each(LeapMonth.all)
+  expect outline(family, 2027, leap_table()) == "Wed 2028-01-26; Rite for leap 1/1; Yi"
+  expect outline(family, 2028, leap_table()) == "Mon 2029-02-12; Rite for leap 1/1; Yi"
+  expect outline(family, 2029, leap_table()) == "Sat 2030-02-02; Rite for leap 1/1; Yi"
+}
+
+test "leap 1/1 counts as 1/1 in a combined rite, for the one who has died and for the first listed" {
+  date = each(new_years_day, leap_new_years_day)
+  widow = Ancestor { ..yi(), memorial: each(new_years_day, leap_new_years_day), died_in: 2028 }
+  expect outline(combined([Ancestor { ..kim(1, 1), memorial: date }, widow]), 2028, leap_table())
+    == "Mon 2029-02-12; Combined rite \"Both\" for {date}; Kim; Yi"
+  expect outline(combined([kim(1, 2), widow]), 2028, leap_table())
+    == `Thu 2028-01-27; Combined rite "Both" for 1/2; Kim`
+}
+
+test "leap 1/2 keeps to the leap month, and so does leap 1/1 if it isn't taken on the eve" {
+  var family = alone(Ancestor { ..yi(), memorial: leap_new_years_day, died_in: none })
+  family.customs.on_eve = false
+  expect outline(family, 2028, leap_table()) == "Fri 2028-02-25; Rite for leap 1/1; Yi"
+
+  family.customs.on_eve = true
+  family.ancestors[0].memorial = MonthDay { month: 1, day: 2, leap: true }
+  expect outline(family, 2028, leap_table()) == "Fri 2028-02-25; Rite for leap 1/2; Yi"
+
+  family.customs.generations_at_home = 0
+  family.shared_rite = SharedRite { date: leap_new_years_day }
+  expect outline(family, 2028, leap_table()) == "Fri 2028-02-25; Shared rite for leap 1/1; Yi"
 }

@@ -1,5 +1,4 @@
 import time
-import ./customs
 import ./samples { kims, korean_table }
 
 fn rites_of(family: Family, year: Int) -> List<Rite> { of_year(family, korean_table().year(year)) }
@@ -82,15 +81,6 @@ test "rites begin with the first anniversary" {
   expect held_on(family, 2026, yeong_su) == "2027-02-06"
   family.customs.on_eve = false
   expect not rites_of(family, 2026).any(rite => rite.kind is :own("Kim Yeong-su", _))
-}
-
-// This keeps the present answer to open question 4 in NOTES.md.
-test "a death on leap 1/1 has no rite in the year of death" {
-  var family = kims()
-  family.customs.leap_month = each(customs.LeapMonth.all)
-  family.ancestors[yeong_su].memorial = MonthDay { month: 1, day: 1, leap: true }
-  expect not rites_of(family, 2026).any(rite => rite.kind is :own("Kim Yeong-su", _))
-  expect held_on(family, 2027, yeong_su) == "2028-01-26"
 }
 
 test "a record that a year needs is never guessed" {
