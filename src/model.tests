@@ -6,7 +6,8 @@ import ./family { Ancestor, Family, Head, Household, SharedRite }
 import ./lunar { MonthDay, Table }
 import ./notice { Holidays }
 import ./plan
-import ./samples { YearShape, months_of }
+import ./rites
+import ./samples { YearShape, kims, months_of }
 
 // Every table has this year, and may have the one before and the one after.
 pub const middle_year = 2000
@@ -147,9 +148,13 @@ fn almanac(months: [lunar.Month]) -> List<Leaf> {
 
 fn due_on(leaves: [Leaf], customs: Customs, date: MonthDay, on_eve: Bool) -> Date {
   is_repeated = leaves.any(leaf => leaf.lunar.leap and leaf.lunar.month == date.month)
+  counts_as_regular = on_eve and date.month == 1 and date.day == 1
   wanted = MonthDay {
     ..date,
-    leap: date.leap and is_repeated and customs.leap_month == :leap_month_if_any,
+    leap: date.leap
+      and is_repeated
+      and customs.leap_month == :leap_month_if_any
+      and not counts_as_regular,
   }
 
   var at = leaves.find_last_where(
@@ -182,7 +187,7 @@ fn share_a_rite(one: Ancestor, other: Ancestor) -> Bool {
 }
 
 fn died_on_new_year(ancestor: Ancestor) -> Bool {
-  ancestor.memorial == MonthDay { month: 1, day: 1 }
+  ancestor.memorial is some(MonthDay { month: 1, day: 1, .. })
 }
 
 fn expected_meetings(leaves: [Leaf], holidays: Holidays, family: Family) -> List<Meeting> {
@@ -348,6 +353,36 @@ test "a plan matches the model when many have just died around the new year" (dr
   leaves = almanac(world.months()).filter(leaf => leaf.year == middle_year)
   expect world.planned(middle_year)
     == expected_meetings(leaves, world.public_holidays(), world.records())
+}
+
+// This doesn't use the model. An anniversary is 12 months on, or up to 14 across two leap months,
+// and the eve and a missing thirtieth can each shift a rite by a day.
+test "an own rite falls due about a year after the death, and after the rite before it" (
+  shapes: [EdgeYear; 3],
+  customs: Customs,
+  died_in_first_year: Bool,
+) {
+  var months = List<lunar.Month>()
+  for at, shape in shapes {
+    first_day = months.last().map(month => month.last_day() + 1) else 10_600
+    months.extend(months_of(2000 + at, first_day, shape.shape()))
+  }
+
+  calendar = Table.new(months)
+  var family = Family { ..kims(), customs }
+  for death in almanac(months) {
+    if death.year > 2000 or 2 < death.lunar.day < 29 { continue }
+    died_in: time.Year? = if died_in_first_year { 2000 } else { none }
+    family.ancestors = [Ancestor { name: "Yi", generation: 28, memorial: death.lunar, died_in }]
+
+    var days: List<Int> = if died_in_first_year { [death.solar.day_number()] } else { [] }
+    for year in 2000..=2002 {
+      for rite in rites.of_year(family, calendar.year(year)) { days.push(rite.due) }
+    }
+
+    expect days.size >= 3
+    for at in 1..days.size { expect 12 * 29 - 2 <= days[at] - days[at - 1] <= 14 * 30 + 2 }
+  }
 }
 
 test "in a year, no host has two more gatherings than another" (world: World) {

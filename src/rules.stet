@@ -63,11 +63,11 @@ pub spec fn follows_customs(family: Family, year: Year, rite: Rite) -> Bool {
 
 // Whatever the other customs, a rite is never due late, and never in a leap month for a death in a
 // regular one. It's only early by a day for the eve, and a day for a thirtieth that its month
-// lacks. The exception is the eve of 1/1, which ends the year.
+// lacks. The exception is the eve of 1/1 or leap 1/1, which always ends the year.
 pub spec fn is_near_anniversary(year: Year, date: MonthDay, on_eve: Bool, due: Int) -> Bool {
-  spec is_new_years_eve = on_eve and date.month == 1 and date.day == 1 and due == year.last_day
+  if on_eve and date.month == 1 and date.day == 1 { return due == year.last_day }
 
-  is_new_years_eve or any month in year.months {
+  any month in year.months {
     spec days_early = month.first_day + date.day - 1 - due
 
     month.number == date.month
