@@ -9,12 +9,6 @@ SPEC.md is silent on these. Each has been decided for now, and the owner may wan
    `next_day`, and a rite that would move to a weekend in another year moves the other way.
 2. **May a combined rite move if only some of its ancestors are marked movable?** No. All must be.
 3. **Are the days of notice working days?** Yes. Saturdays, Sundays and public holidays don't count.
-4. **Is a death on *leap* 1/1 honored in the year of death?** No, so the eve of its first
-   anniversary passes with no rite.
-5. **With rites on the eve and `leap_month_if_any`, when is a death on leap 1/1 honored?** On the eve
-   of leap 1/1 in a year that has one, and otherwise on the year's last day. So around such a year,
-   two rites are a month apart and the next is nearly two years later. The alternative is always
-   the last day.
 6. **May two houses host on one day?** Yes. Gatherings that aren't combined take a turn each, so every
    household is invited to both. The alternative is one host for all of a day's gatherings.
 7. **Should hosting even out over the years?** It only does so exactly while each year has as many
@@ -34,7 +28,8 @@ SPEC.md is silent on these. Each has been decided for now, and the owner may wan
 5. Every gathering has a host, and in a year no host has two more gatherings than another.
 6. Every household gets its full notice, however the public holidays fall.
 7. Nobody is honored in the year of death, except in a rite at home that's due on that year's last
-   day, for a death on 1/1.
+   day, for a death on 1/1 or leap 1/1.
+8. With rites on the eve, a rite at home for 1/1 or leap 1/1 is due on the last day of the lunar year.
 
 ## Other rules
 - A table's last year is taken to be whole, so one that ends with month 12 has no leap month 12.
@@ -49,6 +44,8 @@ SPEC.md is silent on these. Each has been decided for now, and the owner may wan
 - An ancestor is honored in the year of death exactly when the family keeps the eve, the death was on
   1/1, and the ancestor's rite is at home and goes by a memorial date of 1/1. In a combined rite, that
   date may be the ancestor's own, if nobody who's honored at home that year is listed earlier.
+- With rites on the eve, a memorial date of leap 1/1 counts as 1/1, in that rule too, and under either
+  custom for leap months. It's still printed as "leap 1/1". This isn't so for the shared rite's date.
 - Until an ancestor's rites begin, the ancestor has no bearing on a rite, or on whether it may move.
 - A combined rite that only one ancestor names is refused, as a likely misspelling.
 - Two spellings are one name, of an ancestor, a household or a combined rite, if they differ only in

@@ -33,9 +33,9 @@ holidays are samples, so check those against an official almanac.
 
 | Field | Meaning |
 |-|-|
-| `customs.leap_month` | A death in a leap month is honored in the `regular_month`, or with `leap_month_if_any`, in the leap month when a year repeats that same month. Other deaths always keep to the regular month. |
+| `customs.leap_month` | A death in a leap month is honored in the `regular_month`, or with `leap_month_if_any`, in the leap month when a year repeats that same month. Other deaths always keep to the regular month. With `on_eve`, a death on leap 1/1 counts as 1/1. |
 | `customs.missing_thirtieth` | In a short month, the 30th becomes the `twenty_ninth` or the `next_day`. |
-| `customs.on_eve` | If true, rites at home are held the day before. |
+| `customs.on_eve` | If true, rites at home are held the day before. The eve of 1/1 is the last day of each lunar year. |
 | `customs.weekend` | A movable rite goes to the Sunday `before`, the Saturday `after` or the `nearest` of the two. |
 | `customs.combine_same_day` | If true, rites at home that fall on one day are one gathering. |
 | `customs.generations_at_home` | How many generations above the head have rites at home, usually 4. Older ones are in the shared rite. |
@@ -78,12 +78,13 @@ It returns a plan exactly when all of these hold, and otherwise refuses the year
 These are **proved** of every plan. [src/rules.stet](src/rules.stet) has most of the exact wording.
 - Each of the family's ancestors is honored exactly once, from the year after death on, and nobody
   else is. An ancestor with no `died_in` is honored in every year.
-- Rites start a year sooner exactly when the family keeps the eve, the death was on 1/1, and the
-  ancestor's rite is at home and for 1/1. That rite is due on the last day of the year of death.
+- Rites start a year sooner exactly when the family keeps the eve, the death was on 1/1 or leap
+  1/1, and the ancestor's rite is at home and for one of those two dates.
+- With rites on the eve, a rite at home for 1/1 or leap 1/1 is due on the last day of the lunar year.
 - An ancestor is in the shared rite exactly when too many generations above that year's head. Of the
   rest, those who name one combined rite are honored together, and each other has a rite alone.
 - A rite is due on the day that the customs give its first ancestor's memorial date, or the shared
-  rite's date, which is never taken on the eve. That's never late, apart from the eve of 1/1. It's
+  rite's date, which is never taken on the eve. That's never late, apart from those two eves. It's
   only early by a day for the eve, and a day for a missing thirtieth. A death in a regular month never
   goes by its repeat.
 - A rite is held on the day that it's due, unless it's marked movable. Then it's on the weekend day
@@ -106,6 +107,8 @@ weekdays, and for whether two spellings are one name (NOTES.md says when). These
   on damaged files.
 - Which reason a refusal gives, its wording, and the exit codes, by examples.
 - The order of the rites within a gathering, and of gatherings at home on one day, against the model.
+- That an ancestor's own rite is due 12 to 14 months after the death or the rite before it, on
+  generated tables of three years.
 - That hosting evens out over several years, by one example in which each year has as many gatherings.
 - That another project can add the library and run the example above, by a script.
 - Size. A script plans for 200,000 ancestors and 1,000 households, which takes about a second.

@@ -55,8 +55,9 @@ fn Customs.anniversary(self, year: Year, date: MonthDay) -> Int {
   }
 }
 
-// With rites on the eve, a rite for this date ends the year.
-pub fn is_new_year(date: MonthDay) -> Bool { date == MonthDay { month: 1, day: 1 } }
+// With rites on the eve, a rite for this date ends the year. Leap 1/1 counts as 1/1 under either
+// custom, since keeping it in the leap month would put its rites a month apart, and then two years.
+pub fn is_new_year(date: MonthDay) -> Bool { date.month == 1 and date.day == 1 }
 
 // Returns the day on which a rite for `date` falls due, before any move to a weekend.
 pub fn Customs.due_day(self, year: Year, date: MonthDay, on_eve: Bool) -> Day {
@@ -67,9 +68,7 @@ pub fn Customs.due_day(self, year: Year, date: MonthDay, on_eve: Bool) -> Day {
   // would leave one year without its rite, so both are kept on this year's last day, which is the
   // eve of the next 1/1.
   if on_eve and is_new_year(date) { return year.last_day }
-
-  day = @anniversary(year, date) - Int(on_eve)
-  if year.has(day) { day } else { year.last_day }
+  min(@anniversary(year, date) - Int(on_eve), year.last_day)
 }
 
 // Returns the day on which a movable rite is held. It never leaves its lunar year.

@@ -1,6 +1,8 @@
 // The family's rules, as the claims state them. Nothing here is built. Keep it apart from the code
 // that it judges, or one slip would be in both. The two helpers that it does call, `head_in` and
 // `is_weekend`, have claims of their own that settle their answers.
+//
+// Where these rules speak of 1/1 on the eve, they mean leap 1/1 too.
 import time
 import unicode
 import ./customs { Customs }
@@ -11,7 +13,7 @@ import ./week
 
 // The day that the customs give a lunar date in this year.
 pub spec fn customary_day(customs: Customs, year: Year, date: MonthDay, on_eve: Bool) -> Day {
-  if on_eve and date.month == 1 and date.day == 1 and not date.leap { return year.last_day }
+  if on_eve and date.month == 1 and date.day == 1 { return year.last_day }
 
   is_repeated = year.months.any(month => month.leap and month.number == date.month)
   in_leap = date.leap and is_repeated and customs.leap_month is :leap_month_if_any
@@ -25,8 +27,7 @@ pub spec fn customary_day(customs: Customs, year: Year, date: MonthDay, on_eve: 
     min(date.day, month.days)
   }
 
-  day = month.first_day + days_in - if on_eve { 2 } else { 1 }
-  if day < year.first_day { year.last_day } else { min(day, year.last_day) }
+  min(month.first_day + days_in - if on_eve { 2 } else { 1 }, year.last_day)
 }
 
 // The day to which a movable rite goes.
@@ -95,13 +96,12 @@ pub spec fn moves_only_if_marked(family: Family, rite: Rite) -> Bool {
   }
 }
 
-// The family keeps the eve, the death was on 1/1, and this ancestor's rite is at home.
+// The family keeps the eve, the death was on 1/1 or leap 1/1, and this ancestor's rite is at home.
 spec fn is_kept_on_new_years_eve(family: Family, head: Head, ancestor: Ancestor) -> Bool {
   family.customs.on_eve
     and ancestor.memorial is some(date)
     and date.month == 1
     and date.day == 1
-    and not date.leap
     and not is_too_old_for_home(family, head, ancestor)
 }
 
