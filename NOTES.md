@@ -1,22 +1,7 @@
 # Notes
 
 ## Open questions
-SPEC.md is silent on these. Each has been decided for now, and the owner may want otherwise.
-
-1. **Which year has the eve of New Year's Day?** With rites on the eve, a death on 1/1 is honored
-   on the *last* day of each lunar year, so that every year holds exactly one rite. For the same
-   reason, a death on 12/30 stays on the 29th of a short last month, even where the custom is
-   `next_day`, and a rite that would move to a weekend in another year moves the other way.
-2. **May a combined rite move if only some of its ancestors are marked movable?** No. All must be.
-3. **Are the days of notice working days?** Yes. Saturdays, Sundays and public holidays don't count.
-6. **May two houses host on one day?** Yes. Gatherings that aren't combined take a turn each, so every
-   household is invited to both. The alternative is one host for all of a day's gatherings.
-7. **Should hosting even out over the years?** It only does so exactly while each year has as many
-   gatherings. Otherwise the totals drift apart, since no year looks at the ones before it. The
-   alternative is to carry the turns on, which needs the tables for every year since the first.
-8. **Should a slip in a lunar year be refused?** It isn't. The table's `year` isn't compared with its
-   solar dates, so it may count from another era, and a table that's a year out is accepted. Nor is
-   a `leap` memorial date compared with the months of `died_in`.
+None.
 
 ## Rules that must always hold
 1. From the year after death on, every ancestor is honored exactly once in each lunar year, even one
@@ -33,8 +18,15 @@ SPEC.md is silent on these. Each has been decided for now, and the owner may wan
 
 ## Other rules
 - A table's last year is taken to be whole, so one that ends with month 12 has no leap month 12.
+- The table's `year` isn't compared with its solar dates, since some registers count from another era.
+  Nor is a `leap` memorial date compared with the months of `died_in`, since most deaths are older
+  than the table.
 - A year has at most one leap month, and a table that gives it two is refused.
 - The eve is taken after the customs for leap months and thirtieths, and before a move to a weekend.
+- No custom takes a rite out of its lunar year. A death on 12/30 stays on the 29th of a short last
+  month, even where the custom is `next_day`, and a rite that would move to a weekend in another year
+  moves the other way.
+- A combined rite only moves if all who are honored in it that year are marked movable.
 - From a Wednesday, the `nearest` weekend is the one before. A rite that's due on a weekend stays.
 - The shared rite is never on the eve, and never combined with a rite at home. It follows the customs
   for leap months and thirtieths, and isn't held in a year when nobody is in it.
@@ -56,6 +48,10 @@ SPEC.md is silent on these. Each has been decided for now, and the owner may wan
 - A year before the first head's is refused.
 - Each year's turns start one household further down the list. The shared rite has the first turn,
   and the other gatherings follow by date. So editing the list changes the hosts of past years too.
+- Gatherings that aren't combined take a turn each, even on one day. A family that wants one house for
+  a day's rites at home can combine them.
+- No year's turns look at the years before it, so the households' totals can drift apart.
+- Days of notice are working days. Saturdays, Sundays and public holidays don't count.
 - Every household is invited to every gathering, including its host. Notice counts the day of sending,
   and not the day of the gathering.
 - A deadline may be earlier than the table of months, since it only needs the list of holidays. If any

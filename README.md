@@ -45,6 +45,16 @@ holidays are samples, so check those against an official almanac.
 | `households` | Each has a `name` and the working days of notice that it needs, `notice_days`. They host in this order, apart from those with `"hosts": false`. |
 | `first_turn_year` | A lunar year in which the first household has the first turn. |
 
+**Hosting totals can drift over the years.** The turns are even within each year, but no year makes
+up for the ones before it. If some years have more gatherings than others, one household can end up
+having hosted more often than another.
+
+**Check the lunar years yourself,** because two slips aren't refused:
+- A `year` in months.csv that doesn't match its solar dates, since some registers count years from
+  another era. A table that's a year out is accepted.
+- A `leap` memorial date in a year of death that had no such month, since most deaths are older than
+  the table.
+
 [NOTES.md](NOTES.md) has the finer rules, such as what happens around the new year.
 
 ## As a library
@@ -109,7 +119,7 @@ weekdays, and for whether two spellings are one name (NOTES.md says when). These
 - The order of the rites within a gathering, and of gatherings at home on one day, against the model.
 - That an ancestor's own rite is due 12 to 14 months after the death or the rite before it, on
   generated tables of three years.
-- That hosting evens out over several years, by one example in which each year has as many gatherings.
+- That hosting evens out over a round of years that each have as many gatherings, by one example.
 - That another project can add the library and run the example above, by a script.
 - Size. A script plans for 200,000 ancestors and 1,000 households, which takes about a second.
 
