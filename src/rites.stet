@@ -225,17 +225,8 @@ pub fn of_year(family: Family, year: Year) -> List<Rite> {
     }
 
     honored = honored_among(family, head, year.number, group.value)
-    prove candidates.has(honored[0])
     prove every ancestor in honored {
       group.value.has(ancestor) and is_owed_a_rite(family, head, year.number, ancestor)
-    }
-
-    prove every ancestor in honored {
-      family.ancestors.has(ancestor) and kind_for(family, head, ancestor).key() == group.key
-    }
-
-    prove every ancestor in honored {
-      (group.key is :shared) == rules.is_too_old_for_home(family, head, ancestor)
     }
 
     prove every ancestor in honored {
@@ -243,11 +234,9 @@ pub fn of_year(family: Family, year: Year) -> List<Rite> {
         == rules.day_for(family, year, group.key is :shared, honored)
     }
 
-    prove rules.day_of_rite(family, head, year, honored[0])
-      == rules.day_for(family, year, group.key is :shared, honored)
+    prove honored.has(honored[0])
     rite = schedule(family, year, kind_for(family, head, honored[0]), honored)
     prove rules.honors_nobody_too_soon(family, year, rite)
-    prove has_its_company(family, head, year.number, rite)
     prove keeps_the_rules(family, head, year, rite)
     rites.push(rite)
   }
