@@ -1,7 +1,10 @@
 # Notes
 
 ## Open questions
-None.
+1. **Should a combined or shared rite wait for a first anniversary in the year after death?** It
+   doesn't, since that year must honor the ancestor once. So someone who died on 12/30, and is second
+   in a combined rite for 1/2 on the eve, is honored on the day after the death. The alternative is to
+   start a year later in such a rite, which needs an exception to rule 1 below.
 
 ## Rules that must always hold
 1. From the year after death on, every ancestor is honored exactly once in each lunar year, even one

@@ -87,9 +87,11 @@ It returns a plan exactly when all of these hold, and otherwise refuses the year
 
 These are **proved** of every plan. [src/rules.stet](src/rules.stet) has most of the exact wording.
 - Each of the family's ancestors is honored exactly once, from the year after death on, and nobody
-  else is. An ancestor with no `died_in` is honored in every year.
+  else is. An ancestor with no `died_in` is honored in every year. A combined or shared rite has its
+  own date, which may come before an ancestor's first anniversary.
 - Rites start a year sooner exactly when the family keeps the eve, the death was on 1/1 or leap
-  1/1, and the ancestor's rite is at home and for one of those two dates.
+  1/1, and the ancestor's rite is at home and for one of those two dates. Nobody else is honored in
+  the year of death, and nobody is before it.
 - With rites on the eve, a rite at home for 1/1 or leap 1/1 is due on the last day of the lunar year.
 - An ancestor is in the shared rite exactly when too many generations above that year's head. Of the
   rest, those who name one combined rite are honored together, and each other has a rite alone.

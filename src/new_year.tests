@@ -90,6 +90,13 @@ test "she doesn't join a rite for another date that happens to end the year" {
   expect outline(family, 2028) == `Mon 2029-02-12; Combined rite "Both" for 12/30; Kim`
 }
 
+// This keeps the present answer to the open question in NOTES.md.
+test "a death at the year's end joins a combined rite in the next, however early that's held" {
+  widow = Ancestor { ..yi(), memorial: MonthDay { month: 12, day: 30 } }
+  expect outline(combined([kim(1, 2), widow]), 2028)
+    == `Thu 2028-01-27; Combined rite "Both" for 1/2; Kim; Yi`
+}
+
 // The example's table, with 2028 repeating month 1 and not month 5. Leap 1 begins on 2028-02-25.
 fn leap_table() -> Table {
   var months = copy korean_table().months, position = 0

@@ -33,7 +33,7 @@ pub fn for_year(months: Table, holidays: Holidays, family: Family, year_number: 
       and result.year == months.year(year_number)
   }
 
-  // Every ancestor is honored exactly once, from the first anniversary on, and nobody else is.
+  // Every ancestor whose rites have begun is honored exactly once, and nobody else is.
   claim if succeeds {
     family.head_in(year_number) is some(head) and every ancestor: Ancestor {
       result.gatherings.sum(gathering => times_honored(gathering.rites, ancestor)) == Int(
@@ -42,8 +42,8 @@ pub fn for_year(months: Table, holidays: Holidays, family: Family, year_number: 
     }
   }
 
-  // Whatever the rule for the year of death, it leaves nobody out of a later year, and puts nobody
-  // in a rite that's due before the eve of the first anniversary.
+  // Whatever the rule for the year of death, it leaves nobody out of a later year, and in that year
+  // itself, it only allows a rite that's due on the eve of the first anniversary.
   claim if succeeds {
     every ancestor in family.ancestors {
       if not (ancestor.died_in is some(death_year) and death_year >= year_number) {
