@@ -1,10 +1,12 @@
 # Notes
 
 ## Open questions
-1. **Should a combined or shared rite wait for a first anniversary in the year after death?** It
-   doesn't, since that year must honor the ancestor once. So someone who died on 12/30, and is second
-   in a combined rite for 1/2 on the eve, is honored on the day after the death. The alternative is to
-   start a year later in such a rite, which needs an exception to rule 1 below.
+1. **Of two households that last hosted on the same day, has one waited longer?** No: "longest since
+   it hosted" is measured in days, so they tie, and the tie goes round the list. The alternative is to
+   go by the order in which that day's gatherings are printed.
+2. **Is a gathering that's printed later on the same day "still to come"?** Yes: it's counted for its
+   expected host until its own host is chosen, so that household is spared the day's earlier
+   gatherings too. The alternative is to stop counting it when its day begins.
 
 ## Rules that must always hold
 1. From the year after death on, every ancestor is honored exactly once in each lunar year, even one
@@ -13,11 +15,15 @@
    Then it's on a weekend, less than a week from that day.
 3. A date outside the supplied tables is refused, and never guessed.
 4. The generations that are too old for rites at home are in the shared rite, and nobody else is.
-5. Every gathering has a host, and in a year no host has two more gatherings than another.
+5. Every gathering has a host. In a year, no household that takes turns has two more gatherings than
+   another, unless the year is in the account of hosting and there are usual hosts, agreements or
+   excuses.
 6. Every household gets its full notice, however the public holidays fall.
 7. Nobody is honored in the year of death, except in a rite at home that's due on that year's last
    day, for a death on 1/1 or leap 1/1.
 8. With rites on the eve, a rite at home for 1/1 or leap 1/1 is due on the last day of the lunar year.
+9. From `hosting.from_year` on, no household hosts while it's excused.
+10. An agreement or an excuse never changes the host of a gathering on a day before its own.
 
 ## Other rules
 - A table's last year is taken to be whole, so one that ends with month 12 has no leap month 12.
@@ -42,6 +48,8 @@
 - With rites on the eve, a memorial date of leap 1/1 counts as 1/1, in that rule too, and under either
   custom for leap months. It's still printed as "leap 1/1". This isn't so for the shared rite's date.
 - Until an ancestor's rites begin, the ancestor has no bearing on a rite, or on whether it may move.
+- A combined or shared rite doesn't wait for a first anniversary in the year after death. So someone
+  who died on 12/30, and is second in a combined rite for 1/2 on the eve, is honored the next day.
 - A combined rite that only one ancestor names is refused, as a likely misspelling.
 - Two spellings are one name, of an ancestor, a household or a combined rite, if they differ only in
   case, in spaces at either end, or in how Unicode stores the same letters. A space inside a name, or
@@ -49,14 +57,33 @@
   that year has it.
 - Two ancestors may share a name only in different generations, and two households may not.
 - A year before the first head's is refused.
-- Each year's turns start one household further down the list. The shared rite has the first turn,
-  and the other gatherings follow by date. So editing the list changes the hosts of past years too.
+- Without `hosting`, or before its `from_year`, each year's turns start one household further down the
+  list. The shared rite has the first turn, and the other gatherings follow by date. No such year
+  looks at the years before it, so the households' totals can drift apart.
+- Hosts are worked out afresh on each run, so editing the records changes the hosts of past years too.
 - Gatherings that aren't combined take a turn each, even on one day. A family that wants one house for
   a day's rites at home can combine them.
-- No year's turns look at the years before it, so the households' totals can drift apart.
 - Days of notice are working days. Saturdays, Sundays and public holidays don't count.
 - Every household is invited to every gathering, including its host. Notice counts the day of sending,
   and not the day of the gathering.
 - A deadline may be earlier than the table of months, since it only needs the list of holidays. If any
   count leaves that list, the whole year is refused.
 - The command won't follow a link from one of the three files to somewhere outside their folder.
+
+## Other rules, for the account of hosting
+- From `from_year` on, gatherings get their hosts in the order printed. The host is the household
+  agreed for the day, or else a usual host that's free, or else a free household that takes turns.
+  For the shared rite, that's the one whose last shared rite is longest ago. At home, it's the one
+  with the fewest gatherings counted this year, then the smallest total when the year began, then the
+  longest since it hosted. Ties go round the list, from the household with `from_year`'s first turn.
+- Every gathering counts for its host. One that's still to come is counted this year for the usual
+  host, or the shared rite's next host, that it would get from those free on the year's first day.
+- A year is refused if it, or any year back to `from_year`, lacks its months or records, has a
+  gathering that nobody can host, or has an agreed date with no gathering. Only the year that's
+  planned needs holidays, and the account needs none.
+- A fault in `hosting` makes the records faulty for every year, even one before `from_year`, and
+  even if the fault is in an agreement whose date is otherwise ignored.
+- An agreement is for the day on which a gathering is held, after any move to a weekend.
+- An ancestor's usual host has no bearing on the shared rite, or before the ancestor's rites begin.
+- A household may have several excuses, and they may overlap.
+- A host is printed as the list of households spells it.
