@@ -41,6 +41,14 @@ pub type Household = family.Household
 pub type Name = family.Name
 pub type Generation = family.Generation
 
+// What they say about hosting
+pub type Hosting = family.Hosting
+pub type HostedBefore = family.HostedBefore
+pub type UsualHost = family.UsualHost
+pub type Agreement = family.Agreement
+pub type Excuse = family.Excuse
+pub type GatheringCount = family.GatheringCount
+
 // Its customs
 pub type Customs = customs.Customs
 pub type LeapMonth = customs.LeapMonth

@@ -34,6 +34,31 @@ pub data SharedRite { date: MonthDay, movable: Bool = false }
 // can be left out of the turns.
 pub data Household { name: Name, notice_days: WorkingDays, hosts: Bool = true }
 
+pub type GatheringCount = Int where it >= 0
+
+pub data HostedBefore { household: Name, gatherings: GatheringCount }
+
+// The household that has an ancestor's rite at home whenever it's free.
+pub data UsualHost { ancestor: Name, generation: Generation, household: Name }
+
+// The household has all of that day's gatherings.
+pub data Agreement { date: time.Date, household: Name }
+
+pub data Excuse { household: Name, from: time.Date, through: time.Date }
+  where from <= through, "ends before it begins"
+
+pub fn Excuse.covers(self, day: Int) -> Bool { @from.day_number() <= day <= @through.day_number() }
+
+// From this lunar year on, hosts are chosen by an account of who has hosted, and not by turns.
+pub data Hosting {
+  from_year: time.Year,
+  shared_host: Name? = none,  // This is the shared rite's usual host.
+  hosted_before: List<HostedBefore> = [],
+  usual: List<UsualHost> = [],
+  agreed: List<Agreement> = [],
+  excused: List<Excuse> = [],
+}
+
 pub data Family {
   name: Name,
   customs: Customs,
@@ -42,6 +67,7 @@ pub data Family {
   ancestors: List<Ancestor>,
   households: List<Household>,
   first_turn_year: time.Year,  // In this lunar year, the first household has the first turn.
+  hosting: Hosting? = none,
 }
 
 Family is Json
@@ -55,6 +81,12 @@ pub type BadFamily =
   | two_heads(year: Int)
   | repeated_household(Text)
   | no_host
+  | unknown_household(Text)
+  | unknown_ancestor(name: Text, generation: Int)
+  | two_counts(household: Text)
+  | two_usual_hosts(ancestor: Text, generation: Int)
+  | two_agreements(time.Date)
+  | agreed_while_excused(household: Text, date: time.Date)
 
 BadFamily is Shown {
   fn text(self) -> Text {
@@ -64,6 +96,14 @@ BadFamily is Shown {
       :two_heads(year) => "two heads begin in {year}"
       :repeated_household(name) => "the household {name} is listed twice"
       :no_host => "no household can host"
+      :unknown_household(name) => "\"hosting\" names {name}, which isn't one of the households"
+      :unknown_ancestor(name, generation) =>
+        "\"hosting\" names {name}, who isn't an ancestor in generation {generation}"
+      :two_counts(name) => "the household {name} is in \"hosted_before\" twice"
+      :two_usual_hosts(name, generation) =>
+        "{name} of generation {generation} is in \"usual\" twice"
+      :two_agreements(date) => "{date} is in \"agreed\" twice"
+      :agreed_while_excused(name, date) => "{name} is both agreed and excused on {date}"
     }
   }
 }
@@ -81,11 +121,50 @@ pub spec fn is_sound(family: Family) -> Bool {
     and all_differ(family.households.map(each => unicode.name_key(each.name)))
     and all_differ(family.heads.map(head => head.from_year))
     and family.households.any(household => household.hosts)
+    and (if family.hosting is some(hosting) { is_sound_hosting(family, hosting) })
     and every ancestor in family.ancestors {
       if ancestor.combined_rite is some(name) {
         times_named(family.ancestors, unicode.name_key(name)) >= 2
       }
     }
+}
+
+// It only names those whom the records list, and settles nothing twice. No household is agreed for
+// a day on which it's excused.
+pub spec fn is_sound_hosting(family: Family, hosting: Hosting) -> Bool {
+  (if hosting.shared_host is some(name) { is_household(family, name) })
+    and (every each in hosting.hosted_before { is_household(family, each.household) })
+    and (every each in hosting.usual { is_household(family, each.household) })
+    and (every each in hosting.agreed { is_household(family, each.household) })
+    and (every each in hosting.excused { is_household(family, each.household) })
+    and (every usual in hosting.usual {
+      any ancestor in family.ancestors { is_usual_host_of(usual, ancestor) }
+    })
+    and all_differ(hosting.hosted_before.map(each => unicode.name_key(each.household)))
+    and all_differ(hosting.usual.map(each => (unicode.name_key(each.ancestor), each.generation)))
+    and all_differ(hosting.agreed.map(each => each.date))
+    and every each in hosting.agreed {
+      not is_excused(hosting, each.household, each.date.day_number())
+    }
+}
+
+pub spec fn is_same_name(one: Name, other: Name) -> Bool {
+  unicode.name_key(one) == unicode.name_key(other)
+}
+
+pub spec fn is_household(family: Family, name: Name) -> Bool {
+  any household in family.households { is_same_name(household.name, name) }
+}
+
+pub spec fn is_usual_host_of(usual: UsualHost, ancestor: Ancestor) -> Bool {
+  is_same_name(usual.ancestor, ancestor.name) and usual.generation == ancestor.generation
+}
+
+pub spec fn is_excused(hosting: Hosting, household: Name, day: Int) -> Bool {
+  any excuse in hosting.excused {
+    is_same_name(excuse.household, household)
+      and excuse.from.day_number() <= day <= excuse.through.day_number()
+  }
 }
 
 spec fn all_differ<T: Exact + Equal>(items: [T]) -> Bool {
@@ -158,6 +237,50 @@ pub fn Family.check(self) fails BadFamily {
   }
 
   if not @households.any(household => household.hosts) { fail BadFamily.no_host }
+  if @hosting is some(hosting) { check_hosting(self, hosting) }
+}
+
+fn check_hosting(family: Family, hosting: Hosting) fails BadFamily {
+  claim succeeds == is_sound_hosting(family, hosting)
+
+  households = Set.of(family.households.map(each => unicode.name_key(each.name)))
+  if hosting.shared_host is some(name) { check_household(households, name) }
+  for each in hosting.hosted_before { check_household(households, each.household) }
+  for each in hosting.usual { check_household(households, each.household) }
+  for each in hosting.agreed { check_household(households, each.household) }
+  for each in hosting.excused { check_household(households, each.household) }
+
+  ancestors = Set.of(family.ancestors.map(each => (unicode.name_key(each.name), each.generation)))
+  for usual in hosting.usual {
+    if not ancestors.has((unicode.name_key(usual.ancestor), usual.generation)) {
+      fail BadFamily.unknown_ancestor(usual.ancestor, usual.generation)
+    }
+  }
+
+  if find_repeat(hosting.hosted_before.map(each => unicode.name_key(each.household))) is some(at) {
+    fail BadFamily.two_counts(hosting.hosted_before[at].household)
+  }
+
+  usual_keys = hosting.usual.map(each => (unicode.name_key(each.ancestor), each.generation))
+  if find_repeat(usual_keys) is some(at) {
+    fail BadFamily.two_usual_hosts(hosting.usual[at].ancestor, hosting.usual[at].generation)
+  }
+
+  if find_repeat(hosting.agreed.map(each => each.date)) is some(at) {
+    fail BadFamily.two_agreements(hosting.agreed[at].date)
+  }
+
+  excuses = hosting.excused.group_by(excuse => unicode.name_key(excuse.household))
+  for agreement in hosting.agreed {
+    own = excuses.get(unicode.name_key(agreement.household)) else continue
+    if own.any(excuse => excuse.covers(agreement.date.day_number())) {
+      fail BadFamily.agreed_while_excused(agreement.household, agreement.date)
+    }
+  }
+}
+
+fn check_household(keys: Set<Text>, name: Name) fails BadFamily {
+  if not keys.has(unicode.name_key(name)) { fail BadFamily.unknown_household(name) }
 }
 
 // Returns the position of the first key that equals an earlier one.

@@ -1,4 +1,4 @@
-import ./samples { kims }
+import ./samples { date, kims, kims_with }
 
 fn read_with(before: Str, after: Str) -> Family {
   Family.from_json(samples.family_json.utf8_lossy().replace(before, after))
@@ -66,4 +66,79 @@ test "households need different names, and one of them has to host" {
 
   family.households = kims().households[each(3, 5)..]
   expect family.check() fails :no_host
+}
+
+test "hosting needs only its first year, and its names match however they were typed" {
+  expect kims().hosting is none
+  expect kims_with("").hosting == Hosting { from_year: 2027 }
+  expect Family.from_json(samples.json_with_hosting("")) fails json.Error {
+    path: "hosting.from_year",
+    ..,
+  }
+
+  expect kims_with(`"excuses": []`) fails json.Error { .. }
+
+  kims_with(
+    `"shared_host": "ANDONG", "hosted_before": [{"household": " seoul", "gatherings": 0}], `
+      + `"usual": [{"ancestor": "kim tae-jin ", "generation": 25, "household": "andong"}], `
+      + `"agreed": [{"date": "2027-06-13", "household": "JEJU"}], `
+      + `"excused": [{"household": "daegu", "from": "2027-06-13", "through": "2027-06-13"}]`
+  ).check()
+}
+
+test "a negative count, or an excuse that ends before it begins, can't be read" {
+  expect kims_with(`"hosted_before": [{"household": "Seoul", "gatherings": -1}]`) fails json.Error {
+    path: "hosting.hosted_before[0].gatherings",
+    ..,
+  }
+
+  expect kims_with(
+    `"excused": [{"household": "Seoul", "from": "2027-05-02", "through": "2027-05-01"}]`
+  ) fails json.Error { path: "hosting.excused[0]", .. }
+}
+
+test "hosting can't name an unknown household or ancestor" {
+  fields = each(
+    `"shared_host": "Busan"`,
+    `"hosted_before": [{"household": "Busan", "gatherings": 1}]`,
+    `"usual": [{"ancestor": "Kim Tae-jin", "generation": 25, "household": "Busan"}]`,
+    `"agreed": [{"date": "1990-01-01", "household": "Busan"}]`,
+    `"excused": [{"household": "Busan", "from": "2027-05-01", "through": "2027-05-01"}]`,
+  )
+
+  expect kims_with(fields).check() fails :unknown_household("Busan")
+  expect kims_with(`"usual": [{"ancestor": "Kim Tae-jin", "generation": 26, "household": "Jeju"}]`)
+    .check() fails :unknown_ancestor("Kim Tae-jin", 26)
+}
+
+test "hosting can't settle anything twice, even in the same way" {
+  count = `{"household": "Seoul", "gatherings": 1}`
+  expect kims_with("\"hosted_before\": [{count}, {count.lower_ascii()}]").check() fails :two_counts(
+    "seoul"
+  )
+
+  usual = `{"ancestor": "Kim Tae-jin", "generation": 25, "household": "Jeju"}`
+  expect kims_with("\"usual\": [{usual}, {usual.lower_ascii()}]").check() fails :two_usual_hosts(
+    "kim tae-jin",
+    25,
+  )
+
+  agreement = `{"date": "2027-06-13", "household": "Jeju"}`
+  expect kims_with("\"agreed\": [{agreement}, {agreement}]").check() fails :two_agreements(_)
+}
+
+fn agreed_around_an_excuse(agreed_date: Str) -> Family {
+  hosting = Hosting {
+    from_year: 2027,
+    agreed: [Agreement { date: date(agreed_date), household: "Jeju" }],
+    excused: [Excuse { household: "JEJU", from: date("2027-06-13"), through: date("2027-06-15") }],
+  }
+
+  Family { ..kims(), hosting }
+}
+
+test "a household can't be agreed for a day on which it's excused" {
+  agreed_around_an_excuse(each("2027-06-12", "2027-06-16")).check()
+  expect agreed_around_an_excuse(each("2027-06-13", "2027-06-15"))
+    .check() fails :agreed_while_excused("Jeju", _)
 }

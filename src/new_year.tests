@@ -90,7 +90,7 @@ test "she doesn't join a rite for another date that happens to end the year" {
   expect outline(family, 2028) == `Mon 2029-02-12; Combined rite "Both" for 12/30; Kim`
 }
 
-// This keeps the present answer to the open question in NOTES.md.
+// The owner has settled that such a rite doesn't wait for the first anniversary.
 test "a death at the year's end joins a combined rite in the next, however early that's held" {
   widow = Ancestor { ..yi(), memorial: MonthDay { month: 12, day: 30 } }
   expect outline(combined([kim(1, 2), widow]), 2028)

@@ -13,6 +13,18 @@ pub fn korean_table() -> lunar.Table { lunar.Table.from_csv(months_csv.utf8_loss
 
 pub fn kims() -> Family { Family.from_json(family_json.utf8_lossy()) }
 
+// The example's records, with these fields as their `hosting`.
+pub fn json_with_hosting(fields: Str) -> Text {
+  family_json.utf8_lossy().replace(`"heads"`, `"hosting": {` + fields + `}, "heads"`)
+}
+
+// The example's family, with an account from 2027 on and this JSON for its other fields.
+pub fn kims_with(fields: Str) -> Family {
+  Family.from_json(
+    json_with_hosting(`"from_year": 2027` + if fields == "" { "" } else { ", {fields}" })
+  )
+}
+
 // These cover 2027 and 2028.
 pub fn korean_holidays() -> Holidays { Holidays.from_json(holidays_json.utf8_lossy()) }
 
