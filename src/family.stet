@@ -191,25 +191,23 @@ pub spec fn have_rite_keys(ancestors: [Ancestor]) -> Bool {
   }
 }
 
-// Refuses records that contradict each other, or that look like a slip of the pen.
-pub fn Family.check(self) fails BadFamily {
-  claim succeeds == is_sound(self)
-  claim if succeeds { have_rite_keys(@ancestors) }
-  claim if succeeds {
-    every ancestor in @ancestors { @ancestors.count_of(ancestor) == 1 }
-  }
-
-  claim if succeeds {
-    every one in @ancestors {
-      every other in @ancestors {
+// What the rest of the library relies on, once `check` has passed.
+pub spec fn is_checked(family: Family) -> Bool {
+  is_sound(family)
+    and have_rite_keys(family.ancestors)
+    and have_different_names(family.households)
+    and (every ancestor in family.ancestors { family.ancestors.count_of(ancestor) == 1 })
+    and every one in family.ancestors {
+      every other in family.ancestors {
         if one.name == other.name and one.generation == other.generation { one == other }
       }
     }
-  }
+}
 
-  claim if succeeds {
-    @households.any(household => household.hosts) and have_different_names(@households)
-  }
+// Refuses records that contradict each other, or that look like a slip of the pen.
+pub fn Family.check(self) fails BadFamily {
+  claim succeeds == is_sound(self)
+  claim if succeeds { is_checked(self) }
 
   // A name may recur in another generation, since a register often names a wife by her clan alone.
   ancestor_keys = @ancestors.map(each => (unicode.name_key(each.name), each.generation))

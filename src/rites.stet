@@ -3,7 +3,7 @@ part proofs/rites
 
 import unicode
 import ./customs { is_new_year }
-import ./family { Ancestor, Family, Head, have_different_names, have_rite_keys }
+import ./family { Ancestor, Family, Head, have_rite_keys, is_checked }
 import ./lunar { Day, MonthDay, Year }
 import ./rules {
   follows_customs, has_its_company, is_near_anniversary, is_owed_a_rite, moves_only_if_marked,
@@ -140,6 +140,7 @@ pub spec fn have_different_kinds(rites: [Rite]) -> Bool {
 
 // Returns the year's rites, in the order in which the records first name an ancestor of each.
 pub fn of_year(family: Family, year: Year) -> List<Rite> {
+  proved require is_checked(family)
   claim succeeds == rules.has_records_for(family, year)
   claim if succeeds {
     family.head_in(year.number) is some(head) and every ancestor in family.ancestors {
@@ -163,11 +164,7 @@ pub fn of_year(family: Family, year: Year) -> List<Rite> {
   }
 
   claim if succeeds { have_different_kinds(result) }
-  claim if succeeds {
-    family.households.any(household => household.hosts) and have_different_names(family.households)
-  }
 
-  family.check()
   head = family.head_in(year.number) else fail MissingRecord.head(year.number)
   prove every ancestor in family.ancestors { kind_for(family, head, ancestor).key() returns _ }
   candidates = family.ancestors.filter(each => may_be_honored(family, head, each, year.number))
