@@ -293,6 +293,15 @@ fn find_repeat<K: Key + Copy + Owned>(keys: [K]) -> Size? {
   none
 }
 
+// Returns the `hosting` records, if they apply to this lunar year.
+pub fn Family.hosting_in(self, year: Int) -> read Hosting? {
+  claim result
+    == if @hosting is some(hosting) and hosting.from_year <= year { @hosting } else { none }
+
+  hosting = try @hosting
+  if hosting.from_year <= year { hosting } else { none }
+}
+
 // Returns the head of the lineage in a lunar year, or none if the records start later.
 pub fn Family.head_in(self, year: Int) -> Head? {
   claim (result is none) == @heads.all(head => head.from_year > year)

@@ -1,5 +1,5 @@
-// Whose turn it is to host. A turn depends only on the year and its own gatherings, so a year can
-// be planned without the years before it.
+// Whose turn it is to host, in a year that isn't in the account. A turn depends only on the year
+// and its own gatherings, so such a year can be planned without the years before it.
 part proofs/hosting
 
 import time

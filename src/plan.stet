@@ -1,6 +1,7 @@
 // Turns the secretary's records into one lunar year's gatherings.
 part proofs/plan
 
+import ./account { Account }
 import ./family { Ancestor, Family, Household, Name, have_different_names }
 import ./hosting
 import ./lunar { Day, Table, Year }
@@ -25,8 +26,10 @@ pub fn for_year(months: Table, holidays: Holidays, family: Family, year_number: 
   claim terminates
 
   // A year gets a plan exactly when the table, the records and the holidays all cover it.
-  claim succeeds
-    == (months.year(year_number) returns wanted and can_be_planned(holidays, family, wanted))
+  claim if family.hosting_in(year_number) is none {
+    succeeds
+      == (months.year(year_number) returns wanted and can_be_planned(holidays, family, wanted))
+  }
 
   // A year that the table lacks is refused, and any other is taken from the table.
   claim if succeeds {
@@ -103,8 +106,8 @@ pub fn for_year(months: Table, holidays: Holidays, family: Family, year_number: 
     }
   }
 
-  // The shared rite has the year's first turn, and the other gatherings follow by date.
-  claim if succeeds {
+  // Outside the account, the shared rite has the year's first turn, and the others follow by date.
+  claim if succeeds and family.hosting_in(year_number) is none {
     every at, gathering in result.gatherings {
       rules.host_with_turn(family, year_number, turn_by_rule(result.gatherings, at))
         == gathering.host
@@ -124,7 +127,12 @@ pub fn for_year(months: Table, holidays: Holidays, family: Family, year_number: 
   year = months.year(year_number)
   family.check()
   occasions = gather(rites.of_year(family, year), family.customs.combine_same_day)
-  shared_at = occasions.find_where(held => held[0].kind is :shared)
+  hosts = if family.hosting_in(year.number) is some(records) {
+    var account = Account.before(months, family, records, year)
+    account.host_year(occasions)
+  } else {
+    hosts_by_turn(family, year, occasions)
+  }
 
   var gatherings = List<Gathering>()
   for at, held in occasions {
@@ -141,16 +149,16 @@ pub fn for_year(months: Table, holidays: Holidays, family: Family, year_number: 
     invariant every k in 0..at { can_invite(holidays, family, occasions[k][0].day) }
 
     prove held[0].ancestors.has(held[0].ancestors[0])
-    host = hosting.host_of(family, year.number, hosting.turn_of(at, shared_at))
     day = held[0].day
     gatherings.push(Gathering {
       day,
       rites: held,
-      host,
+      host: hosts[at],
       invitations: invite(holidays, family, day),
     })
   }
 
+  spec shared_at = occasions.find_where(held => held[0].kind is :shared)
   prove every at in 0..gatherings.size { is_shared(gatherings, at) == (shared_at == at) }
   prove every at in 0..gatherings.size {
     turn_by_rule(gatherings, at) == hosting.turn_of(at, shared_at)
@@ -159,6 +167,14 @@ pub fn for_year(months: Table, holidays: Holidays, family: Family, year_number: 
   proof hosting_is_fair(family, year_number, shared_at, gatherings)
 
   Plan { year, gatherings }
+}
+
+fn hosts_by_turn(family: Family, year: Year, occasions: [List<Rite>]) -> List<Name> {
+  shared_at = occasions.find_where(held => held[0].kind is :shared)
+  List.filled_by(
+    occasions.size,
+    at => hosting.host_of(family, year.number, hosting.turn_of(at, shared_at)),
+  )
 }
 
 spec fn can_be_planned(holidays: Holidays, family: Family, year: Year) -> Bool {

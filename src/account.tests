@@ -1,0 +1,59 @@
+// The cases are those of the ticket "Keep an account of hosting from year to year".
+import time
+import ./family { Household }
+import ./notice { Holidays }
+import ./plan
+import ./samples { date, kims, kims_with, korean_holidays, korean_table }
+
+// Plans any year of the example's table, as if there were no holidays but those of 2027 and 2028.
+fn hosts_in(family: Family, year: Int) -> Text {
+  holidays = Holidays { ..korean_holidays(), from: date("2024-01-01"), through: date("2031-12-31") }
+  plan.for_year(korean_table(), holidays, family, year).gatherings.map(each => each.host).join(", ")
+}
+
+fn kims_from(from_year: time.Year) -> Family { Family { ..kims(), hosting: Hosting { from_year } } }
+
+test "the account's first year is planned as by turns, and the next makes up for it" {
+  expect plan.for_year(korean_table(), korean_holidays(), kims_with(""), 2027)
+    == plan.for_year(korean_table(), korean_holidays(), kims(), 2027)
+  expect hosts_in(kims_with(""), 2027) == "Andong, Daegu, Seoul, Seoul, Andong"
+  expect hosts_in(kims_with(""), 2028) == "Daegu, Seoul, Daegu, Andong, Seoul"
+}
+
+test "a household that has hosted more before the account began comes later" {
+  family = kims_with(`"hosted_before": [{"household": "andong", "gatherings": 3}]`)
+  expect hosts_in(family, 2027) == "Daegu, Andong, Seoul, Seoul, Daegu"
+}
+
+test "with more households than gatherings, those that have waited come first" {
+  households =
+    "ABCDEFGHIJKL".char_list().map(letter => Household { name: "{letter}", notice_days: 5 })
+  family = Family { ..kims_with(""), households, first_turn_year: 2027 }
+  expect hosts_in(family, 2027) == "B, C, D, A, E"
+  expect hosts_in(family, 2028) == "F, G, H, B, I"
+  expect hosts_in(family, 2029) == "J, K, L, C, D"
+  expect hosts_in(family, 2030) == "A, E, F, D, G"
+}
+
+test "years before the account are planned by turns" {
+  year = each(2025..2030)
+  expect hosts_in(kims_from(each(2030, 9999)), year) == hosts_in(kims(), year)
+}
+
+test "the account's earlier years need no holidays" {
+  expect plan.for_year(korean_table(), korean_holidays(), kims_from(2025), 2027)
+    == plan.for_year(korean_table(), korean_holidays(), kims(), 2027)
+}
+
+test "the account's earlier years need their months and their records" {
+  expect hosts_in(kims_from(2024), 2027) fails lunar.OutsideTable.year(2024, 2025, 2030)
+
+  var family = kims_from(2025)
+  family.heads[0].from_year = 2026
+  expect hosts_in(family, 2027) fails rites.MissingRecord.head(2025)
+
+  // He's in the shared rite from 2028 on, so that year alone wouldn't need the date.
+  family = kims_from(2027)
+  family.ancestors[2].memorial = none
+  expect hosts_in(family, 2028) fails rites.MissingRecord.memorial("Kim Yong-gyun", 2027)
+}
