@@ -2,6 +2,7 @@
 // library imports. The work is done in src/, where the types have their comments and methods.
 pub module
 
+import ./src/account
 import ./src/customs
 import ./src/family
 import ./src/lunar
@@ -12,7 +13,7 @@ import ./src/rites
 
 // Plans a lunar year, or refuses it if the table, the holidays or the records don't cover it.
 pub fn plan_year(months: Table, holidays: Holidays, family: Family, year_number: Int) -> Plan
-    fails BadFamily | MissingRecord | OutsideHolidays | OutsideTable {
+    fails BadFamily | CannotHost | MissingRecord | OutsideHolidays | OutsideTable {
   claim same as plan.for_year
 
   plan.for_year(months, holidays, family, year_number)
@@ -70,6 +71,7 @@ pub type RiteKind = rites.Kind
 // Why something is refused
 pub type BadTable = lunar.BadTable
 pub type BadFamily = family.BadFamily
+pub type CannotHost = account.CannotHost
 pub type MissingRecord = rites.MissingRecord
 pub type OutsideHolidays = notice.OutsideHolidays
 pub type OutsideTable = lunar.OutsideTable

@@ -1,10 +1,23 @@
 // Chooses hosts by an account of who has hosted, which runs on from year to year. Nothing is saved:
 // the account is worked out from the records each time, starting at `from_year`.
+import time { Date }
 import ./family { Family, Hosting, Name }
 import ./lunar { Day, Table, Year }
 import ./occasions { gather }
 import ./rites { Rite }
 import ./terms { Terms }
+
+// Why a year of the account can't be hosted as the records stand.
+pub type CannotHost = nobody_free(Date) | no_gathering(agreed: Date)
+
+CannotHost is Shown {
+  fn text(self) -> Text {
+    match self {
+      :nobody_free(date) => "every household that could host on {date} is excused"
+      :no_gathering(date) => "a host is agreed for {date}, but there's no gathering on that day"
+    }
+  }
+}
 
 // What one household has hosted.
 data Standing {
@@ -26,21 +39,23 @@ pub fn Account.before(months: Table, family: Family, hosting: Hosting, year: Yea
   for number in hosting.from_year..year.number {
     earlier = months.year(number)
     occasions = gather(rites.of_year(family, earlier), family.customs.combine_same_day)
-    _ = account.host_year(occasions)
+    _ = account.host_year(earlier, occasions)
   }
 
   account
 }
 
 // Chooses the host of each of the next year's gatherings, and counts it.
-pub fn Account.host_year(edit self, occasions: [List<Rite>]) -> List<Name> {
+pub fn Account.host_year(edit self, year: Year, occasions: [List<Rite>]) -> List<Name> {
+  check_agreed_days(@terms, year, occasions)
   for edit standing in @standings {
     standing.earlier += standing.this_year
     standing.this_year = 0
   }
 
-  // A household with work ahead is spared, by counting that work until its turn comes.
-  expected = occasions.map(held => @natural_host(held))
+  // A household with work ahead is spared, by counting that work until its turn comes. This only
+  // looks at the year's first day, or an agreement or an excuse could change an earlier host.
+  expected = occasions.map(held => @natural_host(held, year.first_day))
   for each in expected {
     if each is some(place) { @standings[place].this_year += 1 }
   }
@@ -48,7 +63,7 @@ pub fn Account.host_year(edit self, occasions: [List<Rite>]) -> List<Name> {
   var hosts = List<Name>()
   for at, held in occasions {
     if expected[at] is some(place) { @standings[place].this_year -= 1 }
-    host = @natural_host(held) else @least_burdened() else panic("some household takes turns")
+    host = @choose(held) else fail CannotHost.nobody_free(Date.from_day_number(held[0].day))
     @standings[host].count(held[0])
     hosts.push(@terms.names[host])
   }
@@ -56,14 +71,29 @@ pub fn Account.host_year(edit self, occasions: [List<Rite>]) -> List<Name> {
   hosts
 }
 
-// Returns the household that a gathering falls to, whatever else it has hosted this year.
-fn Account.natural_host(self, held: [Rite]) -> Size? {
-  if held[0].kind is not :shared { return none }
-  @terms.round.min_by(place => recency(@standings[place].last_shared))
+fn check_agreed_days(terms: Terms, year: Year, occasions: [List<Rite>]) fails CannotHost {
+  days = Set.of(occasions.map(held => held[0].day))
+  for day, _ in terms.agreed {
+    if year.has(day) and not days.has(day) {
+      fail CannotHost.no_gathering(Date.from_day_number(day))
+    }
+  }
 }
 
-fn Account.least_burdened(self) -> Size? {
-  @terms.round.min_by(place => {
+fn Account.choose(self, held: [Rite]) -> Size? {
+  day = held[0].day
+  @terms.agreed.get(day) else @natural_host(held, day) else @least_burdened(day)
+}
+
+// Returns the household that a gathering falls to, of those that are free on this day, whatever
+// else they've hosted this year.
+fn Account.natural_host(self, held: [Rite], day: Day) -> Size? {
+  if held[0].kind is not :shared { return none }
+  @terms.free_on(day).min_by(place => recency(@standings[place].last_shared))
+}
+
+fn Account.least_burdened(self, day: Day) -> Size? {
+  @terms.free_on(day).min_by(place => {
     standing = @standings[place]
     (standing.this_year, standing.earlier, recency(standing.last_hosted))
   })

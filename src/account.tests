@@ -1,6 +1,6 @@
 // The cases are those of the ticket "Keep an account of hosting from year to year".
 import time
-import ./family { Household }
+import ./family { Agreement, Excuse, Household }
 import ./notice { Holidays }
 import ./plan
 import ./samples { date, kims, kims_with, korean_holidays, korean_table }
@@ -56,4 +56,67 @@ test "the account's earlier years need their months and their records" {
   family = kims_from(2027)
   family.ancestors[2].memorial = none
   expect hosts_in(family, 2028) fails rites.MissingRecord.memorial("Kim Yong-gyun", 2027)
+}
+
+fn agreed(day: Str, household: Name) -> Agreement { Agreement { date: date(day), household } }
+
+fn excused(household: Name, from: Str, through: Str) -> Excuse {
+  Excuse { household, from: date(from), through: date(through) }
+}
+
+fn arranged(agreements: [Agreement], excuses: [Excuse]) -> Family {
+  Family { ..kims(), hosting: Hosting { from_year: 2027, agreed: agreements, excused: excuses } }
+}
+
+test "an agreed host has the gathering, and it counts from then on" {
+  expect hosts_in(arranged([agreed("2027-06-13", "ANDONG")], []), 2027)
+    == "Andong, Andong, Daegu, Seoul, Daegu"
+
+  at_jeju = arranged([agreed("2027-11-13", "Jeju")], [])
+  expect hosts_in(at_jeju, 2027) == "Andong, Daegu, Seoul, Jeju, Andong"
+  expect hosts_in(at_jeju, 2028).split_text(", ").get(3) == "Seoul"
+}
+
+test "an agreed host has all of its day's gatherings" {
+  var family = arranged([agreed("2027-05-04", "Jeju")], [])
+  family.customs.combine_same_day = false
+  expect hosts_in(family, 2027) == "Jeju, Jeju, Andong, Daegu, Seoul, Andong"
+}
+
+test "an excuse only changes what's expected of a household if it covers the year's first day" {
+  first_day = each("2027-02-08", "2027-10-01", "2027-11-13")
+  expect hosts_in(arranged([], [excused("Seoul", first_day, "2027-11-13")]), 2027)
+    == if first_day == "2027-02-08" {
+      "Andong, Daegu, Andong, Andong, Seoul"
+    } else {
+      "Andong, Daegu, Seoul, Andong, Daegu"
+    }
+
+  expect hosts_in(arranged([], [excused("seoul", "2027-02-07", "2027-11-13")]), 2027)
+    == "Daegu, Andong, Daegu, Andong, Seoul"
+}
+
+test "an agreed date with no gathering refuses its year and the later ones" {
+  // The second is the day from which a rite has moved, and the others are the year's two ends.
+  day = each("2027-06-14", "2027-09-21", "2027-02-07", "2028-01-26")
+  expect hosts_in(
+    arranged([agreed(day, "Andong")], []),
+    each(2027, 2028),
+  ) fails CannotHost.no_gathering(_)
+}
+
+test "an agreed date is ignored before the account, and after the year that's asked for" {
+  family = arranged(
+    [agreed("2027-02-06", "Jeju"), agreed("2028-01-27", "Jeju"), agreed("2026-05-14", "Jeju")],
+    [],
+  )
+  year = each(2026, 2027)
+  expect hosts_in(family, year) == hosts_in(kims(), year)
+}
+
+test "a day on which all who take turns are excused is refused, unless another host is agreed" {
+  day = each("2027-09-19", "2027-11-13")
+  excuses = ["Andong", "Daegu", "Seoul"].map(name => excused(name, day, day))
+  expect hosts_in(arranged([], excuses), each(2027, 2028)) fails CannotHost.nobody_free(_)
+  expect hosts_in(arranged([agreed(day, "Jeju")], excuses), 2027).count("Jeju") == 1
 }

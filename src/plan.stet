@@ -2,7 +2,7 @@
 part proofs/plan
 
 import ./account { Account }
-import ./family { Ancestor, Family, Household, Name, have_different_names }
+import ./family { Ancestor, Family, Household, Name, have_different_names, is_excused }
 import ./hosting
 import ./lunar { Day, Table, Year }
 import ./notice { Holidays, is_deadline }
@@ -99,8 +99,15 @@ pub fn for_year(months: Table, holidays: Holidays, family: Family, year_number: 
     }
   }
 
-  // Every gathering's host is a household that takes turns.
+  // Every gathering's host is one of the households. Unless the records name another, it takes
+  // turns.
   claim if succeeds {
+    every gathering in result.gatherings {
+      any household in family.households { household.name == gathering.host }
+    }
+  }
+
+  claim if succeeds and not rules.has_arrangements(family, year_number) {
     every gathering in result.gatherings {
       any household in family.households { household.hosts and household.name == gathering.host }
     }
@@ -114,8 +121,19 @@ pub fn for_year(months: Table, holidays: Holidays, family: Family, year_number: 
     }
   }
 
-  // No host has two more gatherings than another.
-  claim if succeeds { is_fair(family, result.gatherings) }
+  // No household that takes turns has two more gatherings than another, unless the records see to
+  // it.
+  claim if succeeds and not rules.has_arrangements(family, year_number) {
+    is_fair(family, result.gatherings)
+  }
+
+  // In the account's years, no household hosts while it's excused, and every agreement is kept.
+  claim if succeeds and family.hosting_in(year_number) is some(records) {
+    every gathering in result.gatherings {
+      not is_excused(records, gathering.host, gathering.day)
+        and rules.keeps_agreements(records, gathering.day, gathering.host)
+    }
+  }
 
   // Every household is invited to every gathering, with its full notice.
   claim if succeeds {
@@ -129,7 +147,7 @@ pub fn for_year(months: Table, holidays: Holidays, family: Family, year_number: 
   occasions = gather(rites.of_year(family, year), family.customs.combine_same_day)
   hosts = if family.hosting_in(year.number) is some(records) {
     var account = Account.before(months, family, records, year)
-    account.host_year(occasions)
+    account.host_year(year, occasions)
   } else {
     hosts_by_turn(family, year, occasions)
   }

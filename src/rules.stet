@@ -6,7 +6,7 @@
 import time
 import unicode
 import ./customs { Customs }
-import ./family { Ancestor, Family, Head, Name, is_sound }
+import ./family { Ancestor, Family, Head, Hosting, Name, is_same_name, is_sound }
 import ./lunar { Day, MonthDay, Year }
 import ./rites { Rite }
 import ./week
@@ -254,6 +254,24 @@ pub spec fn host_with_turn(family: Family, year: Int, turn: Int) -> Name? {
   hosts = family.households.filter(household => household.hosts)
   if hosts.size == 0 { return none }
   hosts[(year - family.first_turn_year + turn).floor_mod(hosts.size)].name
+}
+
+// The year is in the account, and there are usual hosts, agreements or excuses.
+pub spec fn has_arrangements(family: Family, year: Int) -> Bool {
+  family.hosting is some(hosting) and hosting.from_year <= year and not is_plain(hosting)
+}
+
+pub spec fn is_plain(hosting: Hosting) -> Bool {
+  hosting.shared_host is none
+    and hosting.usual.size == 0
+    and hosting.agreed.size == 0
+    and hosting.excused.size == 0
+}
+
+pub spec fn keeps_agreements(hosting: Hosting, day: Int, host: Name) -> Bool {
+  every agreement in hosting.agreed {
+    if agreement.date.day_number() == day { is_same_name(agreement.household, host) }
+  }
 }
 
 pub spec fn times_honored(rites: [Rite], ancestor: Ancestor) -> Int {

@@ -2,12 +2,15 @@
 // here by its place in the family's list.
 import time
 import unicode
-import ./family { Family, GatheringCount, Hosting, Name }
+import ./family { Excuse, Family, GatheringCount, Hosting, Name }
+import ./lunar { Day }
 
 pub type Terms {
   pub readonly names: List<Name>,
   pub readonly hosted_before: List<GatheringCount>,
-  pub readonly round: List<Size>,  // These take turns, and a tie goes to the earlier.
+  round: List<Size>,  // These take turns, and a tie goes to the earlier.
+  pub readonly agreed: Map<Day, Size>,
+  excuses: List<List<Excuse>>,
 }
 
 pub fn Terms.new(family: Family, hosting: Hosting) -> Terms {
@@ -15,12 +18,29 @@ pub fn Terms.new(family: Family, hosting: Hosting) -> Terms {
   keys = names.map(name => unicode.name_key(name))
   counts =
     Map.of(hosting.hosted_before, each => (unicode.name_key(each.household), each.gatherings))
+  excuses = hosting.excused.group_by(excuse => unicode.name_key(excuse.household))
+  places = places_of(keys)
 
   Terms {
     names,
     hosted_before: keys.map(key => counts.get(key) else 0),
     round: round_from(family, hosting.from_year),
+    agreed: Map.of(
+      hosting.agreed,
+      each => (each.date.day_number(), place_of(places, each.household)),
+    ),
+    excuses: keys.map(key => excuses.get(key) else []),
   }
+}
+
+fn places_of(keys: [Text]) -> Map<Text, Size> {
+  var places = Map<Text, Size>()
+  for place, key in keys { places[key] = place }
+  places
+}
+
+fn place_of(places: Map<Text, Size>, household: Name) -> Size {
+  places.get(unicode.name_key(household)) else panic("the records were checked")
 }
 
 // Returns the households that take turns, from the one that would have this year's first turn.
@@ -33,3 +53,10 @@ fn round_from(family: Family, year: time.Year) -> List<Size> {
   first = (year - family.first_turn_year).floor_mod(round.size)
   round[first..] + round[..first]
 }
+
+fn Terms.is_free(self, place: Size, day: Day) -> Bool {
+  not @excuses[place].any(excuse => excuse.covers(day))
+}
+
+// Returns the households of the round that aren't excused on this day.
+pub fn Terms.free_on(self, day: Day) -> List<Size> { @round.filter(place => @is_free(place, day)) }
