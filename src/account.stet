@@ -88,6 +88,7 @@ fn Account.choose(self, held: [Rite]) -> Size? {
 // Returns the household that a gathering falls to, of those that are free on this day, whatever
 // else they've hosted this year.
 fn Account.natural_host(self, held: [Rite], day: Day) -> Size? {
+  if @terms.usual_host(held, day) is some(place) { return place }
   if held[0].kind is not :shared { return none }
   @terms.free_on(day).min_by(place => recency(@standings[place].last_shared))
 }

@@ -1,6 +1,6 @@
 // The cases are those of the ticket "Keep an account of hosting from year to year".
 import time
-import ./family { Agreement, Excuse, Household }
+import ./family { Agreement, Excuse, Generation, Household, UsualHost }
 import ./notice { Holidays }
 import ./plan
 import ./samples { date, kims, kims_with, korean_holidays, korean_table }
@@ -119,4 +119,54 @@ test "a day on which all who take turns are excused is refused, unless another h
   excuses = ["Andong", "Daegu", "Seoul"].map(name => excused(name, day, day))
   expect hosts_in(arranged([], excuses), each(2027, 2028)) fails CannotHost.nobody_free(_)
   expect hosts_in(arranged([agreed(day, "Jeju")], excuses), 2027).count("Jeju") == 1
+}
+
+fn usual(ancestor: Name, generation: Generation, household: Name) -> UsualHost {
+  UsualHost { ancestor, generation, household }
+}
+
+fn with_usual(hosts: [UsualHost], excuses: [Excuse] = []) -> Family {
+  Family { ..kims(), hosting: Hosting { from_year: 2027, usual: hosts, excused: excuses } }
+}
+
+test "a usual host has its ancestors' rites, and is spared the others beforehand" {
+  family =
+    with_usual([usual("Lady Yi of Jeonju", 26, "Andong"), usual("kim yeong-su", 28, "andong")])
+  expect hosts_in(family, 2027) == "Daegu, Seoul, Andong, Seoul, Andong"
+  expect hosts_in(family, 2028) == "Daegu, Seoul, Andong, Andong, Andong"
+}
+
+test "the shared rite has a usual host of its own, and its ancestors' have no bearing on it" {
+  family = kims_with(
+    `"shared_host": "Andong", "usual": [`
+      + `{"ancestor": "Kim Yong-gyun", "generation": 24, "household": "Toronto"}, `
+      + `{"ancestor": "Kim Hyeon-dong", "generation": 27, "household": "Jeju"}]`
+  )
+
+  expect hosts_in(family, 2027) == "Toronto, Seoul, Daegu, Andong, Seoul"
+  expect hosts_in(family, 2028) == "Jeju, Daegu, Seoul, Andong, Daegu"
+  expect hosts_in(with_usual([usual("Kim Sang-ro", 22, "Jeju")]), 2027) == hosts_in(kims(), 2027)
+}
+
+test "a gathering goes to the first printed ancestor's usual host that's free" {
+  hosts = [usual("Kim Hyeon-dong", 27, "Jeju"), usual("Kim Yong-gyun", 24, "Toronto")]
+  excuses = ["Toronto", "Jeju"].map(name => excused(name, "2027-05-04", "2027-05-04"))
+  count = each(0..=2)
+  expect hosts_in(with_usual(hosts, excuses[..count]), 2027)
+    .starts_with(["Toronto", "Jeju", "Andong"][count])
+}
+
+test "an agreement comes before a usual host, who is still spared until that day" {
+  family = kims_with(
+    `"usual": [{"ancestor": "Kim Tae-jin", "generation": 25, "household": "Andong"}], `
+      + `"agreed": [{"date": "2027-06-13", "household": "Jeju"}]`
+  )
+
+  expect hosts_in(family, 2027) == "Daegu, Jeju, Andong, Seoul, Daegu"
+}
+
+test "a usual host is spared for a gathering that's printed later on the same day" {
+  var family = with_usual([usual("Kim Hyeon-dong", 27, "Andong")])
+  family.customs.combine_same_day = false
+  expect hosts_in(family, 2027) == "Daegu, Andong, Seoul, Andong, Seoul, Daegu"
 }

@@ -4,12 +4,15 @@ import time
 import unicode
 import ./family { Excuse, Family, GatheringCount, Hosting, Name }
 import ./lunar { Day }
+import ./rites { Rite }
 
 pub type Terms {
   pub readonly names: List<Name>,
   pub readonly hosted_before: List<GatheringCount>,
   round: List<Size>,  // These take turns, and a tie goes to the earlier.
   pub readonly agreed: Map<Day, Size>,
+  shared_host: Size?,
+  usual: Map<(Text, Int), Size>,  // The keys are an ancestor's name key and generation.
   excuses: List<List<Excuse>>,
 }
 
@@ -28,6 +31,14 @@ pub fn Terms.new(family: Family, hosting: Hosting) -> Terms {
     agreed: Map.of(
       hosting.agreed,
       each => (each.date.day_number(), place_of(places, each.household)),
+    ),
+    shared_host: hosting.shared_host.map(name => place_of(places, name)),
+    usual: Map.of(
+      hosting.usual,
+      each => (
+        (unicode.name_key(each.ancestor), each.generation),
+        place_of(places, each.household),
+      ),
     ),
     excuses: keys.map(key => excuses.get(key) else []),
   }
@@ -60,3 +71,20 @@ fn Terms.is_free(self, place: Size, day: Day) -> Bool {
 
 // Returns the households of the round that aren't excused on this day.
 pub fn Terms.free_on(self, day: Day) -> List<Size> { @round.filter(place => @is_free(place, day)) }
+
+// Returns the gathering's first usual host that's free on this day.
+pub fn Terms.usual_host(self, held: [Rite], day: Day) -> Size? {
+  if held[0].kind is :shared {
+    place = try @shared_host
+    return if @is_free(place, day) { place } else { none }
+  }
+
+  for rite in held {
+    for ancestor in rite.ancestors {
+      place = @usual.get((unicode.name_key(ancestor.name), ancestor.generation)) else continue
+      if @is_free(place, day) { return place }
+    }
+  }
+
+  none
+}
