@@ -22,6 +22,17 @@ pub fn plan_year(months: Table, holidays: Holidays, family: Family, year_number:
 // Writes a plan as text for the secretary.
 pub fn plan_text(family_name: Str, planned: Plan) -> Text { report.text(family_name, planned) }
 
+// Returns what each household has hosted by the end of a lunar year, in the order of the records.
+pub fn hosting_account(months: Table, family: Family, year_number: Int) -> List<Tally>
+    fails BadFamily | CannotHost | MissingRecord | NoAccount | OutsideTable {
+  claim same as account.for_year
+
+  account.for_year(months, family, year_number)
+}
+
+// Writes those figures as text for the secretary, with a line for each household.
+pub fn account_text(tallies: [Tally]) -> Text { report.account_text(tallies) }
+
 // The lunar calendar
 pub type Table = lunar.Table
 pub type Year = lunar.Year
@@ -68,10 +79,14 @@ pub type Invitation = plan.Invitation
 pub type Rite = rites.Rite
 pub type RiteKind = rites.Kind
 
+// The account of hosting
+pub type Tally = account.Tally
+
 // Why something is refused
 pub type BadTable = lunar.BadTable
 pub type BadFamily = family.BadFamily
 pub type CannotHost = account.CannotHost
 pub type MissingRecord = rites.MissingRecord
+pub type NoAccount = account.NoAccount
 pub type OutsideHolidays = notice.OutsideHolidays
 pub type OutsideTable = lunar.OutsideTable

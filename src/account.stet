@@ -19,9 +19,50 @@ CannotHost is Shown {
   }
 }
 
+// The records have no `hosting`, or its account starts after the year that was asked for.
+pub type NoAccount = not_kept | too_early(wanted: Int, from_year: time.Year)
+
+NoAccount is Shown {
+  fn text(self) -> Text {
+    match self {
+      :not_kept => "the family keeps no account, since its records have no \"hosting\""
+      :too_early(wanted, from_year) =>
+        "the account of hosting starts in {from_year}, after lunar year {wanted}"
+    }
+  }
+}
+
+// A household's figures at the end of a year. `in_all` includes its `hosted_before`, which may
+// itself fill an Int, and `shared` is its shared rites since the account began.
+pub data Tally { household: Name, this_year: Int, in_all: i128, shared: Int }
+
+// Returns each household's figures at the end of a lunar year, in the order of the records.
+pub fn for_year(months: Table, family: Family, year_number: Int) -> List<Tally> {
+  family.check()
+  hosting = family.hosting else fail NoAccount.not_kept
+  if year_number < hosting.from_year { fail NoAccount.too_early(year_number, hosting.from_year) }
+
+  year = months.year(year_number)
+  var account = Account.before(months, family, hosting, year)
+  _ = account.host_year(year, occasions_in(family, year))
+  List.filled_by(account.standings.size, place => {
+    standing = account.standings[place]
+    Tally {
+      household: account.terms.names[place],
+      this_year: standing.this_year,
+      in_all: standing.earlier + standing.this_year,
+      shared: standing.shared,
+    }
+  })
+}
+
+fn occasions_in(family: Family, year: Year) -> List<List<Rite>> {
+  gather(rites.of_year(family, year), family.customs.combine_same_day)
+}
+
 // What one household has hosted.
 data Standing {
-  earlier: i128,  // This is its total when the year began. `hosted_before` alone may fill an Int.
+  earlier: i128,       // This is its total when the year began.
   this_year: Int = 0,  // Until the year ends, this includes those that it's expected to host.
   shared: Int = 0,
   last_hosted: Day? = none,
@@ -38,8 +79,7 @@ pub fn Account.before(months: Table, family: Family, hosting: Hosting, year: Yea
   var account = Account { terms, standings }
   for number in hosting.from_year..year.number {
     earlier = months.year(number)
-    occasions = gather(rites.of_year(family, earlier), family.customs.combine_same_day)
-    _ = account.host_year(earlier, occasions)
+    _ = account.host_year(earlier, occasions_in(family, earlier))
   }
 
   account

@@ -170,3 +170,24 @@ test "a usual host is spared for a gathering that's printed later on the same da
   family.customs.combine_same_day = false
   expect hosts_in(family, 2027) == "Daegu, Andong, Seoul, Andong, Seoul, Daegu"
 }
+
+fn figures(family: Family, year: Int) -> List<(Int, i128, Int)> {
+  for_year(korean_table(), family, year).map(each => (each.this_year, each.in_all, each.shared))
+}
+
+test "a total includes what was hosted before the account, however large that is" {
+  count = each(3, Int.max_value())
+  family = kims_with(`"hosted_before": [{"household": "Andong", "gatherings": ` + "{count}" + "}]")
+  expect figures(family, 2027)[0] == (1, i128(count) + 1, 0)
+}
+
+test "three years of five gatherings come out even" {
+  expect for_year(korean_table(), kims_from(2025), 2027)[..3]
+      .map(each => (each.in_all, each.shared))
+    == [(5, 1), (5, 1), (5, 1)]
+}
+
+test "a gathering counts for its real host alone, even one that takes no turns" {
+  expect figures(arranged([agreed("2027-11-13", "Jeju")], []), 2027)
+    == [(2, 2, 0), (1, 1, 0), (1, 1, 0), (1, 1, 1), (0, 0, 0)]
+}

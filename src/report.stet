@@ -1,5 +1,6 @@
-// Writes a plan as text for the secretary.
+// Writes a plan, or the account of hosting, as text for the secretary.
 import time
+import ./account { Tally }
 import ./lunar { Day, Year }
 import ./plan { Gathering, Plan }
 import ./rites { Rite }
@@ -47,3 +48,11 @@ fn add_rite(edit out: Text, rite: Rite) {
 }
 
 fn show(day: Day) -> Text { "{week.short_name(day)} {time.Date.from_day_number(day)}" }
+
+pub fn account_text(tallies: [Tally]) -> Text {
+  tallies
+    .map(
+      each => "{each.household}: {each.this_year} this year, {each.in_all} in all, {each.shared} shared\n"
+    )
+    .join("")
+}

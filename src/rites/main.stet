@@ -9,7 +9,8 @@ import time
 // Turns a lineage's lunar memorial dates into yearly gatherings. FOLDER holds months.csv,
 // family.json and holidays.json.
 type Command =
-  | plan(folder: cli.File, year: Int)         // list a lunar year's gatherings, hosts and deadlines
+  | plan(folder: cli.File, year: Int)  // list a lunar year's gatherings, hosts and deadlines
+  | hosts(folder: cli.File, year: Int)  // show what each household has hosted by that year's end
   | lunar(folder: cli.File, date: time.Date)  // give the lunar date of a day, such as 2027-02-07
 
 Command is cli.Cli
@@ -24,16 +25,31 @@ fn load<T: Owned, E: Shown>(folder: Path, name: Str, parse: fn(Str) -> T fails E
 
 fn load_months(folder: Path) -> Table { load(folder, "months.csv", text => Table.from_csv(text)) }
 
+fn load_family(folder: Path) -> Family {
+  load(folder, "family.json", text => Family.from_json(text))
+}
+
 fn show_plan(folder: Path, year: Int) -> Text {
   months = load_months(folder)
   holidays = load(folder, "holidays.json", text => Holidays.from_json(text))
-  family = load(folder, "family.json", text => Family.from_json(text))
+  family = load_family(folder)
   planned = rite_calendar.plan_year(months, holidays, family, year) catch e {
     if e is BadFamily(problem) { fail Failure.bad_file("family.json: {problem}") }
     fail Failure.refused("{e}")
   }
 
   rite_calendar.plan_text(family.name, planned)
+}
+
+fn show_account(folder: Path, year: Int) -> Text {
+  months = load_months(folder)
+  family = load_family(folder)
+  tallies = rite_calendar.hosting_account(months, family, year) catch e {
+    if e is BadFamily(problem) { fail Failure.bad_file("family.json: {problem}") }
+    fail Failure.refused("{e}")
+  }
+
+  rite_calendar.account_text(tallies)
 }
 
 fn show_lunar_date(folder: Path, date: time.Date) -> Text {
@@ -45,6 +61,7 @@ fn show_lunar_date(folder: Path, date: time.Date) -> Text {
 fn run(command: Command) -> Text {
   match command {
     :plan(folder, year) => show_plan(folder.path(), year)
+    :hosts(folder, year) => show_account(folder.path(), year)
     :lunar(folder, date) => show_lunar_date(folder.path(), date)
   }
 }

@@ -46,7 +46,7 @@ test "a missing or faulty table is reported" with scenarios {
 }
 
 test "a faulty command line exits with 2, and prints no plan" with scenarios {
-  arguments = each("", "plan kim", "plan kim soon", "lunar kim 2027-02-30")
+  arguments = each("", "plan kim", "plan kim soon", "hosts kim", "lunar kim 2027-02-30")
   with_example(() => {
     ran = run_command(arguments)
     expect (ran.exit_code, ran.stdout) == (2, "")
@@ -137,6 +137,81 @@ test "plan reports a slip in the family's records" with scenarios {
     write_file("kim/family.json", records.replace(`, "memorial": {"month": 3, "day": 30}`, ""))
     expect run_command("plan kim 2027")
       == failure(1, "Kim Yong-gyun has a rite at home in 2027, but no memorial date")
+  })
+}
+
+fn write_hosting(fields: Str) {
+  write_file("kim/family.json", samples.json_with_hosting(fields))
+}
+
+test "hosts prints a line for every household, and needs no holidays" with scenarios {
+  scenarios.run(main, autostart: false, () => {
+    write_file("kim/months.csv", samples.months_csv)
+    write_hosting(`"from_year": 2027`)
+    stdout = """
+      Andong: 1 this year, 3 in all, 1 shared
+      Daegu: 2 this year, 3 in all, 0 shared
+      Seoul: 2 this year, 4 in all, 1 shared
+      Jeju: 0 this year, 0 in all, 0 shared
+      Toronto: 0 this year, 0 in all, 0 shared
+
+      """
+    expect run_command("hosts kim 2028") == CommandResult { stdout }
+  })
+}
+
+test "hosts refuses a year that has no account" with scenarios {
+  with_example(() => {
+    expect run_command("hosts kim 2027")
+      == failure(1, `the family keeps no account, since its records have no "hosting"`)
+
+    write_hosting(`"from_year": 2028`)
+    expect run_command("hosts kim 2027")
+      == failure(1, "the account of hosting starts in 2028, after lunar year 2027")
+    expect run_command("hosts kim 2040")
+      == failure(1, "lunar year 2040 is outside the table of months, which covers 2025 to 2030")
+  })
+}
+
+test "both commands refuse a year that can't be hosted, and the years after it" with scenarios {
+  arguments = "{each("plan", "hosts")} kim {each(2027, 2028)}"
+  with_example(() => {
+    write_hosting(`"from_year": 2024`)
+    expect run_command(arguments)
+      == failure(1, "lunar year 2024 is outside the table of months, which covers 2025 to 2030")
+
+    write_hosting(`"from_year": 2027, "agreed": [{"date": "2027-06-14", "household": "Andong"}]`)
+    expect run_command(arguments)
+      == failure(1, "a host is agreed for 2027-06-14, but there's no gathering on that day")
+
+    excuses = ["Andong", "Daegu", "Seoul"].map(
+      name => `{"household": "` + name + `", "from": "2027-09-19", "through": "2027-09-19"}`
+    )
+    write_hosting(`"from_year": 2027, "excused": [` + excuses.join(", ") + "]")
+    expect run_command(arguments)
+      == failure(1, "every household that could host on 2027-09-19 is excused")
+  })
+}
+
+test "both commands report a slip in hosting, even for a year before it" with scenarios {
+  arguments = "{each("plan", "hosts")} kim {each(2026, 2027)}"
+  with_example(() => {
+    write_hosting(
+      `"from_year": 2027, "agreed": [{"date": "2027-06-13", "household": "Andong"}], `
+        + `"excused": [{"household": "Andong", "from": "2027-06-13", "through": "2027-06-13"}]`
+    )
+    expect run_command(arguments)
+      == failure(2, "family.json: Andong is both agreed and excused on 2027-06-13")
+
+    write_hosting(`"from_year": 2027, "shared_host": "Busan"`)
+    expect run_command(arguments)
+      == failure(2, `family.json: "hosting" names Busan, which isn't one of the households`)
+
+    write_hosting(
+      `"from_year": 2027, "excused": [{"household": "Jeju", "from": "2027-06-13", "through": "2027-06-12"}]`
+    )
+    expect run_command(arguments)
+      == failure(2, `family.json: "hosting.excused[0]": ends before it begins`)
   })
 }
 
