@@ -49,7 +49,7 @@ fn rite_row(ancestor: Ancestor) -> Int? {
 
 pub data EdgeYear { is_long: [Bool; 13], leap_month: Few? }
 
-fn EdgeYear.shape(self) -> YearShape {
+pub fn EdgeYear.shape(self) -> YearShape {
   leap_month = @leap_month.map(at => EdgeDate { month: at, day: 0, leap: true }.month_day().month)
   YearShape { is_long: @is_long, leap_month }
 }
