@@ -132,20 +132,37 @@ pub spec fn is_sound(family: Family) -> Bool {
 // It only names those whom the records list, and settles nothing twice. No household is agreed for
 // a day on which it's excused.
 pub spec fn is_sound_hosting(family: Family, hosting: Hosting) -> Bool {
+  opaque
+  knows_households(family, hosting)
+    and knows_ancestors(family, hosting)
+    and settles_nothing_twice(hosting)
+    and agreed_hosts_are_free(hosting)
+}
+
+pub spec fn knows_households(family: Family, hosting: Hosting) -> Bool {
   (if hosting.shared_host is some(name) { is_household(family, name) })
     and (every each in hosting.hosted_before { is_household(family, each.household) })
     and (every each in hosting.usual { is_household(family, each.household) })
     and (every each in hosting.agreed { is_household(family, each.household) })
-    and (every each in hosting.excused { is_household(family, each.household) })
-    and (every usual in hosting.usual {
-      any ancestor in family.ancestors { is_usual_host_of(usual, ancestor) }
-    })
-    and all_differ(hosting.hosted_before.map(each => unicode.name_key(each.household)))
+    and every each in hosting.excused { is_household(family, each.household) }
+}
+
+spec fn knows_ancestors(family: Family, hosting: Hosting) -> Bool {
+  every usual in hosting.usual {
+    any ancestor in family.ancestors { is_usual_host_of(usual, ancestor) }
+  }
+}
+
+pub spec fn settles_nothing_twice(hosting: Hosting) -> Bool {
+  all_differ(hosting.hosted_before.map(each => unicode.name_key(each.household)))
     and all_differ(hosting.usual.map(each => (unicode.name_key(each.ancestor), each.generation)))
     and all_differ(hosting.agreed.map(each => each.date))
-    and every each in hosting.agreed {
-      not is_excused(hosting, each.household, each.date.day_number())
-    }
+}
+
+pub spec fn agreed_hosts_are_free(hosting: Hosting) -> Bool {
+  every each in hosting.agreed {
+    not is_excused(hosting, each.household, each.date.day_number())
+  }
 }
 
 pub spec fn is_same_name(one: Name, other: Name) -> Bool {
@@ -241,12 +258,25 @@ pub fn Family.check(self) fails BadFamily {
 fn check_hosting(family: Family, hosting: Hosting) fails BadFamily {
   claim succeeds == is_sound_hosting(family, hosting)
 
+  check_households_named(family, hosting)
+  check_ancestors_named(family, hosting)
+  check_repeats(hosting)
+  check_agreed_hosts(hosting)
+}
+
+fn check_households_named(family: Family, hosting: Hosting) fails BadFamily {
+  claim succeeds == knows_households(family, hosting)
+
   households = Set.of(family.households.map(each => unicode.name_key(each.name)))
   if hosting.shared_host is some(name) { check_household(households, name) }
   for each in hosting.hosted_before { check_household(households, each.household) }
   for each in hosting.usual { check_household(households, each.household) }
   for each in hosting.agreed { check_household(households, each.household) }
   for each in hosting.excused { check_household(households, each.household) }
+}
+
+fn check_ancestors_named(family: Family, hosting: Hosting) fails BadFamily {
+  claim succeeds == knows_ancestors(family, hosting)
 
   ancestors = Set.of(family.ancestors.map(each => (unicode.name_key(each.name), each.generation)))
   for usual in hosting.usual {
@@ -254,6 +284,10 @@ fn check_hosting(family: Family, hosting: Hosting) fails BadFamily {
       fail BadFamily.unknown_ancestor(usual.ancestor, usual.generation)
     }
   }
+}
+
+fn check_repeats(hosting: Hosting) fails BadFamily {
+  claim succeeds == settles_nothing_twice(hosting)
 
   if find_repeat(hosting.hosted_before.map(each => unicode.name_key(each.household))) is some(at) {
     fail BadFamily.two_counts(hosting.hosted_before[at].household)
@@ -267,6 +301,10 @@ fn check_hosting(family: Family, hosting: Hosting) fails BadFamily {
   if find_repeat(hosting.agreed.map(each => each.date)) is some(at) {
     fail BadFamily.two_agreements(hosting.agreed[at].date)
   }
+}
+
+fn check_agreed_hosts(hosting: Hosting) fails BadFamily {
+  claim succeeds == agreed_hosts_are_free(hosting)
 
   excuses = hosting.excused.group_by(excuse => unicode.name_key(excuse.household))
   for agreement in hosting.agreed {
@@ -284,6 +322,7 @@ fn check_household(keys: Set<Text>, name: Name) fails BadFamily {
 // Returns the position of the first key that equals an earlier one.
 fn find_repeat<K: Key + Copy + Owned>(keys: [K]) -> Size? {
   claim (result is none) == all_differ(keys)
+  claim if result is some(at) { at < keys.size }
 
   var seen = Set<K>()
   for at, key in keys {
