@@ -1,10 +1,13 @@
 // Chooses hosts by an account of who has hosted, which runs on from year to year. Nothing is saved:
 // the account is worked out from the records each time, starting at `from_year`.
+part proofs/account
+
 import time { Date }
-import ./family { Family, Hosting, Name }
+import ./family { Family, Hosting, Name, have_different_names, is_checked, is_excused, is_sound }
 import ./lunar { Day, Table, Year }
-import ./occasions { gather }
+import ./occasions { are_occasions, occasions_in }
 import ./rites { Rite }
+import ./rules
 import ./terms { Terms }
 
 // Why a year of the account can't be hosted as the records stand.
@@ -36,118 +39,316 @@ NoAccount is Shown {
 // itself fill an Int, and `shared` is its shared rites since the account began.
 pub data Tally { household: Name, this_year: Int, in_all: i128, shared: Int }
 
+// The table and the records give this year's gatherings, and they can all be hosted as arranged.
+pub spec fn can_be_kept(months: Table, family: Family, hosting: Hosting, number: Int) -> Bool {
+  opaque
+  is_checked(family)
+    and months.year(number) returns year
+    and occasions_in(family, year) returns occasions
+    and rules.can_host_year(family, hosting, year, occasions)
+}
+
 // Returns each household's figures at the end of a lunar year, in the order of the records.
 pub fn for_year(months: Table, family: Family, year_number: Int) -> List<Tally> {
+  claim never panics
+  claim terminates
+
+  // There's an account exactly when it has begun, and every year of it so far can be kept.
+  claim succeeds
+    == (is_sound(family)
+      and family.hosting is some(records)
+      and records.from_year <= year_number
+      and every number in records.from_year..=year_number {
+        can_be_kept(months, family, records, number)
+      })
+
+  claim if succeeds {
+    result.size == family.households.size
+      and every place, household in family.households { result[place].household == household.name }
+  }
+
   family.check()
   hosting = family.hosting else fail NoAccount.not_kept
   if year_number < hosting.from_year { fail NoAccount.too_early(year_number, hosting.from_year) }
 
   year = months.year(year_number)
-  var account = Account.before(months, family, hosting, year)
-  _ = account.host_year(year, occasions_in(family, year))
-  List.filled_by(account.standings.size, place => {
-    standing = account.standings[place]
-    Tally {
-      household: account.terms.names[place],
+  account = Account.up_to(months, family, hosting, year.number + 1)
+  var tallies = List<Tally>()
+  for place, standing in account.standings {
+    invariant tallies.size == place
+      and every k in 0..place { tallies[k].household == family.households[k].name }
+
+    tallies.push(Tally {
+      household: family.households[place].name,
       this_year: standing.this_year,
       in_all: standing.earlier + standing.this_year,
-      shared: standing.shared,
+      shared: account.shared_days[place].size,
+    })
+  }
+
+  tallies
+}
+
+// Returns the host of each of a year's gatherings.
+pub fn hosts_for(
+  months: Table,
+  family: Family,
+  hosting: Hosting,
+  year: Year,
+  occasions: [List<Rite>],
+) -> List<Name> {
+  proved require is_checked(family), family.hosting == hosting, hosting.from_year <= year.number
+  proved require are_occasions(occasions)
+  claim never panics
+  claim succeeds
+    == (rules.can_host_year(family, hosting, year, occasions)
+      and every number in hosting.from_year..year.number {
+        can_be_kept(months, family, hosting, number)
+      })
+
+  claim if succeeds {
+    result.size == occasions.size and every at, host in result {
+      any household in family.households {
+        household.name == host and rules.may_host(family, hosting, occasions[at], household)
+      }
     }
-  })
-}
-
-fn occasions_in(family: Family, year: Year) -> List<List<Rite>> {
-  gather(rites.of_year(family, year), family.customs.combine_same_day)
-}
-
-// What one household has hosted.
-data Standing {
-  earlier: i128,       // This is its total when the year began.
-  this_year: Int = 0,  // Until the year ends, this includes those that it's expected to host.
-  shared: Int = 0,
-  last_hosted: Day? = none,
-  last_shared: Day? = none,
-}
-
-// There's a standing for each household, in the order of the records.
-pub type Account { terms: Terms, standings: List<Standing> }
-
-// Returns the account as it stands when this year begins.
-pub fn Account.before(months: Table, family: Family, hosting: Hosting, year: Year) -> Account {
-  terms = Terms(family, hosting)
-  standings = terms.hosted_before.map(count => Standing { earlier: count })
-  var account = Account { terms, standings }
-  for number in hosting.from_year..year.number {
-    earlier = months.year(number)
-    _ = account.host_year(earlier, occasions_in(family, earlier))
   }
 
-  account
-}
+  claim if succeeds and rules.is_plain(hosting) { is_fair(family, result) }
 
-// Chooses the host of each of the next year's gatherings, and counts it.
-pub fn Account.host_year(edit self, year: Year, occasions: [List<Rite>]) -> List<Name> {
-  check_agreed_days(@terms, year, occasions)
-  for edit standing in @standings {
-    standing.earlier += standing.this_year
-    standing.this_year = 0
-  }
-
-  // A household with work ahead is spared, by counting that work until its turn comes. This only
-  // looks at the year's first day, or an agreement or an excuse could change an earlier host.
-  expected = occasions.map(held => @natural_host(held, year.first_day))
-  for each in expected {
-    if each is some(place) { @standings[place].this_year += 1 }
-  }
-
-  var hosts = List<Name>()
-  for at, held in occasions {
-    if expected[at] is some(place) { @standings[place].this_year -= 1 }
-    host = @choose(held) else fail CannotHost.nobody_free(Date.from_day_number(held[0].day))
-    @standings[host].count(held[0])
-    hosts.push(@terms.names[host])
+  var account = Account.up_to(months, family, hosting, year.number)
+  places = account.host_year(year, occasions)
+  hosts = places.map(place => family.households[place].name)
+  prove every place, household in family.households {
+    hosts.count(name => name == household.name) == places.count(each => each == place)
+  } by {
+    names_count_as_places(family, places, hosts, place)
   }
 
   hosts
 }
 
-fn check_agreed_days(terms: Terms, year: Year, occasions: [List<Rite>]) fails CannotHost {
-  days = Set.of(occasions.map(held => held[0].day))
-  for day, _ in terms.agreed {
-    if year.has(day) and not days.has(day) {
-      fail CannotHost.no_gathering(Date.from_day_number(day))
+pub spec fn is_fair(family: Family, hosts: [Name]) -> Bool {
+  every one in family.households {
+    every other in family.households {
+      if one.hosts and other.hosts {
+        hosts.count(name => name == one.name) <= hosts.count(name => name == other.name) + 1
+      }
     }
   }
 }
 
+// What one household has hosted.
+data Standing {
+  earlier: i128,   // This is its total when the year began.
+  this_year: Int,  // Until the year ends, this includes those that it's expected to host.
+  last_hosted: Day?,
+}
+
+// Each household has a standing, and a list of the days on which it has had the shared rite.
+type Account { terms: Terms, standings: List<Standing>, shared_days: List<List<Day>> }
+  claim @standings.size == @terms.family.households.size and @shared_days.size == @standings.size
+
+// Returns the account of the years before `end`.
+fn Account.up_to(months: Table, family: Family, hosting: Hosting, end: Int) -> Account {
+  proved require is_checked(family), family.hosting == hosting, hosting.from_year <= end <= 10_000
+  claim never panics
+  claim succeeds
+    == every number in hosting.from_year..end { can_be_kept(months, family, hosting, number) }
+  claim if succeeds {
+    result.terms.family == family
+      and result.terms.hosting == hosting
+      and totals_fit(result.standings, end)
+  }
+
+  terms = Terms(family, hosting)
+  standings =
+    terms.hosted_before.map(count => Standing { earlier: count, this_year: 0, last_hosted: none })
+  var account = Account { shared_days: List.filled(standings.size, []), terms, standings }
+  for number in hosting.from_year..end {
+    invariant account.terms.family == family and account.terms.hosting == hosting
+    invariant totals_fit(account.standings, number)
+    invariant every done in hosting.from_year..number { can_be_kept(months, family, hosting, done) }
+
+    account.add_year(months, family, number)
+  }
+
+  account
+}
+
+fn Account.add_year(edit self, months: Table, family: Family, number: Int) {
+  proved require is_checked(family), @terms.family == family, totals_fit(@standings, number)
+  claim never panics
+  claim identical(@terms, old @terms)
+  claim succeeds == can_be_kept(months, family, @terms.hosting, number)
+  claim if succeeds { totals_fit(@standings, number + 1) }
+
+  year = months.year(number)
+  _ = @host_year(year, occasions_in(family, year))
+}
+
+// Chooses the host of each of the next year's gatherings, and counts it.
+fn Account.host_year(edit self, year: Year, occasions: [List<Rite>]) -> List<Size> {
+  proved require are_occasions(occasions), totals_fit(@standings, year.number)
+  claim never panics
+  claim identical(@terms, old @terms)
+  claim succeeds == rules.can_host_year(@terms.family, @terms.hosting, year, occasions)
+  claim if succeeds { are_hosts(@terms.family, @terms.hosting, occasions, result) }
+  claim if succeeds and rules.is_plain(@terms.hosting) { is_level(@terms.family, result) }
+  claim if succeeds { totals_fit(@standings, year.number + 1) }
+
+  if @terms.agreed_in_vain(year, occasions) is some(day) {
+    fail CannotHost.no_gathering(Date.from_day_number(day))
+  }
+
+  // A household with work ahead is spared, by counting that work until its turn comes. This only
+  // looks at the year's first day, or an agreement or an excuse could change an earlier host.
+  expected = expected_hosts(@terms, @shared_days, occasions, year.first_day)
+  for place, edit standing in @standings {
+    invariant every k in 0..place {
+      @standings[k].earlier == (old @standings)[k].earlier + (old @standings)[k].this_year
+        and @standings[k].this_year == expected.count(each => each == k)
+    }
+
+    standing.earlier += standing.this_year
+    standing.this_year = expected.count(each => each == place)
+  }
+
+  spec opening = @standings
+  var hosts = List<Size>()
+  for at, held in occasions {
+    invariant @standings.size == opening.size and @shared_days.size == opening.size
+    invariant are_hosts(@terms.family, @terms.hosting, occasions[..at], hosts)
+    invariant every k in 0..@standings.size {
+      @standings[k].earlier == opening[k].earlier
+        and @standings[k].this_year
+          == hosts.count(each => each == k) + expected[at..].count(each => each == k)
+    }
+
+    invariant if every k in 0..at { occasions[k][0].kind is not :shared } {
+      @shared_days == old @shared_days
+    }
+
+    invariant if rules.is_plain(@terms.hosting) { counts_are_level(@terms.round, @standings) }
+
+    day = held[0].day
+    if expected[at] is some(place) { @standings[place].this_year -= 1 }
+    host = @choose(held) else fail CannotHost.nobody_free(Date.from_day_number(day))
+    @standings[host].this_year += 1
+    @standings[host].last_hosted = day
+    if held[0].kind is :shared { @shared_days[host].push(day) }
+    hosts.push(host)
+  }
+
+  hosts
+}
+
 fn Account.choose(self, held: [Rite]) -> Size? {
+  proved require held.size > 0
+  claim never panics
+  claim if result is some(place) {
+    place < @standings.size
+      and rules.may_host(@terms.family, @terms.hosting, held, @terms.family.households[place])
+  } else {
+    every household in @terms.family.households {
+      not rules.may_host(@terms.family, @terms.hosting, held, household)
+    }
+  }
+
+  claim if rules.is_plain(@terms.hosting) and result is some(place) {
+    if held[0].kind is :shared {
+      result == next_for_shared_rite(@terms.round, @shared_days)
+    } else {
+      @terms.round.has(place) and every other in @terms.round {
+        @standings[place].this_year <= @standings[other].this_year
+      }
+    }
+  }
+
   day = held[0].day
-  @terms.agreed.get(day) else @natural_host(held, day) else @least_burdened(day)
+  @terms.agreed_host(day)
+    else natural_host(@terms, @shared_days, held, day)
+    else least_burdened(@terms.free_on(day), @standings)
+}
+
+fn expected_hosts(
+  terms: Terms,
+  shared_days: [List<Day>],
+  occasions: [List<Rite>],
+  first_day: Day,
+) -> List<Size?> {
+  proved require are_occasions(occasions), shared_days.size == terms.family.households.size
+  claim never panics
+  claim result.size == occasions.size and every each in result {
+    if each is some(place) { place < shared_days.size }
+  }
+
+  claim if rules.is_plain(terms.hosting) {
+    every at, held in occasions {
+      result[at]
+        == if held[0].kind is :shared {
+          next_for_shared_rite(terms.round, shared_days)
+        } else {
+          none
+        }
+    }
+  }
+
+  occasions.map(held => natural_host(terms, shared_days, held, first_day))
 }
 
 // Returns the household that a gathering falls to, of those that are free on this day, whatever
 // else they've hosted this year.
-fn Account.natural_host(self, held: [Rite], day: Day) -> Size? {
-  if @terms.usual_host(held, day) is some(place) { return place }
+fn natural_host(terms: Terms, shared_days: [List<Day>], held: [Rite], day: Day) -> Size? {
+  proved require held.size > 0, shared_days.size == terms.family.households.size
+  spec has_usual = rules.has_free_usual_host(terms.family, terms.hosting, held, day)
+
+  claim never panics
+  claim if result is some(place) {
+    place < terms.family.households.size
+      and not is_excused(terms.hosting, terms.family.households[place].name, day)
+      and if has_usual {
+        rules.is_usual_host(terms.hosting, held, terms.family.households[place].name)
+      } else {
+        terms.family.households[place].hosts
+      }
+  } else {
+    not has_usual
+  }
+
+  claim if rules.is_plain(terms.hosting) {
+    result
+      == if held[0].kind is :shared { next_for_shared_rite(terms.round, shared_days) } else { none }
+  }
+
+  if terms.usual_host(held, day) is some(place) { return place }
   if held[0].kind is not :shared { return none }
-  @terms.free_on(day).min_by(place => recency(@standings[place].last_shared))
+  next_for_shared_rite(terms.free_on(day), shared_days)
 }
 
-fn Account.least_burdened(self, day: Day) -> Size? {
-  @terms.free_on(day).min_by(place => {
-    standing = @standings[place]
+fn next_for_shared_rite(free: [Size], shared_days: [List<Day>]) -> Size? {
+  proved require every place in free { place < shared_days.size }
+  claim never panics
+  claim if result is some(place) { free.has(place) } else { free.size == 0 }
+
+  free.min_by(place => recency(shared_days[place].last()))
+}
+
+fn least_burdened(free: [Size], standings: [Standing]) -> Size? {
+  proved require every place in free { place < standings.size }
+  claim never panics
+  claim if result is some(place) {
+    free.has(place)
+      and every other in free { standings[place].this_year <= standings[other].this_year }
+  } else {
+    free.size == 0
+  }
+
+  free.min_by(place => {
+    standing = standings[place]
     (standing.this_year, standing.earlier, recency(standing.last_hosted))
   })
 }
 
 // Never is longer ago than any day.
 fn recency(day: Day?) -> Int { day else Int.min_value() }
-
-fn Standing.count(edit self, rite: Rite) {
-  @this_year += 1
-  @last_hosted = rite.day
-  if rite.kind is :shared {
-    @shared += 1
-    @last_shared = rite.day
-  }
-}

@@ -178,6 +178,7 @@ pub spec fn is_usual_host_of(usual: UsualHost, ancestor: Ancestor) -> Bool {
 }
 
 pub spec fn is_excused(hosting: Hosting, household: Name, day: Int) -> Bool {
+  opaque
   any excuse in hosting.excused {
     is_same_name(excuse.household, household)
       and excuse.from.day_number() <= day <= excuse.through.day_number()

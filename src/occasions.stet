@@ -1,7 +1,8 @@
 // Groups a year's rites into occasions, which are gatherings that have no host or invitations yet.
-import ./family { Ancestor }
+import ./family { Ancestor, Family, is_checked }
+import ./lunar { Year }
 import ./rites { Rite }
-import ./rules { may_be_one_gathering, may_come_before, times_honored }
+import ./rules { is_owed_a_rite, may_be_one_gathering, may_come_before, times_honored }
 
 spec fn are_gathered(combine_same_day: Bool, occasions: [List<Rite>]) -> Bool {
   (every held in occasions { may_be_one_gathering(combine_same_day, held) })
@@ -12,9 +13,56 @@ spec fn are_gathered(combine_same_day: Bool, occasions: [List<Rite>]) -> Bool {
     }
 }
 
+// Returns the rites of each of this year's gatherings.
+pub fn occasions_in(family: Family, year: Year) -> List<List<Rite>> {
+  proved require is_checked(family)
+  claim succeeds == rules.has_records_for(family, year)
+  claim if succeeds {
+    are_occasions(result) and are_gathered(family.customs.combine_same_day, result)
+  }
+
+  claim if succeeds {
+    family.head_in(year.number) is some(head) and every held in result {
+      every rite in held {
+        rite.day == held[0].day and rites.keeps_the_rules(family, head, year, rite)
+      }
+    }
+  }
+
+  claim if succeeds {
+    family.head_in(year.number) is some(head) and every ancestor: Ancestor {
+      result.sum(held => times_honored(held, ancestor)) == Int(
+        family.ancestors.has(ancestor) and is_owed_a_rite(family, head, year.number, ancestor)
+      )
+    }
+  }
+
+  claim if succeeds {
+    family.head_in(year.number) is some(head) and every ancestor in family.ancestors {
+      if is_owed_a_rite(family, head, year.number, ancestor) {
+        any held in result {
+          rules.day_of_rite(family, head, year, ancestor) == held[0].day
+        }
+      }
+    }
+  }
+
+  all = rites.of_year(family, year)
+  gather(all, family.customs.combine_same_day)
+}
+
+// No occasion is empty, and only one can be the shared rite.
+pub spec fn are_occasions(occasions: [List<Rite>]) -> Bool {
+  (every held in occasions { held.size > 0 }) and every j in 0..occasions.size {
+    every i in 0..j {
+      not (occasions[i][0].kind is :shared and occasions[j][0].kind is :shared)
+    }
+  }
+}
+
 // Returns the rites of each gathering, in order of date. The shared rite is always a gathering of
 // its own, and comes first on its day.
-pub fn gather(all: [Rite], combine_same_day: Bool) -> List<List<Rite>> {
+fn gather(all: [Rite], combine_same_day: Bool) -> List<List<Rite>> {
   proved require rites.have_different_kinds(all)
   claim every held in result {
     held.size > 0 and every rite in held { all.has(rite) and rite.day == held[0].day }

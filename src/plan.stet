@@ -1,12 +1,12 @@
 // Turns the secretary's records into one lunar year's gatherings.
 part proofs/plan
 
-import ./account { Account }
+import ./account
 import ./family { Ancestor, Family, Household, Name, have_different_names, is_excused }
 import ./hosting
 import ./lunar { Day, Table, Year }
 import ./notice { Holidays, is_deadline }
-import ./occasions { gather }
+import ./occasions { are_occasions, occasions_in }
 import ./rites { Rite }
 import ./rules {
   follows_customs, has_its_company, is_near_anniversary, is_owed_a_rite, may_be_one_gathering,
@@ -25,11 +25,16 @@ pub fn for_year(months: Table, holidays: Holidays, family: Family, year_number: 
   claim never panics
   claim terminates
 
-  // A year gets a plan exactly when the table, the records and the holidays all cover it.
-  claim if family.hosting_in(year_number) is none {
-    succeeds
-      == (months.year(year_number) returns wanted and can_be_planned(holidays, family, wanted))
-  }
+  // A year gets a plan exactly when the table, the records and the holidays all cover it, and any
+  // account can be kept from its first year through this one.
+  claim succeeds
+    == (months.year(year_number) returns wanted
+      and can_be_planned(holidays, family, wanted)
+      and if family.hosting_in(year_number) is some(records) {
+        every number in records.from_year..=year_number {
+          account.can_be_kept(months, family, records, number)
+        }
+      })
 
   // A year that the table lacks is refused, and any other is taken from the table.
   claim if succeeds {
@@ -135,6 +140,16 @@ pub fn for_year(months: Table, holidays: Holidays, family: Family, year_number: 
     }
   }
 
+  // Where there's no agreement, a usual host that's free comes before those that take turns.
+  claim if succeeds and family.hosting_in(year_number) is some(records) {
+    every gathering in result.gatherings {
+      any household in family.households {
+        household.name == gathering.host
+          and rules.may_host(family, records, gathering.rites, household)
+      }
+    }
+  }
+
   // Every household is invited to every gathering, with its full notice.
   claim if succeeds {
     every gathering in result.gatherings {
@@ -144,18 +159,31 @@ pub fn for_year(months: Table, holidays: Holidays, family: Family, year_number: 
 
   year = months.year(year_number)
   family.check()
-  occasions = gather(rites.of_year(family, year), family.customs.combine_same_day)
+  occasions = occasions_in(family, year)
+  prove if family.hosting is some(records) {
+    account.can_be_kept(months, family, records, year_number)
+      == rules.can_host_year(family, records, year, occasions)
+  }
+
   hosts = if family.hosting_in(year.number) is some(records) {
-    var account = Account.before(months, family, records, year)
-    account.host_year(year, occasions)
+    account.hosts_for(months, family, records, year, occasions)
   } else {
     hosts_by_turn(family, year, occasions)
+  }
+
+  prove if family.hosting_in(year_number) is some(records) {
+    every at, host in hosts {
+      not is_excused(records, host, occasions[at][0].day)
+        and rules.keeps_agreements(records, occasions[at][0].day, host)
+    }
   }
 
   var gatherings = List<Gathering>()
   for at, held in occasions {
     invariant gatherings.size == at and every k in 0..at {
-      gatherings[k].rites == occasions[k] and gatherings[k].day == occasions[k][0].day
+      gatherings[k].rites == occasions[k]
+        and gatherings[k].day == occasions[k][0].day
+        and gatherings[k].host == hosts[k]
     }
 
     // Making a gathering of each occasion neither drops an ancestor nor repeats one.
@@ -182,17 +210,41 @@ pub fn for_year(months: Table, holidays: Holidays, family: Family, year_number: 
     turn_by_rule(gatherings, at) == hosting.turn_of(at, shared_at)
   }
 
-  proof hosting_is_fair(family, year_number, shared_at, gatherings)
+  prove if family.hosting_in(year_number) is none { is_fair(family, gatherings) } by {
+    hosting_is_fair(family, year_number, shared_at, gatherings)
+  }
+
+  prove if family.hosting_in(year_number) is some(records) and rules.is_plain(records) {
+    is_fair(family, gatherings)
+  } by {
+    same_hosts_are_as_fair(family, hosts, gatherings)
+  }
 
   Plan { year, gatherings }
 }
 
 fn hosts_by_turn(family: Family, year: Year, occasions: [List<Rite>]) -> List<Name> {
+  proved require family.households.any(household => household.hosts), are_occasions(occasions)
+  spec shared = occasions.find_where(held => held[0].kind is :shared)
+
+  claim never panics
+  claim result.size == occasions.size and every at, host in result {
+    rules.host_with_turn(family, year.number, hosting.turn_of(at, shared)) == host
+      and any household in family.households { household.hosts and household.name == host }
+  }
+
   shared_at = occasions.find_where(held => held[0].kind is :shared)
-  List.filled_by(
-    occasions.size,
-    at => hosting.host_of(family, year.number, hosting.turn_of(at, shared_at)),
-  )
+  var hosts = List<Name>()
+  for at in 0..occasions.size {
+    invariant hosts.size == at and every k, host in hosts {
+      rules.host_with_turn(family, year.number, hosting.turn_of(k, shared)) == host
+        and any household in family.households { household.hosts and household.name == host }
+    }
+
+    hosts.push(hosting.host_of(family, year.number, hosting.turn_of(at, shared_at)))
+  }
+
+  hosts
 }
 
 spec fn can_be_planned(holidays: Holidays, family: Family, year: Year) -> Bool {

@@ -116,7 +116,7 @@ fn schedule(family: Family, year: Year, take kind: Kind, take ancestors: List<An
   Rite { kind, ancestors, date, due, day }
 }
 
-spec fn keeps_the_rules(family: Family, head: Head, year: Year, rite: Rite) -> Bool {
+pub spec fn keeps_the_rules(family: Family, head: Head, year: Year, rite: Rite) -> Bool {
   year.has(rite.day)
     and moves_only_if_marked(family, rite)
     and follows_customs(family, year, rite)

@@ -6,7 +6,10 @@
 import time
 import unicode
 import ./customs { Customs }
-import ./family { Ancestor, Family, Head, Hosting, Name, is_same_name, is_sound }
+import ./family {
+  Ancestor, Family, Head, Hosting, Household, Name, is_excused, is_same_name, is_sound,
+  is_usual_host_of,
+}
 import ./lunar { Day, MonthDay, Year }
 import ./rites { Rite }
 import ./week
@@ -271,6 +274,80 @@ pub spec fn is_plain(hosting: Hosting) -> Bool {
 pub spec fn keeps_agreements(hosting: Hosting, day: Int, host: Name) -> Bool {
   every agreement in hosting.agreed {
     if agreement.date.day_number() == day { is_same_name(agreement.household, host) }
+  }
+}
+
+pub spec fn has_agreement(hosting: Hosting, day: Int) -> Bool {
+  any agreement in hosting.agreed { agreement.date.day_number() == day }
+}
+
+// This household is a usual host for a gathering with these rites.
+pub spec fn is_usual_host(hosting: Hosting, held: [Rite], household: Name) -> Bool {
+  opaque
+  if held.first() is some(first) and first.kind is :shared {
+    return hosting.shared_host is some(name) and is_same_name(name, household)
+  }
+
+  any rite in held {
+    any ancestor in rite.ancestors { usually_hosts(hosting, ancestor, household) }
+  }
+}
+
+pub spec fn usually_hosts(hosting: Hosting, ancestor: Ancestor, household: Name) -> Bool {
+  any usual in hosting.usual {
+    is_usual_host_of(usual, ancestor) and is_same_name(usual.household, household)
+  }
+}
+
+pub spec fn has_free_usual_host(family: Family, hosting: Hosting, held: [Rite], day: Int) -> Bool {
+  opaque
+  any household in family.households {
+    is_usual_host(hosting, held, household.name) and not is_excused(hosting, household.name, day)
+  }
+}
+
+// A host is never excused. It's the one agreed, or else a usual host, or else one that takes turns.
+pub spec fn may_host(family: Family, hosting: Hosting, held: [Rite], household: Household) -> Bool {
+  opaque
+
+  claim if result {
+    held.size > 0
+      and not is_excused(hosting, household.name, held[0].day)
+      and keeps_agreements(hosting, held[0].day, household.name)
+  }
+
+  first = held.first() else return false
+  day = first.day
+  if is_excused(hosting, household.name, day) { return false }
+  if has_agreement(hosting, day) { return keeps_agreements(hosting, day, household.name) }
+  if has_free_usual_host(family, hosting, held, day) {
+    return is_usual_host(hosting, held, household.name)
+  }
+
+  household.hosts
+}
+
+// Each of these gatherings has a possible host, and each of the year's agreed dates has a
+// gathering.
+pub spec fn can_host_year(
+  family: Family,
+  hosting: Hosting,
+  year: Year,
+  occasions: [List<Rite>],
+) -> Bool {
+  opaque
+  agreed_days_are_held(hosting, year, occasions) and every held in occasions {
+    any household in family.households { may_host(family, hosting, held, household) }
+  }
+}
+
+pub spec fn agreed_days_are_held(hosting: Hosting, year: Year, occasions: [List<Rite>]) -> Bool {
+  every agreement in hosting.agreed {
+    spec day = agreement.date.day_number()
+
+    if year.first_day <= day <= year.last_day {
+      any held in occasions { held.size > 0 and held[0].day == day }
+    }
   }
 }
 

@@ -1,52 +1,67 @@
 // The family's `hosting` records, in a form that's quick to look things up in. A household is known
 // here by its place in the family's list.
+part proofs/terms
+
 import time
 import unicode
-import ./family { Excuse, Family, GatheringCount, Hosting, Name }
-import ./lunar { Day }
+import ./family {
+  Ancestor, Excuse, Family, GatheringCount, Hosting, Name, is_checked, is_excused, is_household,
+  is_same_name, is_sound_hosting, is_usual_host_of,
+}
+import ./lunar { Day, Year }
 import ./rites { Rite }
+import ./rules
 
 pub type Terms {
-  pub readonly names: List<Name>,
+  pub readonly family: ProofOnly<Family>,
+  pub readonly hosting: ProofOnly<Hosting>,
   pub readonly hosted_before: List<GatheringCount>,
-  round: List<Size>,  // These take turns, and a tie goes to the earlier.
-  pub readonly agreed: Map<Day, Size>,
+  pub readonly round: List<Size>,  // These take turns, and a tie goes to the earlier.
+  agreed: Map<Day, Size>,
   shared_host: Size?,
   usual: Map<(Text, Int), Size>,  // The keys are an ancestor's name key and generation.
   excuses: List<List<Excuse>>,
 }
+  claim @hosted_before.size == @family.households.size
+  claim is_round(@family, @round)
+  claim has_agreements(@family, @hosting, @agreed)
+  claim has_shared_host(@family, @hosting, @shared_host)
+  claim has_usual_hosts(@family, @hosting, @usual)
+  claim has_excuses(@family, @hosting, @excuses)
 
 pub fn Terms.new(family: Family, hosting: Hosting) -> Terms {
-  names = family.households.map(household => household.name)
-  keys = names.map(name => unicode.name_key(name))
+  proved require is_checked(family), family.hosting == hosting
+  claim result.family == family and result.hosting == hosting
+
   counts =
     Map.of(hosting.hosted_before, each => (unicode.name_key(each.household), each.gatherings))
-  excuses = hosting.excused.group_by(excuse => unicode.name_key(excuse.household))
-  places = places_of(keys)
-
+  places = places_in(family)
   Terms {
-    names,
-    hosted_before: keys.map(key => counts.get(key) else 0),
+    family: proof_only(family),
+    hosting: proof_only(hosting),
+    hosted_before: family.households.map(each => counts.get(unicode.name_key(each.name)) else 0),
     round: round_from(family, hosting.from_year),
-    agreed: Map.of(
-      hosting.agreed,
-      each => (each.date.day_number(), place_of(places, each.household)),
-    ),
+    agreed: agreed_places(family, hosting, places),
     shared_host: hosting.shared_host.map(name => place_of(places, name)),
-    usual: Map.of(
-      hosting.usual,
-      each => (
-        (unicode.name_key(each.ancestor), each.generation),
-        place_of(places, each.household),
-      ),
-    ),
-    excuses: keys.map(key => excuses.get(key) else []),
+    usual: usual_places(family, hosting, places),
+    excuses: excuses_by_place(family, hosting),
   }
 }
 
-fn places_of(keys: [Text]) -> Map<Text, Size> {
+fn places_in(family: Family) -> Map<Text, Size> {
+  claim are_places(family, result)
+
   var places = Map<Text, Size>()
-  for place, key in keys { places[key] = place }
+  for place, household in family.households {
+    invariant every key, at in places {
+      at < place and unicode.name_key(family.households[at].name) == key
+    }
+
+    invariant every at in 0..place { places.has(unicode.name_key(family.households[at].name)) }
+
+    places[unicode.name_key(household.name)] = place
+  }
+
   places
 }
 
@@ -56,8 +71,16 @@ fn place_of(places: Map<Text, Size>, household: Name) -> Size {
 
 // Returns the households that take turns, from the one that would have this year's first turn.
 fn round_from(family: Family, year: time.Year) -> List<Size> {
+  require family.households.any(household => household.hosts)
+  claim is_round(family, result)
+
   var round = List<Size>()
   for place, household in family.households {
+    invariant every at in round { at < place and family.households[at].hosts }
+    invariant every at in 0..place {
+      if family.households[at].hosts { round.has(at) }
+    }
+
     if household.hosts { round.push(place) }
   }
 
@@ -65,15 +88,95 @@ fn round_from(family: Family, year: time.Year) -> List<Size> {
   round[first..] + round[..first]
 }
 
+fn agreed_places(family: Family, hosting: Hosting, places: Map<Text, Size>) -> Map<Day, Size> {
+  proved require are_places(family, places), is_sound_hosting(family, hosting)
+  claim has_agreements(family, hosting, result)
+
+  Map.of(hosting.agreed, each => (each.date.day_number(), place_of(places, each.household)))
+}
+
+fn usual_places(
+  family: Family,
+  hosting: Hosting,
+  places: Map<Text, Size>,
+) -> Map<(Text, Int), Size> {
+  proved require are_places(family, places), is_sound_hosting(family, hosting)
+  claim has_usual_hosts(family, hosting, result)
+
+  Map.of(
+    hosting.usual,
+    each => ((unicode.name_key(each.ancestor), each.generation), place_of(places, each.household)),
+  )
+}
+
+fn excuses_by_place(family: Family, hosting: Hosting) -> List<List<Excuse>> {
+  claim has_excuses(family, hosting, result)
+
+  by_key = hosting.excused.group_by(excuse => unicode.name_key(excuse.household))
+  family.households.map(household => by_key.get(unicode.name_key(household.name)) else [])
+}
+
 fn Terms.is_free(self, place: Size, day: Day) -> Bool {
+  proved require place < @family.households.size
+  claim never panics
+  claim result == not is_excused(@hosting, @family.households[place].name, day)
+
   not @excuses[place].any(excuse => excuse.covers(day))
 }
 
 // Returns the households of the round that aren't excused on this day.
-pub fn Terms.free_on(self, day: Day) -> List<Size> { @round.filter(place => @is_free(place, day)) }
+pub fn Terms.free_on(self, day: Day) -> List<Size> {
+  claim every place in result {
+    place < @family.households.size
+      and @family.households[place].hosts
+      and not is_excused(@hosting, @family.households[place].name, day)
+  }
+
+  claim if result.size == 0 {
+    every household in @family.households {
+      not household.hosts or is_excused(@hosting, household.name, day)
+    }
+  }
+
+  claim if rules.is_plain(@hosting) { result == @round }
+
+  @round.filter(place => @is_free(place, day))
+}
+
+pub fn Terms.agreed_host(self, day: Day) -> Size? {
+  claim (result is not none) == rules.has_agreement(@hosting, day)
+  claim if result is some(place) {
+    place < @family.households.size
+      and rules.keeps_agreements(@hosting, day, @family.households[place].name)
+      and not is_excused(@hosting, @family.households[place].name, day)
+  }
+
+  @agreed.get(day)
+}
+
+// Returns a day of this year that has an agreement, but none of these gatherings.
+pub fn Terms.agreed_in_vain(self, year: Year, occasions: [List<Rite>]) -> Day? {
+  proved require every held in occasions { held.size > 0 }
+  claim (result is none) == rules.agreed_days_are_held(@hosting, year, occasions)
+
+  days = Set.of(occasions.map(held => held[0].day))
+  for day, _ in @agreed {
+    if year.has(day) and not days.has(day) { return day }
+  }
+
+  none
+}
 
 // Returns the gathering's first usual host that's free on this day.
 pub fn Terms.usual_host(self, held: [Rite], day: Day) -> Size? {
+  proved require held.size > 0
+  claim (result is not none) == rules.has_free_usual_host(@family, @hosting, held, day)
+  claim if result is some(place) {
+    place < @family.households.size
+      and rules.is_usual_host(@hosting, held, @family.households[place].name)
+      and not is_excused(@hosting, @family.households[place].name, day)
+  }
+
   if held[0].kind is :shared {
     place = try @shared_host
     return if @is_free(place, day) { place } else { none }
@@ -81,10 +184,26 @@ pub fn Terms.usual_host(self, held: [Rite], day: Day) -> Size? {
 
   for rite in held {
     for ancestor in rite.ancestors {
-      place = @usual.get((unicode.name_key(ancestor.name), ancestor.generation)) else continue
-      if @is_free(place, day) { return place }
+      if @free_host_of(ancestor, day) is some(place) { return place }
     }
   }
 
   none
+}
+
+fn Terms.free_host_of(self, ancestor: Ancestor, day: Day) -> Size? {
+  claim if result is some(place) {
+    place < @family.households.size
+      and rules.usually_hosts(@hosting, ancestor, @family.households[place].name)
+      and not is_excused(@hosting, @family.households[place].name, day)
+  } else {
+    every household in @family.households {
+      if rules.usually_hosts(@hosting, ancestor, household.name) {
+        is_excused(@hosting, household.name, day)
+      }
+    }
+  }
+
+  place = try @usual.get((unicode.name_key(ancestor.name), ancestor.generation))
+  if @is_free(place, day) { place } else { none }
 }

@@ -1,0 +1,57 @@
+// Why the account's totals never overflow, and a year with no arrangements comes out level.
+part of account
+
+// A total starts as an Int, and no year has more gatherings than a list can hold.
+spec fn totals_fit(standings: [Standing], years: Int) -> Bool {
+  every each in standings {
+    each.earlier >= 0
+      and each.this_year >= 0
+      and each.earlier + each.this_year <= Int.max_value() + years * Size.max_items()
+  }
+}
+
+spec fn counts_are_level(round: [Size], standings: [Standing]) -> Bool {
+  every one in round {
+    every other in round {
+      one < standings.size
+        and other < standings.size
+        and standings[one].this_year <= standings[other].this_year + 1
+    }
+  }
+}
+
+spec fn are_hosts(
+  family: Family,
+  hosting: Hosting,
+  occasions: [List<Rite>],
+  places: [Size],
+) -> Bool {
+  places.size == occasions.size and every at, place in places {
+    place < family.households.size
+      and rules.may_host(family, hosting, occasions[at], family.households[place])
+  }
+}
+
+spec fn is_level(family: Family, places: [Size]) -> Bool {
+  every i, one in family.households {
+    every j, other in family.households {
+      if one.hosts and other.hosts {
+        places.count(place => place == i) <= places.count(place => place == j) + 1
+      }
+    }
+  }
+}
+
+proof fn names_count_as_places(family: Family, places: [Size], hosts: [Name], place: Int) {
+  require have_different_names(family.households), 0 <= place < family.households.size
+  require hosts.size == places.size and every at, each in places {
+    each < family.households.size and hosts[at] == family.households[each].name
+  }
+
+  claim hosts.count(name => name == family.households[place].name)
+    == places.count(each => each == place)
+
+  if places.size > 0 {
+    names_count_as_places(family, places[..places.size - 1], hosts[..places.size - 1], place)
+  }
+}
