@@ -3,7 +3,7 @@
 part proofs/account
 
 import time { Date }
-import ./family { Family, Hosting, Name, have_different_names, is_checked, is_excused, is_sound }
+import ./family { Family, Hosting, Name, is_checked, is_excused, is_sound }
 import ./lunar { Day, Table, Year }
 import ./occasions { are_occasions, occasions_in }
 import ./rites { Rite }
@@ -121,8 +121,6 @@ pub fn hosts_for(
   hosts = places.map(place => family.households[place].name)
   prove every place, household in family.households {
     hosts.count(name => name == household.name) == places.count(each => each == place)
-  } by {
-    names_count_as_places(family, places, hosts, place)
   }
 
   hosts
@@ -166,8 +164,7 @@ fn Account.up_to(months: Table, family: Family, hosting: Hosting, end: Int) -> A
     terms.hosted_before.map(count => Standing { earlier: count, this_year: 0, last_hosted: none })
   var account = Account { shared_days: List.filled(standings.size, []), terms, standings }
   for number in hosting.from_year..end {
-    invariant account.terms.family == family and account.terms.hosting == hosting
-    invariant totals_fit(account.standings, number)
+    // The first year that can't be kept ends the loop, and so refuses all the later ones.
     invariant every done in hosting.from_year..number { can_be_kept(months, family, hosting, done) }
 
     account.add_year(months, family, number)

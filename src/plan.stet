@@ -192,6 +192,7 @@ pub fn for_year(months: Table, holidays: Holidays, family: Family, year_number: 
         == occasions[..at].sum(done => times_honored(done, ancestor))
     }
 
+    // The holidays have covered every gathering so far, which is why a plan implies that they do.
     invariant every k in 0..at { can_invite(holidays, family, occasions[k][0].day) }
 
     prove held[0].ancestors.has(held[0].ancestors[0])

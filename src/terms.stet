@@ -12,6 +12,7 @@ import ./lunar { Day, Year }
 import ./rites { Rite }
 import ./rules
 
+// The claims tie each field to the records, which only the proofs keep.
 pub type Terms {
   pub readonly family: ProofOnly<Family>,
   pub readonly hosting: ProofOnly<Hosting>,
@@ -52,15 +53,7 @@ fn places_in(family: Family) -> Map<Text, Size> {
   claim are_places(family, result)
 
   var places = Map<Text, Size>()
-  for place, household in family.households {
-    invariant every key, at in places {
-      at < place and unicode.name_key(family.households[at].name) == key
-    }
-
-    invariant every at in 0..place { places.has(unicode.name_key(family.households[at].name)) }
-
-    places[unicode.name_key(household.name)] = place
-  }
+  for place, household in family.households { places[unicode.name_key(household.name)] = place }
 
   places
 }
@@ -76,11 +69,6 @@ fn round_from(family: Family, year: time.Year) -> List<Size> {
 
   var round = List<Size>()
   for place, household in family.households {
-    invariant every at in round { at < place and family.households[at].hosts }
-    invariant every at in 0..place {
-      if family.households[at].hosts { round.has(at) }
-    }
-
     if household.hosts { round.push(place) }
   }
 

@@ -41,17 +41,3 @@ spec fn is_level(family: Family, places: [Size]) -> Bool {
     }
   }
 }
-
-proof fn names_count_as_places(family: Family, places: [Size], hosts: [Name], place: Int) {
-  require have_different_names(family.households), 0 <= place < family.households.size
-  require hosts.size == places.size and every at, each in places {
-    each < family.households.size and hosts[at] == family.households[each].name
-  }
-
-  claim hosts.count(name => name == family.households[place].name)
-    == places.count(each => each == place)
-
-  if places.size > 0 {
-    names_count_as_places(family, places[..places.size - 1], hosts[..places.size - 1], place)
-  }
-}

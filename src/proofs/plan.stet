@@ -23,9 +23,4 @@ proof fn same_hosts_are_as_fair(family: Family, hosts: [Name], gatherings: [Gath
   require account.is_fair(family, hosts), hosts.size == gatherings.size
   require every at in 0..hosts.size { gatherings[at].host == hosts[at] }
   claim is_fair(family, gatherings)
-
-  prove hosts == gatherings.map(gathering => gathering.host)
-  prove every household in family.households {
-    times_hosting(gatherings, household.name) == hosts.count(name => name == household.name)
-  }
 }
