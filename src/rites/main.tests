@@ -225,24 +225,61 @@ table InputFile | path: Str           | contents: [u8] {
 type Damage = digit(Digit) | byte(u8) | cut
 type Digit = u8 where '0' <= it <= '9'
 
-test "a damaged file gives a plan or a refusal, and never a crash" (
-  file: InputFile,
-  position: u16,
-  damage: Damage,
-) with scenarios {
-  var damaged = copy file.contents
+fn Damage.apply(self, contents: [u8], position: u16) -> List<u8> {
+  var damaged = copy contents
   at = Int(position) % damaged.size
-  match damage {
+  match self {
     :digit(digit) =>
       damaged[at + (damaged[at..].find_where(byte => byte.is_digit()) else 0)] = digit
     :byte(byte) => damaged[at] = byte
     :cut => damaged.truncate(at)
   }
 
+  damaged
+}
+
+test "a damaged file gives a plan or a refusal, and never a crash" (
+  file: InputFile,
+  position: u16,
+  damage: Damage,
+) with scenarios {
+  damaged = damage.apply(file.contents, position)
   with_example(() => {
     write_file(file.path, damaged)
     ran = run_command("plan kim 2027")
     expect ran.exit_code <= 2
     expect (ran.stdout == "") == (ran.exit_code != 0)
+  })
+}
+
+const every_hosting_field = """
+  "from_year": 2027, "shared_host": "Andong",
+  "hosted_before": [\{"household": "Seoul", "gatherings": 2}],
+  "usual": [\{"ancestor": "Kim Tae-jin", "generation": 25, "household": "Andong"}],
+  "agreed": [\{"date": "2027-06-13", "household": "Jeju"}],
+  "excused": [\{"household": "Daegu", "from": "2027-05-01", "through": "2027-12-31"}]
+  """
+
+test "both commands accept or refuse damaged hosting alike, and never crash" (
+  position: u16,
+  damage: Damage,
+) with scenarios {
+  with_example(() => {
+    write_hosting(every_hosting_field)
+    expect run_command("hosts kim 2027").stdout
+      .starts_with("Andong: 2 this year, 2 in all, 1 shared\n")
+
+    write_hosting(damage.apply(every_hosting_field, position).utf8_lossy())
+    planned = run_command("plan kim 2028")
+    expect planned.exit_code <= 2
+    expect (planned.stdout == "") == (planned.exit_code != 0)
+
+    // A year before the account has a plan, but no figures.
+    counted = run_command("hosts kim 2028")
+    if counted.stderr.contains("the account of hosting starts in") {
+      expect (planned.exit_code, counted.exit_code) == (0, 1)
+    } else {
+      expect (counted.exit_code, counted.stderr) == (planned.exit_code, planned.stderr)
+    }
   })
 }
