@@ -71,16 +71,12 @@
 - The command won't follow a link from one of the three files to somewhere outside their folder.
 
 ## Other rules, for the account of hosting
-- From `from_year` on, gatherings get their hosts in the order printed. The host is the household
-  agreed for the day, or else a usual host that's free, or else a free household that takes turns.
-  For the shared rite, that's the one whose last shared rite is longest ago. At home, it's the one
-  with the fewest gatherings counted this year, then the smallest total when the year began, then the
-  longest since it hosted. Ties go round the list, from the household with `from_year`'s first turn.
+- README.md gives the four steps that choose a host. Not having hosted since `from_year` is longest of
+  all, and remaining ties go round the list, from the household with `from_year`'s first turn.
 - Every gathering counts for its host. One that's still to come is counted this year for the usual
   host, or the shared rite's next host, that it would get from those free on the year's first day.
-- A year is refused if it, or any year back to `from_year`, lacks its months or records, has a
-  gathering that nobody can host, or has an agreed date with no gathering. Only the year that's
-  planned needs holidays, and the account needs none.
+- Only the year that's planned needs holidays. An agreed date before `from_year`, or after the year
+  that's asked for, is ignored.
 - A fault in `hosting` makes the records faulty for every year, even one before `from_year`, and
   even if the fault is in an agreement whose date is otherwise ignored.
 - An agreement is for the day on which a gathering is held, after any move to a weekend.

@@ -5,6 +5,7 @@ invitation deadlines. It's a Stet library, with a small command that drives it.
 
     stet build src/rites/main.stet -o tmp/rites
     tmp/rites plan example 2027         # the gatherings of a lunar year
+    tmp/rites hosts FOLDER 2027         # who has hosted what, if the family keeps an account
     tmp/rites lunar example 2028-06-23  # 2028-06-23 is leap 5/1 of lunar year 2028
 
 The first prints [example/2027.txt](example/2027.txt), where a gathering looks like this:
@@ -17,8 +18,8 @@ The first prints [example/2027.txt](example/2027.txt), where a gathering looks l
       Invite by Wed 2027-09-01: Jeju
       Invite by Wed 2027-09-08: Andong, Daegu, Seoul
 
-The exit code is 1 if the files don't cover what was asked, 2 for a faulty file or command line, and
-3 if output was lost. A closed pipe ends it quietly, with 141.
+The exit code is 1 if the files don't cover what was asked or a year can't be hosted as arranged, 2
+for a faulty file or command line, and 3 if output was lost. A closed pipe ends it quietly, with 141.
 
 ## What the secretary supplies
 Copy the folder example/, and edit its three files. Its family is made up, and its months and
@@ -44,10 +45,11 @@ holidays are samples, so check those against an official almanac.
 | `ancestors` | Each has a `name` and a `generation`, and may have a lunar `memorial` date, the lunar year `died_in`, `movable`, and the name of a `combined_rite` to share with others. |
 | `households` | Each has a `name` and the working days of notice that it needs, `notice_days`. They host in this order, apart from those with `"hosts": false`. |
 | `first_turn_year` | A lunar year in which the first household has the first turn. |
+| `hosting` | Optional. It starts [an account of hosting](#an-account-of-hosting). |
 
-**Hosting totals can drift over the years.** The turns are even within each year, but no year makes
-up for the ones before it. If some years have more gatherings than others, one household can end up
-having hosted more often than another.
+**Without an account, hosting totals can drift over the years.** The turns are even within each year,
+but no year makes up for the ones before it. So one household can end up having hosted more often
+than another.
 
 **Check the lunar years yourself,** because two slips aren't refused:
 - A `year` in months.csv that doesn't match its solar dates, since some registers count years from
@@ -57,10 +59,40 @@ having hosted more often than another.
 
 [NOTES.md](NOTES.md) has the finer rules, such as what happens around the new year.
 
+## An account of hosting
+Add this to family.json. Only `from_year` is required, and earlier years still go by turns.
+
+    "hosting": {"from_year": 2027, "shared_host": "Andong",
+      "hosted_before": [{"household": "Seoul", "gatherings": 2}],
+      "usual": [{"ancestor": "Kim Tae-jin", "generation": 25, "household": "Andong"}],
+      "agreed": [{"date": "2027-06-13", "household": "Jeju"}],
+      "excused": [{"household": "Daegu", "from": "2027-05-01", "through": "2027-12-31"}]}
+
+A household is free unless it's `excused` that day, both ends included. Gatherings get their hosts in
+the order printed, and each goes to the first of these:
+1. The household `agreed` for that date. Use this to say who really hosted, too.
+2. A usual host that's free. That's `shared_host` for the shared rite, and at home the `usual` host
+   of the first printed ancestor who has a free one.
+3. For the shared rite, the free household whose last shared rite is longest ago.
+4. At home, the free household with the fewest gatherings this year, including those that it's
+   expected to host later. Then it's the smallest total when the year began, which includes
+   `hosted_before`, and then the longest since it hosted.
+
+Only the first two can choose a household with `"hosts": false`. `rites hosts FOLDER YEAR` needs no
+holidays.json, and prints a line for each household as at that year's end:
+
+    Andong: 2 this year, 2 in all, 1 shared
+
+**Keep the old entries.** Nothing is saved, so each run works through every year from `from_year`.
+They all need their months and records, and removing an old agreement or excuse changes the account.
+A gathering that nobody is free for, or an agreed date with no gathering, refuses its year and every
+later one.
+
 ## As a library
 Add this folder to a Stet project with `stet add FOLDER lineage/rite_calendar`.
-[rite_calendar.stet](rite_calendar.stet) lists what it offers. `plan_year` is the entry point. It
-reads no files, and its inputs can be built as values too.
+[rite_calendar.stet](rite_calendar.stet) lists what it offers. `plan_year` is the entry point, and
+`hosting_account` gives the account's figures. They read no files, and their inputs can be built as
+values too.
 
 ```stet
 import lineage/rite_calendar { Family, Holidays, Table, plan_year }
@@ -77,13 +109,20 @@ pub fn print_hosts(months_csv: Str, holidays_json: Str, family_json: Str) {
 ```
 
 ## What's proved, and what's tested
-It's **proved** that `plan_year` never crashes or loops forever, short of running out of memory.
-It returns a plan exactly when all of these hold, and otherwise refuses the year:
+It's **proved** that `plan_year` and `hosting_account` never crash or loop forever, short of running
+out of memory. `plan_year` returns a plan exactly when all of these hold, and otherwise refuses:
 - The table has the year, and the family has a head for it.
 - No ancestor or household is listed twice, no two heads begin in one year, each combined rite has
   at least two ancestors, and some household hosts.
+- Any `hosting` names only known households and ancestors, has no household's count, ancestor's usual
+  host or agreed date twice, and has no agreement with a household that's excused that day.
 - Each rite at home has a memorial date to go by.
 - The list of holidays covers every household's notice for every rite.
+- If the year is in the account, then for each year from `from_year` through it, the table and the
+  records give the gatherings, each has a possible host, and each agreed date has a gathering.
+
+`hosting_account` returns figures exactly when the records meet the second and third conditions, the
+year is in the account, and the last condition holds. It lists every household, in order.
 
 These are **proved** of every plan. [src/rules.stet](src/rules.stet) has most of the exact wording.
 - Each of the family's ancestors is honored exactly once, from the year after death on, and nobody
@@ -103,8 +142,12 @@ These are **proved** of every plan. [src/rules.stet](src/rules.stet) has most of
   that the customs choose, at most five days away. Either way it's inside the lunar year.
 - Gatherings are in order of date. Rites at home on one day share a gathering exactly when the family
   combines them, and the shared rite never does.
-- Each gathering's host is the household whose turn it is, and in a year no host has two more
-  gatherings than another.
+- Outside the account, each gathering's host is the household whose turn it is.
+- In the account, no household hosts while it's excused. The host is the household agreed for that
+  day, or else one of the gathering's usual hosts if any is free, or else one that takes turns. Which
+  of several it is, is only tested.
+- In a year, no household that takes turns has two more gatherings than another, unless the year is
+  in the account and there are usual hosts, agreements or excuses.
 - Every household has a deadline for every gathering. It's the last day that leaves the full notice,
   and the list of holidays covers every day that was counted.
 
@@ -117,14 +160,19 @@ weekdays, and for whether two spellings are one name (NOTES.md says when). These
 - Reading the three files and printing a plan. The command's output is compared with a model that
   walks a day at a time through generated tables of up to three years. It's also run on examples and
   on damaged files.
+- Which usual host comes first, steps 3 and 4 with their ties, and the account's figures. These are
+  compared with a model on generated tables of six years, and on examples.
+- That an agreement or an excuse never changes a host on a day before its own, on those tables.
 - Which reason a refusal gives, its wording, and the exit codes, by examples.
 - The order of the rites within a gathering, and of gatherings at home on one day, against the model.
 - That an ancestor's own rite is due 12 to 14 months after the death or the rite before it, on
   generated tables of three years.
-- That hosting evens out over a round of years that each have as many gatherings, by one example.
+- That hosting evens out over a round of years that each have as many gatherings, by examples.
 - That another project can add the library and run the example above, by a script.
 - Size. A script plans for 200,000 ancestors and 1,000 households, which takes about a second.
+  Another keeps an account for 9,990 years, in some seven seconds, and one of ten years for 100,000
+  ancestors, in three.
 
-The files are **checked when they're read**, for values out of range, misspelled fields in the JSON
-and holidays outside their list's span. Nothing checks the months against the moon, or that the
-holidays are all there.
+The files are **checked when they're read**, for values out of range, misspelled fields in the JSON,
+excuses that end before they begin, and holidays outside their list's span. Nothing checks the months
+against the moon, or that the holidays are all there.
