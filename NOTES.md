@@ -1,12 +1,10 @@
 # Notes
 
 ## Open questions
-1. **Of two households that last hosted on the same day, has one waited longer?** No: "longest since
-   it hosted" is measured in days, so they tie, and the tie goes round the list. The alternative is to
-   go by the order in which that day's gatherings are printed.
-2. **Is a gathering that's printed later on the same day "still to come"?** Yes: it's counted for its
-   expected host until its own host is chosen, so that household is spared the day's earlier
-   gatherings too. The alternative is to stop counting it when its day begins.
+1. **May a chosen day break rule 2 below?** No, since the ticket for chosen days doesn't lift that
+   rule, and all its cases keep it. So a year is refused if a choice moves a rite that isn't marked
+   movable, or puts a movable one on a weekday (even the day it's due), or a week or more from the day
+   it's due. The alternative is to let a choice name any day of its lunar year.
 
 ## Rules that must always hold
 1. From the year after death on, every ancestor is honored exactly once in each lunar year, even one
@@ -24,6 +22,8 @@
 8. With rites on the eve, a rite at home for 1/1 or leap 1/1 is due on the last day of the lunar year.
 9. From `hosting.from_year` on, no household hosts while it's excused.
 10. An agreement or an excuse never changes the host of a gathering on a day before its own.
+11. A choice never changes the day of another rite, or any day in another year.
+12. A family with no choices gets the answers that it got before there were any.
 
 ## Other rules
 - A table's last year is taken to be whole, so one that ends with month 12 has no leap month 12.
@@ -36,7 +36,8 @@
   month, even where the custom is `next_day`, and a rite that would move to a weekend in another year
   moves the other way.
 - A combined rite only moves if all who are honored in it that year are marked movable.
-- From a Wednesday, the `nearest` weekend is the one before. A rite that's due on a weekend stays.
+- From a Wednesday, the `nearest` weekend is the one before. A rite that's due on a weekend stays,
+  unless another day is chosen for it.
 - The shared rite is never on the eve, and never combined with a rite at home. It follows the customs
   for leap months and thirtieths, and isn't held in a year when nobody is in it.
 - Gatherings are listed by date, and the shared rite comes first on its day.
@@ -73,13 +74,25 @@
 ## Other rules, for the account of hosting
 - README.md gives the four steps that choose a host. Not having hosted since `from_year` is longest of
   all, and remaining ties go round the list, from the household with `from_year`'s first turn.
+- Two households that last hosted on the same day have waited equally long.
 - Every gathering counts for its host. One that's still to come is counted this year for the usual
   host, or the shared rite's next host, that it would get from those free on the year's first day.
+  A gathering that's printed later on the same day is still to come.
 - Only the year that's planned needs holidays. An agreed date before `from_year`, or after the year
   that's asked for, is ignored.
 - A fault in `hosting` makes the records faulty for every year, even one before `from_year`, and
   even if the fault is in an agreement whose date is otherwise ignored.
-- An agreement is for the day on which a gathering is held, after any move to a weekend.
+- An agreement is for the day on which a gathering is held, after any move or choice.
 - An ancestor's usual host has no bearing on the shared rite, or before the ancestor's rites begin.
 - A household may have several excuses, and they may overlap.
 - A host is printed as the list of households spells it.
+
+## Other rules, for chosen days
+- A choice moves the whole rite that honors its ancestor in that lunar year, and no other rite of the
+  same gathering. The day that it's due stays, and everything else goes by the chosen day.
+- A choice refuses its year if its ancestor isn't honored that year, if another gives the same rite
+  a different date, or if it would break rule 2. In the account, that refuses the later years too.
+- A chosen date outside its lunar year refuses that year, which would otherwise lose the rite (rule 1).
+- A choice of the day that a rite has anyway is accepted, even if the rite isn't movable.
+- A choice that lacks a field, names an unknown ancestor, or names one a second time for a year makes
+  the records faulty for every year, even one that the table lacks.

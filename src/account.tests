@@ -165,7 +165,6 @@ test "an agreement comes before a usual host, who is still spared until that day
   expect hosts_in(family, 2027) == "Daegu, Jeju, Andong, Seoul, Daegu"
 }
 
-// This keeps the present answer to an open question in NOTES.md.
 test "a usual host is spared for a gathering that's printed later on the same day" {
   var family = with_usual([usual("Kim Hyeon-dong", 27, "Andong")])
   family.customs.combine_same_day = false
@@ -193,8 +192,8 @@ test "a gathering counts for its real host alone, even one that takes no turns" 
     == [(2, 2, 0), (1, 1, 0), (1, 1, 0), (1, 1, 1), (0, 0, 0)]
 }
 
-// This keeps the present answer to an open question in NOTES.md. Daegu is printed first on 05-04,
-// but Andong is earlier in the round, so it has the fourth gathering.
+// Daegu is printed first on 05-04, but Andong is earlier in the round, so it has the fourth
+// gathering.
 test "two households that last hosted on the same day have waited equally long" {
   var family =
     with_usual([usual("Kim Yong-gyun", 24, "Daegu"), usual("Kim Hyeon-dong", 27, "Andong")])
