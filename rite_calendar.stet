@@ -50,6 +50,7 @@ pub type Ancestor = family.Ancestor
 pub type Head = family.Head
 pub type SharedRite = family.SharedRite
 pub type Household = family.Household
+pub type ChosenDay = family.ChosenDay
 pub type Name = family.Name
 pub type Generation = family.Generation
 

@@ -59,6 +59,9 @@ pub data Hosting {
   excused: List<Excuse> = [],
 }
 
+// In this lunar year, the rite that honors the ancestor is held on `date`.
+pub data ChosenDay { year: time.Year, ancestor: Name, generation: Generation, date: time.Date }
+
 pub data Family {
   name: Name,
   customs: Customs,
@@ -68,6 +71,7 @@ pub data Family {
   households: List<Household>,
   first_turn_year: time.Year,  // In this lunar year, the first household has the first turn.
   hosting: Hosting? = none,
+  chosen_days: List<ChosenDay> = [],
 }
 
 Family is Json
@@ -87,6 +91,8 @@ pub type BadFamily =
   | two_usual_hosts(ancestor: Text, generation: Int)
   | two_agreements(time.Date)
   | agreed_while_excused(household: Text, date: time.Date)
+  | choice_for_unknown(ancestor: Text, generation: Int)
+  | two_choices(ancestor: Text, generation: Int, year: Int)
 
 BadFamily is Shown {
   fn text(self) -> Text {
@@ -104,6 +110,10 @@ BadFamily is Shown {
         "{name} of generation {generation} is in \"usual\" twice"
       :two_agreements(date) => "{date} is in \"agreed\" twice"
       :agreed_while_excused(name, date) => "{name} is both agreed and excused on {date}"
+      :choice_for_unknown(name, generation) =>
+        "\"chosen_days\" names {name}, who isn't an ancestor in generation {generation}"
+      :two_choices(name, generation, year) =>
+        "{name} of generation {generation} is in \"chosen_days\" twice for {year}"
     }
   }
 }
@@ -122,6 +132,7 @@ pub spec fn is_sound(family: Family) -> Bool {
     and all_differ(family.heads.map(head => head.from_year))
     and family.households.any(household => household.hosts)
     and (if family.hosting is some(hosting) { is_sound_hosting(family, hosting) })
+    and has_sound_choices(family)
     and every ancestor in family.ancestors {
       if ancestor.combined_rite is some(name) {
         times_named(family.ancestors, unicode.name_key(name)) >= 2
@@ -163,6 +174,21 @@ pub spec fn agreed_hosts_are_free(hosting: Hosting) -> Bool {
   every each in hosting.agreed {
     not is_excused(hosting, each.household, each.date.day_number())
   }
+}
+
+// Each choice names one of the ancestors, and nobody is named twice for one year.
+pub spec fn has_sound_choices(family: Family) -> Bool {
+  opaque
+  all_differ(
+    family.chosen_days.map(each => (each.year, unicode.name_key(each.ancestor), each.generation))
+  )
+    and every choice in family.chosen_days {
+      any ancestor in family.ancestors { is_choice_for(choice, ancestor) }
+    }
+}
+
+pub spec fn is_choice_for(choice: ChosenDay, ancestor: Ancestor) -> Bool {
+  is_same_name(choice.ancestor, ancestor.name) and choice.generation == ancestor.generation
 }
 
 pub spec fn is_same_name(one: Name, other: Name) -> Bool {
@@ -254,6 +280,27 @@ pub fn Family.check(self) fails BadFamily {
 
   if not @households.any(household => household.hosts) { fail BadFamily.no_host }
   if @hosting is some(hosting) { check_hosting(self, hosting) }
+  @check_choices()
+}
+
+// Refuses the choices that are faulty whatever the year.
+pub fn Family.check_choices(self) fails BadFamily {
+  claim succeeds == has_sound_choices(self)
+
+  if @chosen_days.is_empty() { return }
+
+  ancestors = Set.of(@ancestors.map(each => (unicode.name_key(each.name), each.generation)))
+  for choice in @chosen_days {
+    if not ancestors.has((unicode.name_key(choice.ancestor), choice.generation)) {
+      fail BadFamily.choice_for_unknown(choice.ancestor, choice.generation)
+    }
+  }
+
+  keys = @chosen_days.map(each => (each.year, unicode.name_key(each.ancestor), each.generation))
+  if find_repeat(keys) is some(at) {
+    choice = @chosen_days[at]
+    fail BadFamily.two_choices(choice.ancestor, choice.generation, choice.year)
+  }
 }
 
 fn check_hosting(family: Family, hosting: Hosting) fails BadFamily {

@@ -1,4 +1,4 @@
-import ./samples { date, kims, kims_with }
+import ./samples { choice, date, kims, kims_with }
 
 fn read_with(before: Str, after: Str) -> Family {
   Family.from_json(samples.family_json.utf8_lossy().replace(before, after))
@@ -141,4 +141,43 @@ test "a household can't be agreed for a day on which it's excused" {
   agreed_around_an_excuse(each("2027-06-12", "2027-06-16")).check()
   expect agreed_around_an_excuse(each("2027-06-13", "2027-06-15"))
     .check() fails :agreed_while_excused("Jeju", _)
+}
+
+fn read_choice(fields: [Str]) -> Family {
+  read_with(`"heads"`, `"chosen_days": [{` + fields.join(", ") + `}], "heads"`)
+}
+
+test "chosen days are optional, but each needs all four of its fields" {
+  expect kims().chosen_days == []
+
+  var fields: List<Str> = [
+    `"year": 2027`,
+    `"ancestor": "Kim Jong-han"`,
+    `"generation": 26`,
+    `"date": "2027-09-25"`,
+  ]
+  expect read_choice(fields).chosen_days == [choice("Kim Jong-han", 26, "2027-09-25")]
+
+  at = each(0..4)
+  _ = fields.remove(at)
+  expect read_choice(fields) fails json.Error { path, .. }
+    and path == "chosen_days[0].{["year", "ancestor", "generation", "date"][at]}"
+}
+
+test "a choice has to name an ancestor, however the name was typed" {
+  Family { ..kims(), chosen_days: [choice(" kim JONG-HAN", 26, "2027-09-25")] }.check()
+
+  unknown = each(choice("Kim Jong-han", 25, "2027-09-25"), choice("Kim Jonghan", 26, "2027-09-25"))
+  expect Family { ..kims(), chosen_days: [unknown] }.check() fails :choice_for_unknown(_, _)
+}
+
+test "an ancestor can have one choice for each year, and no more" {
+  first = choice("Kim Jong-han", 26, "2027-09-25")
+  var family = Family { ..kims(), chosen_days: [first, ChosenDay { ..first, year: 2028 }] }
+  family.ancestors.push(Ancestor { name: "Kim Jong-han", generation: 20 })
+  family.chosen_days.push(ChosenDay { ..first, generation: 20 })
+  family.check()
+
+  family.chosen_days.push(choice("kim jong-han", 26, each("2027-09-25", "2027-09-26")))
+  expect family.check() fails :two_choices("kim jong-han", 26, 2027)
 }

@@ -157,7 +157,13 @@ pub fn for_year(months: Table, holidays: Holidays, family: Family, year_number: 
     }
   }
 
-  year = months.year(year_number)
+  year = months.year(year_number) catch outside {
+    // Unlike the records' other faults, a faulty choice is reported for a year that the table
+    // lacks.
+    family.check_choices()
+    fail outside
+  }
+
   family.check()
   occasions = occasions_in(family, year)
   prove if family.hosting is some(records) {

@@ -1,6 +1,6 @@
 // What the tests of several modules share.
 import time
-import ./family { Family }
+import ./family { ChosenDay, Family, Generation, Name }
 import ./lunar
 import ./notice { Holidays }
 
@@ -23,6 +23,10 @@ pub fn kims_with(fields: Str) -> Family {
   Family.from_json(
     json_with_hosting(`"from_year": 2027` + if fields == "" { "" } else { ", {fields}" })
   )
+}
+
+pub fn choice(ancestor: Name, generation: Generation, day: Str) -> ChosenDay {
+  ChosenDay { year: 2027, ancestor, generation, date: date(day) }
 }
 
 // These cover 2027 and 2028.

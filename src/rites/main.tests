@@ -1,9 +1,10 @@
 // These tests run the real main on a simulated machine.
 import json
 import server/scenarios { CommandResult, run_command, write_file }
+import ../family { ChosenDay, Family }
 import ../lunar
 import ../model { World, middle_year }
-import ../samples
+import ../samples { choice, kims }
 
 // Runs a test's commands on a machine that has the example's files in the folder kim.
 fn with_example(scene: fn()) {
@@ -212,6 +213,33 @@ test "both commands report a slip in hosting, even for a year before it" with sc
     )
     expect run_command(arguments)
       == failure(2, `family.json: "hosting.excused[0]": ends before it begins`)
+  })
+}
+
+fn write_choices(family: Family, chosen_days: [ChosenDay]) {
+  write_file("kim/family.json", json.encode(Family { ..family, chosen_days }))
+}
+
+test "both commands report a faulty choice, whatever year is asked for" with scenarios {
+  arguments = "{each("plan", "hosts")} kim {each(2027, 2028, 2031)}"
+  with_example(() => {
+    write_choices(kims(), [choice("Kim Jong-han", 25, "2027-09-25")])
+    expect run_command(arguments) == failure(
+      2,
+      `family.json: "chosen_days" names Kim Jong-han, who isn't an ancestor in generation 25`,
+    )
+
+    write_choices(kims(), List.filled(2, choice("Kim Jong-han", 26, "2027-09-25")))
+    expect run_command(arguments)
+      == failure(2, `family.json: Kim Jong-han of generation 26 is in "chosen_days" twice for 2027`)
+  })
+}
+
+test "with no choices, a year that the table lacks is reported before any slip" with scenarios {
+  with_example(() => {
+    write_choices(Family { ..kims(), households: [] }, [])
+    expect run_command("plan kim 2031")
+      == failure(1, "lunar year 2031 is outside the table of months, which covers 2025 to 2030")
   })
 }
 
