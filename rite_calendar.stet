@@ -3,6 +3,7 @@
 pub module
 
 import ./src/account
+import ./src/choices
 import ./src/customs
 import ./src/family
 import ./src/lunar
@@ -13,7 +14,7 @@ import ./src/rites
 
 // Plans a lunar year, or refuses it if the table, the holidays or the records don't cover it.
 pub fn plan_year(months: Table, holidays: Holidays, family: Family, year_number: Int) -> Plan
-    fails BadFamily | CannotHost | MissingRecord | OutsideHolidays | OutsideTable {
+    fails BadFamily | CannotHost | MissingRecord | OutsideHolidays | OutsideTable | UnusableChoice {
   claim same as plan.for_year
 
   plan.for_year(months, holidays, family, year_number)
@@ -24,7 +25,7 @@ pub fn plan_text(family_name: Str, planned: Plan) -> Text { report.text(family_n
 
 // Returns what each household has hosted by the end of a lunar year, in the order of the records.
 pub fn hosting_account(months: Table, family: Family, year_number: Int) -> List<Tally>
-    fails BadFamily | CannotHost | MissingRecord | NoAccount | OutsideTable {
+    fails BadFamily | CannotHost | MissingRecord | NoAccount | OutsideTable | UnusableChoice {
   claim same as account.for_year
 
   account.for_year(months, family, year_number)
@@ -91,3 +92,5 @@ pub type MissingRecord = rites.MissingRecord
 pub type NoAccount = account.NoAccount
 pub type OutsideHolidays = notice.OutsideHolidays
 pub type OutsideTable = lunar.OutsideTable
+pub type UnusableChoice = choices.UnusableChoice
+pub type UnusableReason = choices.Reason

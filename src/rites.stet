@@ -2,6 +2,7 @@
 part proofs/rites
 
 import unicode
+import ./choices { Choices, allowed_day }
 import ./customs { is_new_year }
 import ./family { Ancestor, Family, Head, have_rite_keys, is_checked }
 import ./lunar { Day, MonthDay, Year }
@@ -90,7 +91,13 @@ fn kind_for(family: Family, head: Head, ancestor: Ancestor) -> Kind {
   :own(ancestor.name, ancestor.generation)
 }
 
-fn schedule(family: Family, year: Year, take kind: Kind, take ancestors: List<Ancestor>) -> Rite {
+fn schedule(
+  family: Family,
+  year: Year,
+  choices: Choices,
+  take kind: Kind,
+  take ancestors: List<Ancestor>,
+) -> Rite {
   require ancestors.size > 0
   claim succeeds == (old kind is :shared or (old ancestors)[0].memorial is not none)
   claim if succeeds {
@@ -112,7 +119,14 @@ fn schedule(family: Family, year: Year, take kind: Kind, take ancestors: List<An
   }
 
   due = family.customs.due_day(year, date, on_eve)
-  day = if is_movable { family.customs.weekend_day(year, due) } else { due }
+  day = if choices.for_rite(ancestors) is some(choice) {
+    allowed_day(choice, year)
+  } else if is_movable {
+    family.customs.weekend_day(year, due)
+  } else {
+    due
+  }
+
   Rite { kind, ancestors, date, due, day }
 }
 
@@ -200,6 +214,7 @@ pub fn of_year(family: Family, year: Year) -> List<Rite> {
     any group in entries { group.value.has(ancestor) }
   }
 
+  choices = Choices(family, year.number)
   var rites = List<Rite>()
   for at, group in groups.entry_list() {
     invariant every wanted: Ancestor {
@@ -232,7 +247,7 @@ pub fn of_year(family: Family, year: Year) -> List<Rite> {
     }
 
     prove honored.has(honored[0])
-    rite = schedule(family, year, kind_for(family, head, honored[0]), honored)
+    rite = schedule(family, year, choices, kind_for(family, head, honored[0]), honored)
     prove rules.honors_nobody_too_soon(family, year, rite)
     prove keeps_the_rules(family, head, year, rite)
     rites.push(rite)
@@ -263,5 +278,6 @@ pub fn of_year(family: Family, year: Year) -> List<Rite> {
     }
   }
 
+  choices.check_honored(rites)
   rites
 }

@@ -4,7 +4,7 @@ import server/scenarios { CommandResult, run_command, write_file }
 import ../family { ChosenDay, Family }
 import ../lunar
 import ../model { World, middle_year }
-import ../samples { choice, kims }
+import ../samples { choice, kims, kims_with }
 
 // Runs a test's commands on a machine that has the example's files in the folder kim.
 fn with_example(scene: fn()) {
@@ -240,6 +240,40 @@ test "with no choices, a year that the table lacks is reported before any slip" 
     write_choices(Family { ..kims(), households: [] }, [])
     expect run_command("plan kim 2031")
       == failure(1, "lunar year 2031 is outside the table of months, which covers 2025 to 2030")
+  })
+}
+
+test "both commands refuse a choice that can't be used, and the account's later years"
+    with scenarios {
+  arguments = "{each("plan", "hosts")} kim {each(2027, 2028)}"
+  jong_han = choice("Kim Jong-han", 26, "2027-09-25")
+  for_her = "can't be chosen for Lady Yi of Jeonju (generation 26) in lunar year 2027"
+  with_example(() => {
+    var family = kims_with("")
+    write_choices(family, [jong_han, choice("Lady Yi of Jeonju", 26, "2027-09-26")])
+    expect run_command(arguments) == failure(
+      1,
+      "2027-09-26 {for_her}: 2027-09-25 is chosen for Kim Jong-han, who is in the same rite",
+    )
+
+    write_choices(family, [choice("Lady Yi of Jeonju", 26, "2028-09-23")])
+    expect run_command(arguments)
+      == failure(1, "2028-09-23 {for_her}: that year runs from 2027-02-07 to 2028-01-26")
+
+    family.ancestors[5].died_in = 2027
+    write_choices(family, [choice("Lady Yi of Jeonju", 26, "2027-09-25")])
+    expect run_command(arguments)
+      == failure(1, "2027-09-25 {for_her}: that ancestor isn't honored in that year")
+  })
+}
+
+test "both commands refuse an agreement for the day that a choice has left" with scenarios {
+  arguments = "{each("plan", "hosts")} kim {each(2027, 2028)}"
+  with_example(() => {
+    family = kims_with(`"agreed": [{"date": "2027-09-19", "household": "Jeju"}]`)
+    write_choices(family, [choice("Kim Jong-han", 26, "2027-09-25")])
+    expect run_command(arguments)
+      == failure(1, "a host is agreed for 2027-09-19, but there's no gathering on that day")
   })
 }
 

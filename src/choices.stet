@@ -1,0 +1,75 @@
+// The days that the family has chosen for its rites in one lunar year.
+import time { Date }
+import unicode
+import ./family { Ancestor, ChosenDay, Family }
+import ./lunar { Day, Year }
+import ./rites { Rite }
+
+// A choice that refuses its year.
+pub data UnusableChoice { choice: ChosenDay, reason: Reason }
+
+pub type Reason = not_honored | clashes_with(ChosenDay) | outside_year(first: Date, last: Date)
+
+UnusableChoice is Shown {
+  fn text(self) -> Text {
+    why = match @reason {
+      :not_honored => "that ancestor isn't honored in that year"
+      :clashes_with(other) => "{other.date} is chosen for {other.ancestor}, who is in the same rite"
+      :outside_year(first, last) => "that year runs from {first} to {last}"
+    }
+
+    who = "{@choice.ancestor} (generation {@choice.generation})"
+    "{@choice.date} can't be chosen for {who} in lunar year {@choice.year}: {why}"
+  }
+}
+
+// The keys are an ancestor's name key and generation.
+pub type Choices { by_ancestor: Map<(Text, Int), ChosenDay> }
+
+pub fn Choices.new(family: Family, year: Int) -> Choices {
+  chosen = family.chosen_days.filter(choice => choice.year == year)
+  Choices {
+    by_ancestor: Map.of(chosen, each => ((unicode.name_key(each.ancestor), each.generation), each)),
+  }
+}
+
+// Returns the choice for the rite that honors these ancestors. Naming any of them will do.
+pub fn Choices.for_rite(self, ancestors: [Ancestor]) -> ChosenDay? fails UnusableChoice {
+  if @by_ancestor.is_empty() { return none }
+
+  var first: ChosenDay? = none
+  for ancestor in ancestors {
+    choice = @by_ancestor.get((unicode.name_key(ancestor.name), ancestor.generation)) else continue
+    if first is some(other) {
+      if other.date != choice.date { fail UnusableChoice { choice, reason: :clashes_with(other) } }
+    } else {
+      first = choice
+    }
+  }
+
+  first
+}
+
+// Refuses a choice for someone who is in none of the year's rites.
+pub fn Choices.check_honored(self, all: [Rite]) fails UnusableChoice {
+  if @by_ancestor.is_empty() { return }
+
+  honored = Set.of(
+    all.flat_map(rite => rite.ancestors.map(each => (unicode.name_key(each.name), each.generation)))
+  )
+
+  for key, choice in @by_ancestor {
+    if not honored.has(key) { fail UnusableChoice { choice, reason: :not_honored } }
+  }
+}
+
+// Returns the chosen day, if the rite may be held on it.
+pub fn allowed_day(choice: ChosenDay, year: Year) -> Day fails UnusableChoice {
+  day = choice.date.day_number()
+  if not year.has(day) {
+    (first, last) = (Date.from_day_number(year.first_day), Date.from_day_number(year.last_day))
+    fail UnusableChoice { choice, reason: :outside_year(first, last) }
+  }
+
+  day
+}

@@ -1,0 +1,141 @@
+// The cases are those of the ticket "Let the family choose a rite's day for one year".
+import ./account
+import ./family { Hosting }
+import ./lunar { MonthDay }
+import ./plan { Plan }
+import ./report
+import ./samples { choice, date, day, kims, kims_with, korean_holidays, korean_table }
+
+fn planned(family: Family, chosen_days: [ChosenDay], year: Int = 2027) -> Plan {
+  plan.for_year(korean_table(), korean_holidays(), Family { ..family, chosen_days }, year)
+}
+
+// Returns the text of each of 2027's gatherings.
+fn printed(family: Family, chosen_days: [ChosenDay]) -> List<Text> {
+  report.text("", planned(family, chosen_days))
+    .trim_end()
+    .split_text("\n\n")
+    .list()[1..]
+    .map(each => "{each}")
+}
+
+fn days_of(year: Plan) -> Text {
+  year.gatherings.map(each => "{Date.from_day_number(each.day)}").join(", ").replace("2027-", "")
+}
+
+fn hosts_of(year: Plan) -> Text { year.gatherings.map(each => each.host).join(", ") }
+
+fn jong_han(chosen: Str = "2027-09-25") -> ChosenDay { choice("Kim Jong-han", 26, chosen) }
+
+fn lady_yi(chosen: Str = "2027-09-25") -> ChosenDay { choice("lady yi of jeonju", 26, chosen) }
+
+fn byeong_hak() -> ChosenDay { choice("Kim Byeong-hak", 23, "2027-11-14") }
+
+test "naming anyone in a combined rite moves it, and nothing else" {
+  chosen_days: List<ChosenDay> = each([jong_han()], [lady_yi()], [jong_han(), lady_yi()])
+  var expected = printed(kims(), [])
+  expected[2] = """
+    Sat 2027-09-25 (lunar 8/25), hosted by Seoul
+      Combined rite "Jong-han and his wife" for 8/22, moved from Tue 2027-09-21
+        Kim Jong-han (generation 26)
+        Lady Yi of Jeonju (generation 26)
+      Invite by Tue 2027-08-10: Toronto
+      Invite by Wed 2027-09-08: Jeju
+      Invite by Mon 2027-09-20: Andong, Daegu, Seoul
+    """
+  expect printed(kims(), chosen_days) == expected
+  expect planned(kims(), chosen_days, 2028) == planned(kims(), [], 2028)
+}
+
+test "naming anyone in the shared rite moves it" {
+  var expected = printed(kims(), [])
+  expected[3] = """
+    Sun 2027-11-14 (lunar 10/17), hosted by Seoul
+      Shared rite for 10/15, moved from Fri 2027-11-12
+        Kim Sang-ro (generation 22)
+        Kim Byeong-hak (generation 23)
+      Invite by Thu 2027-09-30: Toronto
+      Invite by Mon 2027-11-01: Jeju
+      Invite by Mon 2027-11-08: Andong, Daegu, Seoul
+    """
+  expect printed(kims(), [byeong_hak()]) == expected
+}
+
+test "the other rite of a gathering stays where it was" {
+  var family = kims()
+  for position in [2, 6] { family.ancestors[position].movable = true }
+  expect days_of(planned(family, [])) == "05-02, 06-13, 09-19, 11-13, 11-28"
+
+  year = planned(family, [choice("Kim Hyeon-dong", 27, "2027-05-08")])
+  expect days_of(year) == "05-02, 05-08, 06-13, 09-19, 11-13, 11-28"
+  expect hosts_of(year) == "Andong, Daegu, Seoul, Andong, Seoul, Daegu"
+  expect year.gatherings[1].invitations.map(each => each.send_by)
+    == ["04-30", "04-30", "04-30", "04-23", "03-26"].map(each => day("2027-{each}"))
+}
+
+test "a rite is combined with the others of its chosen day" {
+  var family = kims()
+  memorial = MonthDay { month: 8, day: 26 }
+  family.ancestors.push(Ancestor { name: "Lady Pak of Miryang", generation: 27, memorial })
+  expect days_of(planned(family, [])) == "05-04, 06-13, 09-19, 09-25, 11-13, 11-28"
+
+  year = planned(family, [jong_han()])
+  expect hosts_of(year) == "Andong, Daegu, Seoul, Seoul, Andong"
+  expect year.gatherings[2].day == day("2027-09-25")
+  expect year.gatherings[2].rites.map(rite => (rite.kind, rite.date)) == [
+    (:combined("Jong-han and his wife"), MonthDay { month: 8, day: 22 }),
+    (:own("Lady Pak of Miryang", 27), memorial),
+  ]
+}
+
+test "excuses and the account go by the chosen day" {
+  family =
+    kims_with(`"excused": [{"household": "Seoul", "from": "2027-11-14", "through": "2027-11-20"}]`)
+  expect hosts_of(planned(family, [])) == "Andong, Daegu, Seoul, Seoul, Andong"
+  expect hosts_of(planned(family, [byeong_hak()])) == "Andong, Daegu, Seoul, Andong, Daegu"
+
+  tallies = account.for_year(korean_table(), Family { ..family, chosen_days: [byeong_hak()] }, 2027)
+  expect report.account_text(tallies).starts_with("Andong: 2 this year, 2 in all, 1 shared\n")
+}
+
+test "an agreement goes by the chosen day" {
+  family = kims_with(`"agreed": [{"date": "2027-09-25", "household": "Jeju"}]`)
+  expect hosts_of(planned(family, [jong_han()])) == "Andong, Daegu, Jeju, Seoul, Andong"
+}
+
+// Returns why 2027 is refused, or none if it's planned.
+fn refusal(family: Family, chosen_days: [ChosenDay]) -> Reason? {
+  _ = planned(family, chosen_days) catch UnusableChoice(e) { return e.reason }
+  none
+}
+
+test "two dates for one rite refuse that year, and without an account, no other" {
+  chosen_days = [jong_han(), lady_yi("2027-09-26")]
+  expect refusal(kims(), chosen_days) == :clashes_with(jong_han())
+  expect planned(kims(), chosen_days, 2028) == planned(kims(), [], 2028)
+
+  // Nor does it matter to an account that starts later.
+  family = Family { ..kims(), hosting: Hosting { from_year: 2028 } }
+  expect planned(family, chosen_days, 2028) == planned(family, [], 2028)
+}
+
+test "a choice for someone who isn't honored that year is refused" {
+  var family = kims()
+  family.ancestors[5].died_in = each(2027, 2028)
+  expect refusal(family, each([lady_yi()], [jong_han(), lady_yi()])) == :not_honored
+  expect refusal(family, [jong_han()]) is none
+}
+
+test "a choice can't take a rite out of its lunar year" {
+  // Kim Yeong-su's rite is due on the year's first day, or on its last.
+  (memorial_day, inside, outside) =
+    each((2, "2027-02-13", "2027-02-06"), (1, "2028-01-22", "2028-01-29"))
+  var family = kims()
+  family.ancestors[7].memorial = MonthDay { month: 1, day: memorial_day }
+  family.ancestors[7].movable = true
+  family.households = family.households[..1]
+
+  expect refusal(family, [choice("Kim Yeong-su", 28, inside)]) is none
+  expect refusal(family, [choice("Kim Yeong-su", 28, each(outside, "0000-01-01", "9999-12-31"))])
+    == :outside_year(date("2027-02-07"), date("2028-01-26"))
+}
