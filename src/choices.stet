@@ -4,11 +4,18 @@ import unicode
 import ./family { Ancestor, ChosenDay, Family }
 import ./lunar { Day, Year }
 import ./rites { Rite }
+import ./week
 
 // A choice that refuses its year.
 pub data UnusableChoice { choice: ChosenDay, reason: Reason }
 
-pub type Reason = not_honored | clashes_with(ChosenDay) | outside_year(first: Date, last: Date)
+pub type Reason =
+  | not_honored
+  | clashes_with(ChosenDay)
+  | outside_year(first: Date, last: Date)
+  | not_movable(due: Date)
+  | too_far(due: Date)
+  | weekday
 
 UnusableChoice is Shown {
   fn text(self) -> Text {
@@ -16,6 +23,9 @@ UnusableChoice is Shown {
       :not_honored => "that ancestor isn't honored in that year"
       :clashes_with(other) => "{other.date} is chosen for {other.ancestor}, who is in the same rite"
       :outside_year(first, last) => "that year runs from {first} to {last}"
+      :not_movable(due) => "the rite is due on {due}, and isn't marked movable"
+      :too_far(due) => "the rite is due on {due}, and has to be less than a week from that day"
+      :weekday => "a movable rite has to be on a Saturday or a Sunday"
     }
 
     who = "{@choice.ancestor} (generation {@choice.generation})"
@@ -63,12 +73,22 @@ pub fn Choices.check_honored(self, all: [Rite]) fails UnusableChoice {
   }
 }
 
-// Returns the chosen day, if the rite may be held on it.
-pub fn allowed_day(choice: ChosenDay, year: Year) -> Day fails UnusableChoice {
+// Returns the chosen day, if the rite may be held on it. A choice overrides the custom for which
+// weekend to take, but not the rules on which rites move, and how far.
+pub fn allowed_day(choice: ChosenDay, year: Year, due: Day, is_movable: Bool) -> Day
+    fails UnusableChoice {
   day = choice.date.day_number()
   if not year.has(day) {
     (first, last) = (Date.from_day_number(year.first_day), Date.from_day_number(year.last_day))
     fail UnusableChoice { choice, reason: :outside_year(first, last) }
+  }
+
+  due_date = Date.from_day_number(due)
+  if is_movable {
+    if (day - due).abs() >= 7 { fail UnusableChoice { choice, reason: :too_far(due_date) } }
+    if not week.is_weekend(day) { fail UnusableChoice { choice, reason: :weekday } }
+  } else if day != due {
+    fail UnusableChoice { choice, reason: :not_movable(due_date) }
   }
 
   day

@@ -139,3 +139,35 @@ test "a choice can't take a rite out of its lunar year" {
   expect refusal(family, [choice("Kim Yeong-su", 28, each(outside, "0000-01-01", "9999-12-31"))])
     == :outside_year(date("2027-02-07"), date("2028-01-26"))
 }
+
+// This test and the next two keep the present answer to the open question in NOTES.md.
+test "a rite that isn't movable can only be chosen for the day that it's due" {
+  expect planned(kims(), [choice("Kim Hyeon-dong", 27, "2027-05-04")]) == planned(kims(), [])
+  expect refusal(kims(), [choice("Kim Hyeon-dong", 27, each("2027-05-05", "2027-05-08"))])
+    == :not_movable(date("2027-05-04"))
+
+  var family = kims()
+  family.ancestors[each(4, 5)].movable = false
+  expect refusal(family, [jong_han()]) == :not_movable(date("2027-09-21"))
+
+  // The shared rite has a mark of its own.
+  family.shared_rite.movable = false
+  for edit ancestor in family.ancestors { ancestor.movable = true }
+  expect refusal(family, [byeong_hak()]) == :not_movable(date("2027-11-12"))
+}
+
+test "a movable rite can't be chosen for a weekday, even the one that it's due" {
+  expect refusal(kims(), [jong_han(each("2027-09-20", "2027-09-21", "2027-09-24"))]) == :weekday
+}
+
+test "a movable rite can be chosen for six days from the day that it's due, but not for seven" {
+  // Kim Tae-jin's rite is due on Sunday 06-13, and with the second date, on the day before.
+  var family = kims()
+  for edit ancestor in family.ancestors { ancestor.movable = true }
+  expect days_of(planned(family, [choice("Kim Tae-jin", 25, "2027-06-19")])).contains("06-19")
+  expect refusal(family, [choice("Kim Tae-jin", 25, each("2027-06-06", "2027-06-20"))])
+    == :too_far(date("2027-06-13"))
+
+  family.ancestors[3].memorial = MonthDay { month: 5, day: 9 }
+  expect days_of(planned(family, [choice("Kim Tae-jin", 25, "2027-06-06")])).contains("06-06")
+}

@@ -120,7 +120,7 @@ fn schedule(
 
   due = family.customs.due_day(year, date, on_eve)
   day = if choices.for_rite(ancestors) is some(choice) {
-    allowed_day(choice, year)
+    allowed_day(choice, year, due, is_movable)
   } else if is_movable {
     family.customs.weekend_day(year, due)
   } else {

@@ -260,6 +260,21 @@ test "both commands refuse a choice that can't be used, and the account's later 
     expect run_command(arguments)
       == failure(1, "2028-09-23 {for_her}: that year runs from 2027-02-07 to 2028-01-26")
 
+    write_choices(family, [choice("Lady Yi of Jeonju", 26, "2027-09-24")])
+    expect run_command(arguments)
+      == failure(1, "2027-09-24 {for_her}: a movable rite has to be on a Saturday or a Sunday")
+
+    write_choices(family, [choice("Lady Yi of Jeonju", 26, "2027-10-02")])
+    expect run_command(arguments) == failure(
+      1,
+      "2027-10-02 {for_her}: the rite is due on 2027-09-21, and has to be less than a week from that day",
+    )
+
+    family.ancestors[4].movable = false
+    write_choices(family, [choice("Lady Yi of Jeonju", 26, "2027-09-25")])
+    expect run_command(arguments)
+      == failure(1, "2027-09-25 {for_her}: the rite is due on 2027-09-21, and isn't marked movable")
+
     family.ancestors[5].died_in = 2027
     write_choices(family, [choice("Lady Yi of Jeonju", 26, "2027-09-25")])
     expect run_command(arguments)
