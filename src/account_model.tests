@@ -5,7 +5,7 @@ import time { Date }
 import ./account { CannotHost }
 import ./family { Agreement, Excuse, Family, HostedBefore, Hosting, Name, UsualHost }
 import ./lunar { Day, Table }
-import ./model { EdgeYear, Few, World }
+import ./model { EdgeYear, Few, Wish, World, usable_choices }
 import ./notice { Holidays }
 import ./plan { Gathering, Plan }
 import ./samples { date, months_of }
@@ -26,6 +26,7 @@ data Scene {
   agreed: [(u8, Few)?; 4],
   stray_agreement: (EdgeDay, Few)?,
   excused: [(EdgeDay, EdgeDay, Few)?; 4],
+  wishes: [Wish?; 4],
 }
 
 fn Scene.months(self) -> Table {
@@ -38,9 +39,14 @@ fn Scene.months(self) -> Table {
   Table.new(months)
 }
 
+fn Scene.records(self, hosting: Hosting?) -> Family {
+  family = @world.records()
+  Family { ..family, hosting, chosen_days: usable_choices(@months(), family, @wishes) }
+}
+
 fn Scene.planned(self, hosting: Hosting?, year: Int) -> Plan {
   holidays = Holidays { from: date("1996-01-01"), through: date("2004-01-01"), days: Map() }
-  plan.for_year(@months(), holidays, Family { ..@world.records(), hosting }, year)
+  plan.for_year(@months(), holidays, @records(hosting), year)
 }
 
 fn Scene.plans_by_turn(self) -> List<Plan> {
@@ -207,7 +213,7 @@ fn Diary.tallies(self, year: Int) -> List<account.Tally> {
 }
 
 fn Scene.check_against_model(self, plans: [Plan], hosting: Hosting) {
-  family = Family { ..@world.records(), hosting }
+  family = @records(hosting)
   var diary = Diary { family, hosting }, refusal: CannotHost? = none
   for by_turn in plans {
     year = by_turn.year.number

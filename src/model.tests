@@ -1,8 +1,9 @@
 // Compares whole plans with a slow model, which walks through the year a day at a time and shares
 // no logic with the library. main.tests compares the printed plan with it too.
 import time { Date }
+import ./choices { UnusableChoice }
 import ./customs { Customs }
-import ./family { Ancestor, Family, Head, Household, SharedRite }
+import ./family { Ancestor, ChosenDay, Family, Head, Household, SharedRite }
 import ./lunar { MonthDay, Table }
 import ./notice { Holidays }
 import ./plan
@@ -90,7 +91,7 @@ pub fn World.public_holidays(self) -> Holidays {
   }
 }
 
-pub fn World.records(self) -> Family {
+pub fn World.records(self, chosen_days: [ChosenDay] = []) -> Family {
   var ancestors = List<Ancestor>()
   for at, person in @people {
     has_partner = @people.count(other => other.combined == person.combined) > 1
@@ -123,7 +124,67 @@ pub fn World.records(self) -> Family {
     ancestors,
     households,
     first_turn_year: middle_year - @first_turn,
+    chosen_days,
   }
+}
+
+pub data Wish { year: u8, rite: u8, ancestor: u8, day: u8 }
+
+fn pick<T: Copy + Owned>(items: [T], drawn: u8) -> T? {
+  if items.is_empty() { none } else { items[Int(drawn) % items.size] }
+}
+
+fn choice_for(ancestor: Ancestor, year: time.Year, date: Date) -> ChosenDay {
+  ChosenDay { year, ancestor: ancestor.name.upper_ascii(), generation: ancestor.generation, date }
+}
+
+// Few dates that were drawn freely could be used, so these are drawn from each rite's possible
+// days. Any two wishes for one rite get the same date.
+pub fn usable_choices(months: Table, family: Family, wishes: [Wish?]) -> List<ChosenDay> {
+  var chosen = List<ChosenDay>(), dates = Map<(Int, Text), Date>()
+  for drawn in wishes {
+    wish = drawn else continue
+    year = months.year(months.months[Int(wish.year) % months.months.size].year)
+    rite = pick(rites.of_year(family, year), wish.rite) else continue
+    movable = if rite.kind is :shared {
+      family.shared_rite.movable
+    } else {
+      rite.ancestors.all(each => each.movable)
+    }
+
+    days = possible_days(almanac(year.months), Date.from_day_number(rite.due), movable)
+    date =
+      dates.get_or_insert((year.number, rite.ancestors[0].name), days[Int(wish.day) % days.size])
+    chosen.push_unique(
+      choice_for(pick(rite.ancestors, wish.ancestor) else continue, year.number, date)
+    )
+  }
+
+  chosen
+}
+
+pub type Shift = Int where -8 <= it <= 8
+
+// A choice in the middle year for any ancestor, and for any day near the one that its rite is due.
+data Whim { ancestor: u8, shift: Shift }
+
+fn World.choices(self, wishes: [Wish?], whims: [Whim?]) -> List<ChosenDay> {
+  (months, family) = (Table.new(@months()), @records())
+  year = months.year(middle_year)
+  var chosen = usable_choices(months, family, wishes)
+  for drawn in whims {
+    whim = drawn else continue
+    ancestor = pick(family.ancestors, whim.ancestor) else continue
+    own = rites.of_year(family, year).filter(rite => rite.ancestors.has(ancestor))
+    due = own.first()?.due else year.last_day
+    choice = choice_for(ancestor, middle_year, Date.from_day_number(due + whim.shift))
+
+    // Naming an ancestor twice makes the records faulty, which family.tests covers.
+    chosen.retain(each => each.year != middle_year or each.ancestor != choice.ancestor)
+    chosen.push(choice)
+  }
+
+  chosen
 }
 
 // The model
@@ -167,7 +228,7 @@ fn due_on(leaves: [Leaf], customs: Customs, date: MonthDay, on_eve: Bool) -> Dat
   leaves[due].solar
 }
 
-fn held_on(leaves: [Leaf], customs: Customs, due_date: Date, movable: Bool) -> Date {
+fn customary_date(leaves: [Leaf], customs: Customs, due_date: Date, movable: Bool) -> Date {
   if not movable { return due_date }
 
   weekends = leaves.map(leaf => leaf.solar).filter(solar => solar.weekday() >= 6)
@@ -177,6 +238,30 @@ fn held_on(leaves: [Leaf], customs: Customs, due_date: Date, movable: Bool) -> D
       (customs.weekend == :before and offset > 0) or (customs.weekend == :after and offset < 0)
     (is_unwanted, offset.abs(), offset)
   }) else panic("a year has weekends")
+}
+
+fn possible_days(leaves: [Leaf], due: Date, movable: Bool) -> List<Date> {
+  if not movable { return [due] }
+
+  leaves
+    .map(leaf => leaf.solar)
+    .filter(solar => solar.weekday() >= 6 and time.days_between(due, solar).abs() <= 6)
+}
+
+data Refused {}
+
+fn names(choice: ChosenDay, honored: [Ancestor]) -> Bool {
+  honored.any(ancestor => ancestor.name.equals_no_case_ascii(choice.ancestor))
+}
+
+fn held_on(leaves: [Leaf], family: Family, honored: [Ancestor], due: Date, movable: Bool) -> Date {
+  dates = family.chosen_days
+    .filter(choice => choice.year == leaves[0].year and names(choice, honored))
+    .map(choice => choice.date)
+  if dates.is_empty() { return customary_date(leaves, family.customs, due, movable) }
+
+  possible_days(leaves, due, movable).first_where(day => dates.all(date => date == day))
+    else fail Refused {}
 }
 
 data Service { title: Text, memorial: MonthDay, due: Date, honored: List<Ancestor> }
@@ -207,6 +292,10 @@ fn expected_meetings(leaves: [Leaf], holidays: Holidays, family: Family) -> List
     if is_elder { elders.push(ancestor) } else { at_home.push(ancestor) }
   }
 
+  for choice in family.chosen_days {
+    if choice.year == year and not names(choice, elders + at_home) { fail Refused {} }
+  }
+
   var meetings = List<Meeting>()
   for ancestor in at_home {
     together = at_home.filter(other => share_a_rite(other, ancestor))
@@ -214,7 +303,7 @@ fn expected_meetings(leaves: [Leaf], holidays: Holidays, family: Family) -> List
 
     memorial = ancestor.memorial else panic("everyone here has one")
     due = due_on(leaves, customs, memorial, customs.on_eve)
-    date = held_on(leaves, customs, due, together.all(each => each.movable))
+    date = held_on(leaves, family, together, due, together.all(each => each.movable))
     title = ancestor.combined_rite.map(name => "Combined rite \"{name}\"") else "Rite"
     service = Service { title, memorial, due, honored: together }
     if customs.combine_same_day and meetings.find_where(other => other.date == date) is some(at) {
@@ -227,7 +316,7 @@ fn expected_meetings(leaves: [Leaf], holidays: Holidays, family: Family) -> List
   meetings.sort_by(meeting => meeting.date)
   if not elders.is_empty() {
     due = due_on(leaves, customs, family.shared_rite.date, false)
-    date = held_on(leaves, customs, due, family.shared_rite.movable)
+    date = held_on(leaves, family, elders, due, family.shared_rite.movable)
     service = Service {
       title: "Shared rite",
       memorial: family.shared_rite.date,
@@ -303,8 +392,8 @@ pub fn World.expected_text(self, year: Int) -> Text? {
   lines.join("\n") + "\n"
 }
 
-fn World.planned(self, year: Int) -> List<Meeting> {
-  planned = plan.for_year(Table.new(@months()), @public_holidays(), @records(), year)
+fn World.planned(self, year: Int, chosen_days: [ChosenDay] = []) -> List<Meeting> {
+  planned = plan.for_year(Table.new(@months()), @public_holidays(), @records(chosen_days), year)
   planned.gatherings.map(gathering => Meeting {
     date: Date.from_day_number(gathering.day),
     services: gathering.rites.map(rite => Service {
@@ -331,6 +420,53 @@ test "a plan matches the model" (world: World) {
     } else {
       expect world.planned(year)
         == expected_meetings(leaves, world.public_holidays(), world.records())
+    }
+  }
+}
+
+fn World.check_against_model(self, chosen_days: [ChosenDay]) {
+  for year, leaves in almanac(@months()).group_by(leaf => leaf.year) {
+    expected = expected_meetings(leaves, @public_holidays(), @records(chosen_days)) catch _ {
+      expect @planned(year, chosen_days) fails UnusableChoice { choice, .. } and choice.year == year
+      continue
+    }
+
+    expect @planned(year, chosen_days) == expected
+  }
+}
+
+test "a plan matches the model when days are chosen" (world: World, wishes: [Wish?; 6]) {
+  world.check_against_model(world.choices(wishes, []))
+}
+
+test "a choice is refused just when the model refuses it" (
+  world: World,
+  wishes: [Wish?; 2],
+  whims: [Whim?; 2],
+) {
+  world.check_against_model(world.choices(wishes, whims))
+}
+
+// This doesn't use the model. It compares the plans with and without one of the choices.
+test "a choice never changes the day of another rite, or anything in another year" (
+  world: World,
+  wishes: [Wish?; 6],
+) {
+  var others = world.choices(wishes, [])
+  choice = others.pop() else return
+  for year in Set.of(world.months().map(month => month.year)) {
+    (before, after) = (world.planned(year, others), world.planned(year, others + [choice]))
+    if year != choice.year { expect after == before }
+    for meeting in before {
+      for service in meeting.services {
+        date = if year == choice.year and names(choice, service.honored) {
+          choice.date
+        } else {
+          meeting.date
+        }
+
+        expect after.any(each => each.date == date and each.services.has(service))
+      }
     }
   }
 }
