@@ -1,9 +1,10 @@
 // The days that the family has chosen for its rites in one lunar year.
 import time { Date }
 import unicode
-import ./family { Ancestor, ChosenDay, Family }
+import ./family { Ancestor, ChosenDay, Family, has_sound_choices, is_choice_for }
 import ./lunar { Day, Year }
 import ./rites { Rite }
+import ./rules
 import ./week
 
 // A choice that refuses its year.
@@ -33,22 +34,66 @@ UnusableChoice is Shown {
   }
 }
 
-// The keys are an ancestor's name key and generation.
-pub type Choices { by_ancestor: Map<(Text, Int), ChosenDay> }
+// The keys are an ancestor's name key and generation. Only the proofs keep the other fields.
+pub type Choices {
+  pub readonly family: ProofOnly<Family>,
+  pub readonly year: ProofOnly<Int>,
+  by_ancestor: Map<(Text, Int), ChosenDay>,
+}
+  claim has_choices(@family, @year, @by_ancestor)
+
+spec fn has_choices(family: Family, year: Int, by_ancestor: Map<(Text, Int), ChosenDay>) -> Bool {
+  opaque
+  (every key, choice in by_ancestor {
+    family.chosen_days.has(choice)
+      and choice.year == year
+      and unicode.name_key(choice.ancestor) == key.0
+      and choice.generation == key.1
+  })
+    and every choice in family.chosen_days {
+      if choice.year == year {
+        by_ancestor.get((unicode.name_key(choice.ancestor), choice.generation)) == choice
+      }
+    }
+}
 
 pub fn Choices.new(family: Family, year: Int) -> Choices {
+  proved require has_sound_choices(family)
+  claim result.family == family and result.year == year
+
   chosen = family.chosen_days.filter(choice => choice.year == year)
   Choices {
+    family: proof_only(family),
+    year: proof_only(year),
     by_ancestor: Map.of(chosen, each => ((unicode.name_key(each.ancestor), each.generation), each)),
   }
 }
 
 // Returns the choice for the rite that honors these ancestors. Naming any of them will do.
 pub fn Choices.for_rite(self, ancestors: [Ancestor]) -> ChosenDay? fails UnusableChoice {
+  spec chosen = rules.chosen_day(@family, @year, ancestors)
+
+  claim succeeds == if chosen is some(day) { rules.keeps_choices(@family, @year, ancestors, day) }
+  claim if succeeds {
+    if result is some(choice) { chosen == choice.date.day_number() } else { chosen is none }
+  }
+
   if @by_ancestor.is_empty() { return none }
 
   var first: ChosenDay? = none
-  for ancestor in ancestors {
+  for at, ancestor in ancestors {
+    invariant if first is some(found) {
+      @family.chosen_days.has(found) and rules.applies_to(found, @year, ancestors)
+    }
+
+    invariant every k in 0..at {
+      every each in @family.chosen_days {
+        if each.year == @year and is_choice_for(each, ancestors[k]) {
+          first is some(found) and found.date == each.date
+        }
+      }
+    }
+
     choice = @by_ancestor.get((unicode.name_key(ancestor.name), ancestor.generation)) else continue
     if first is some(other) {
       if other.date != choice.date { fail UnusableChoice { choice, reason: :clashes_with(other) } }
@@ -60,8 +105,19 @@ pub fn Choices.for_rite(self, ancestors: [Ancestor]) -> ChosenDay? fails Unusabl
   first
 }
 
+pub spec fn are_all_applied(family: Family, year: Int, all: [Rite]) -> Bool {
+  opaque
+  every choice in family.chosen_days {
+    if choice.year == year {
+      any rite in all { rules.applies_to(choice, year, rite.ancestors) }
+    }
+  }
+}
+
 // Refuses a choice for someone who is in none of the year's rites.
 pub fn Choices.check_honored(self, all: [Rite]) fails UnusableChoice {
+  claim succeeds == are_all_applied(@family, @year, all)
+
   if @by_ancestor.is_empty() { return }
 
   honored = Set.of(
@@ -77,6 +133,9 @@ pub fn Choices.check_honored(self, all: [Rite]) fails UnusableChoice {
 // weekend to take, but not the rules on which rites move, and how far.
 pub fn allowed_day(choice: ChosenDay, year: Year, due: Day, is_movable: Bool) -> Day
     fails UnusableChoice {
+  claim succeeds == rules.may_be_chosen(year, due, is_movable, choice.date.day_number())
+  claim if succeeds { result == choice.date.day_number() }
+
   day = choice.date.day_number()
   if not year.has(day) {
     (first, last) = (Date.from_day_number(year.first_day), Date.from_day_number(year.last_day))

@@ -76,19 +76,29 @@ pub fn for_year(months: Table, holidays: Holidays, family: Family, year_number: 
         every rite in gathering.rites {
           rite.day == gathering.day
             and result.year.first_day <= rite.day <= result.year.last_day
-            and moves_only_if_marked(family, rite)
+            and moves_only_if_marked(family, year_number, rite)
             and sorts_generations(family, head, rite)
             and has_its_company(family, head, year_number, rite)
         }
       }
   }
 
-  // Each rite is on the day that the customs give its memorial date, and so is never far from it.
+  // Each rite is due on the day that the customs give its memorial date, and so is never far from
+  // it. No choice has any bearing on the day that it's held, except one for that rite in this year.
   claim if succeeds {
     every gathering in result.gatherings {
       every rite in gathering.rites {
         follows_customs(family, result.year, rite)
           and is_near_anniversary(result.year, rite.date, rules.is_on_eve(family, rite), rite.due)
+      }
+    }
+  }
+
+  // Every choice for this year is followed.
+  claim if succeeds {
+    every gathering in result.gatherings {
+      every rite in gathering.rites {
+        rules.keeps_choices(family, year_number, rite.ancestors, gathering.day)
       }
     }
   }

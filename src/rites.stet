@@ -2,7 +2,7 @@
 part proofs/rites
 
 import unicode
-import ./choices { Choices, allowed_day }
+import ./choices { Choices, allowed_day, are_all_applied }
 import ./customs { is_new_year }
 import ./family { Ancestor, Family, Head, have_rite_keys, is_checked }
 import ./lunar { Day, MonthDay, Year }
@@ -99,12 +99,14 @@ fn schedule(
   take ancestors: List<Ancestor>,
 ) -> Rite {
   require ancestors.size > 0
-  claim succeeds == (old kind is :shared or (old ancestors)[0].memorial is not none)
+  proved require choices.family == family, choices.year == year.number
+  claim succeeds == (rules.day_for(family, year, old kind is :shared, old ancestors) is not none)
   claim if succeeds {
     result.kind == old kind
       and result.ancestors == old ancestors
       and year.has(result.day)
-      and moves_only_if_marked(family, result)
+      and moves_only_if_marked(family, year.number, result)
+      and rules.keeps_choices(family, year.number, result.ancestors, result.day)
       and follows_customs(family, year, result)
       and rules.day_for(family, year, result.kind is :shared, result.ancestors) == result.day
       and is_near_anniversary(year, result.date, rules.is_on_eve(family, result), result.due)
@@ -132,7 +134,8 @@ fn schedule(
 
 pub spec fn keeps_the_rules(family: Family, head: Head, year: Year, rite: Rite) -> Bool {
   year.has(rite.day)
-    and moves_only_if_marked(family, rite)
+    and moves_only_if_marked(family, year.number, rite)
+    and rules.keeps_choices(family, year.number, rite.ancestors, rite.day)
     and follows_customs(family, year, rite)
     and is_near_anniversary(year, rite.date, rules.is_on_eve(family, rite), rite.due)
     and rules.honors_nobody_too_soon(family, year, rite)
@@ -278,6 +281,7 @@ pub fn of_year(family: Family, year: Year) -> List<Rite> {
     }
   }
 
+  proof applied_if_honored(family, head, year.number, rites)
   choices.check_honored(rites)
   rites
 }

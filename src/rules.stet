@@ -7,8 +7,8 @@ import time
 import unicode
 import ./customs { Customs }
 import ./family {
-  Ancestor, Family, Head, Hosting, Household, Name, is_excused, is_same_name, is_sound,
-  is_usual_host_of,
+  Ancestor, ChosenDay, Family, Head, Hosting, Household, Name, is_choice_for, is_excused,
+  is_same_name, is_sound, is_usual_host_of,
 }
 import ./lunar { Day, MonthDay, Year }
 import ./rites { Rite }
@@ -47,8 +47,36 @@ pub spec fn customary_weekend(customs: Customs, year: Year, due: Day) -> Int {
   }
 }
 
+// The choice is for this year, and names one of those who are honored in a rite.
+pub spec fn applies_to(choice: ChosenDay, year: Int, company: [Ancestor]) -> Bool {
+  choice.year == year and any ancestor in company { is_choice_for(choice, ancestor) }
+}
+
+// The day of the first choice for the rite that honors these ancestors, if there is one.
+pub spec fn chosen_day(family: Family, year: Int, company: [Ancestor]) -> Int? {
+  opaque
+  choice = try family.chosen_days.first_where(each => applies_to(each, year, company))
+  choice.date.day_number()
+}
+
+// Every choice for that rite gives this day.
+pub spec fn keeps_choices(family: Family, year: Int, company: [Ancestor], day: Int) -> Bool {
+  opaque
+  every choice in family.chosen_days {
+    if applies_to(choice, year, company) { choice.date.day_number() == day }
+  }
+}
+
+// A choice keeps a rite in its year. It only moves one that's movable, to a weekend less than a
+// week from the day that it's due.
+pub spec fn may_be_chosen(year: Year, due: Int, is_movable: Bool, day: Int) -> Bool {
+  year.first_day <= day <= year.last_day
+    and if is_movable { week.is_weekend(day) and due - 7 < day < due + 7 } else { day == due }
+}
+
 // The rite is for its first ancestor's memorial date, or for the shared rite's date and then never
-// on the eve. It's due and held on the very days that the customs give that date.
+// on the eve. It's due on the very day that the customs give that date. They also give the day on
+// which it's held, unless one is chosen for this rite in this year.
 pub spec fn follows_customs(family: Family, year: Year, rite: Rite) -> Bool {
   first = rite.ancestors.first() else return false
   is_shared = rite.kind is :shared
@@ -62,7 +90,8 @@ pub spec fn follows_customs(family: Family, year: Year, rite: Rite) -> Bool {
     and rite.due
       == customary_day(family.customs, year, rite.date, family.customs.on_eve and not is_shared)
     and rite.day
-      == if is_movable { customary_weekend(family.customs, year, rite.due) } else { rite.due }
+      == (chosen_day(family, year.number, rite.ancestors)
+        else if is_movable { customary_weekend(family.customs, year, rite.due) } else { rite.due })
 }
 
 // Whatever the other customs, a rite is never due late, and never in a leap month for a death in a
@@ -85,7 +114,9 @@ pub spec fn is_on_eve(family: Family, rite: Rite) -> Bool {
 }
 
 // A rite is only off its day if it's on a nearby weekend, and the family marked all of it movable.
-pub spec fn moves_only_if_marked(family: Family, rite: Rite) -> Bool {
+// The customs take it five days at most, and a choice six.
+pub spec fn moves_only_if_marked(family: Family, year: Int, rite: Rite) -> Bool {
+  spec reach = if chosen_day(family, year, rite.ancestors) is none { 5 } else { 6 }
   spec marked = if rite.kind is :shared {
     family.shared_rite.movable
   } else {
@@ -93,7 +124,7 @@ pub spec fn moves_only_if_marked(family: Family, rite: Rite) -> Bool {
   }
 
   if marked {
-    week.is_weekend(rite.day) and -5 <= rite.day - rite.due <= 5
+    week.is_weekend(rite.day) and -reach <= rite.day - rite.due <= reach
   } else {
     rite.day == rite.due
   }
@@ -202,7 +233,8 @@ pub spec fn has_its_company(family: Family, head: Head, year: Int, rite: Rite) -
   }
 }
 
-// The day on which this ancestor is honored. It's none if the rite needs a date that's missing.
+// The day on which this ancestor is honored. It's none if the rite needs a date that's missing, or
+// if the choices for it disagree or can't be used.
 pub spec fn day_of_rite(family: Family, head: Head, year: Year, ancestor: Ancestor) -> Int? {
   day_for(
     family,
@@ -221,13 +253,33 @@ pub spec fn day_for(family: Family, year: Year, is_shared: Bool, company: [Ances
   }
 
   due = customary_day(family.customs, year, date, family.customs.on_eve and not is_shared)
+  if chosen_day(family, year.number, company) is some(day) {
+    is_usable =
+      keeps_choices(family, year.number, company, day) and may_be_chosen(year, due, is_movable, day)
+    return if is_usable { day } else { none }
+  }
+
   if is_movable { customary_weekend(family.customs, year, due) } else { due }
 }
 
-// The records are sound, the year has a head, and each of its rites has a date to go by.
+// Each of the year's choices names someone who is honored in it.
+pub spec fn choices_name_the_honored(family: Family, head: Head, year: Int) -> Bool {
+  opaque
+  every choice in family.chosen_days {
+    if choice.year == year {
+      any ancestor in family.ancestors {
+        is_choice_for(choice, ancestor) and is_owed_a_rite(family, head, year, ancestor)
+      }
+    }
+  }
+}
+
+// The records are sound, the year has a head, each of its rites has a date to go by, and each of
+// its choices can be used.
 pub spec fn has_records_for(family: Family, year: Year) -> Bool {
   is_sound(family)
     and family.head_in(year.number) is some(head)
+    and choices_name_the_honored(family, head, year.number)
     and every ancestor in family.ancestors {
       if is_owed_a_rite(family, head, year.number, ancestor) {
         day_of_rite(family, head, year, ancestor) is not none

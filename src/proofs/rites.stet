@@ -56,3 +56,21 @@ proof fn count_of_filtered(ancestors: [Ancestor], is_kept: fn(Ancestor) -> Bool,
   claim ancestors.filter(is_kept).sum(ancestor => Int(ancestor == wanted))
     == if is_kept(wanted) { ancestors.sum(ancestor => Int(ancestor == wanted)) } else { 0 }
 }
+
+// The rites hold just those who are owed one, so a choice applies to a rite if it names one of
+// them.
+proof fn applied_if_honored(family: Family, head: Head, year: Int, rites: [Rite]) {
+  require every rite in rites {
+    every ancestor in rite.ancestors {
+      family.ancestors.has(ancestor) and is_owed_a_rite(family, head, year, ancestor)
+    }
+  }
+
+  require every ancestor in family.ancestors {
+    if is_owed_a_rite(family, head, year, ancestor) {
+      any rite in rites { rite.ancestors.has(ancestor) }
+    }
+  }
+
+  claim are_all_applied(family, year, rites) == rules.choices_name_the_honored(family, head, year)
+}
