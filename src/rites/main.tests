@@ -360,3 +360,34 @@ test "both commands accept or refuse damaged hosting alike, and never crash" (
     }
   })
 }
+
+const two_choices = """
+  \{"year": 2027, "ancestor": "Kim Jong-han", "generation": 26, "date": "2027-09-25"},
+  \{"year": 2027, "ancestor": "Kim Byeong-hak", "generation": 23, "date": "2027-11-14"}
+  """
+
+fn write_choice_text(choices: Str) {
+  records = samples.json_with_hosting(`"from_year": 2027`)
+  write_file(
+    "kim/family.json",
+    records.replace(`"heads"`, "\"chosen_days\": [{choices}], \"heads\""),
+  )
+}
+
+test "both commands accept or refuse damaged choices alike, and never crash" (
+  position: u16,
+  damage: Damage,
+) with scenarios {
+  with_example(() => {
+    write_choice_text(two_choices)
+    expect run_command("plan kim 2027").stdout.contains("\nSat 2027-09-25 (lunar 8/25), hosted by")
+
+    write_choice_text(damage.apply(two_choices, position).utf8_lossy())
+    planned = run_command("plan kim 2027")
+    expect planned.exit_code <= 2
+    expect (planned.stdout == "") == (planned.exit_code != 0)
+
+    counted = run_command("hosts kim 2027")
+    expect (counted.exit_code, counted.stderr) == (planned.exit_code, planned.stderr)
+  })
+}
