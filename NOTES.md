@@ -88,11 +88,11 @@
 - A host is printed as the list of households spells it.
 
 ## Other rules, for chosen days
-- A choice moves the whole rite that honors its ancestor in that lunar year, and no other rite of the
-  same gathering. The day that it's due stays, and everything else goes by the chosen day.
-- A choice refuses its year if its ancestor isn't honored that year, if another gives the same rite
-  a different date, or if it would break rule 2. In the account, that refuses the later years too.
+- README.md says what a choice moves, and which choices are refused.
+- A choice may change the hosts of other gatherings, even earlier ones, and in the account, those of
+  later years.
 - A chosen date outside its lunar year refuses that year, which would otherwise lose the rite (rule 1).
 - A choice of the day that a rite has anyway is accepted, even if the rite isn't movable.
 - A choice that lacks a field, names an unknown ancestor, or names one a second time for a year makes
-  the records faulty for every year, even one that the table lacks.
+  the records faulty for every year, even one that the table lacks. For such a year, `rites plan`
+  still reports the table before any other slip that's found after reading, such as one in `hosting`.

@@ -18,8 +18,9 @@ The first prints [example/2027.txt](example/2027.txt), where a gathering looks l
       Invite by Wed 2027-09-01: Jeju
       Invite by Wed 2027-09-08: Andong, Daegu, Seoul
 
-The exit code is 1 if the files don't cover what was asked or a year can't be hosted as arranged, 2
-for a faulty file or command line, and 3 if output was lost. A closed pipe ends it quietly, with 141.
+The exit code is 1 if the files don't cover what was asked, a chosen day can't be used or a year can't
+be hosted as arranged, 2 for a faulty file or command line, and 3 if output was lost. A closed pipe
+ends it quietly, with 141.
 
 ## What the secretary supplies
 Copy the folder example/, and edit its three files. Its family is made up, and its months and
@@ -46,6 +47,7 @@ holidays are samples, so check those against an official almanac.
 | `households` | Each has a `name` and the working days of notice that it needs, `notice_days`. They host in this order, apart from those with `"hosts": false`. |
 | `first_turn_year` | A lunar year in which the first household has the first turn. |
 | `hosting` | Optional. It starts [an account of hosting](#an-account-of-hosting). |
+| `chosen_days` | Optional. Each one [chooses a rite's day](#choosing-a-rites-day) for one year. |
 
 **Without an account, hosting totals can drift over the years.** The turns are even within each year,
 but no year makes up for the ones before it. So one household can end up having hosted more often
@@ -58,6 +60,22 @@ than another.
   the table.
 
 [NOTES.md](NOTES.md) has the finer rules, such as what happens around the new year.
+
+## Choosing a rite's day
+When the customs pick a bad day, add this to family.json. Each choice needs all four fields.
+
+    "chosen_days": [
+      {"year": 2027, "ancestor": "Kim Jong-han", "generation": 26, "date": "2027-09-25"}]
+
+In that lunar year, the rite that honors that ancestor is held on `date`, with everyone who's in it.
+It's printed as moved from the day that it's due, and any other rite of its gathering stays behind.
+Hosts, agreements, excuses and deadlines go by the chosen day, so move any agreement along with it.
+
+**Only a movable rite can be moved,** and only to a Saturday or Sunday of its lunar year that's less
+than a week from the day it's due. A combined rite is movable if all who are honored in it are marked.
+A choice that breaks this refuses its year. So does one whose ancestor isn't honored that year, and so
+do two that give one rite different dates. Naming an unknown ancestor, or one ancestor twice for a
+year, makes the file faulty for every year.
 
 ## An account of hosting
 Add this to family.json. Only `from_year` is required, and earlier years still go by turns.
@@ -84,9 +102,9 @@ holidays.json, and prints a line for each household as at that year's end:
     Andong: 2 this year, 2 in all, 1 shared
 
 **Keep the old entries.** Nothing is saved, so each run works through every year from `from_year`.
-They all need their months and records, and removing an old agreement or excuse changes the account.
-A gathering that nobody is free for, or an agreed date with no gathering, refuses its year and every
-later one.
+They all need their months and records, and removing an old agreement, excuse or choice changes the
+account. A gathering that nobody is free for, an agreed date with no gathering, or a choice that can't
+be used refuses its year and every later one.
 
 ## As a library
 Add this folder to a Stet project with `stet add FOLDER lineage/rite_calendar`.
@@ -116,12 +134,16 @@ out of memory. `plan_year` returns a plan exactly when all of these hold, and ot
   at least two ancestors, and some household hosts.
 - Any `hosting` names only known households and ancestors, has no household's count, ancestor's usual
   host or agreed date twice, and has no agreement with a household that's excused that day.
+- Every choice, for any year, names a known ancestor, and none names one twice for a year.
 - Each rite at home has a memorial date to go by.
+- Each of the year's choices names someone who is honored in it, and those for one rite agree. The
+  date is the day that the rite is due if it isn't movable. If it is, the date is on a weekend, in the
+  lunar year, and less than a week from that day.
 - The list of holidays covers every household's notice for every rite.
 - If the year is in the account, then for each year from `from_year` through it, the table and the
   records give the gatherings, each has a possible host, and each agreed date has a gathering.
 
-`hosting_account` returns figures exactly when the records meet the second and third conditions, the
+`hosting_account` returns figures exactly when the records meet the second to fourth conditions, the
 year is in the account, and the last condition holds. It lists every household, in order.
 
 These are **proved** of every plan. [src/rules.stet](src/rules.stet) has most of the exact wording.
@@ -138,8 +160,11 @@ These are **proved** of every plan. [src/rules.stet](src/rules.stet) has most of
   rite's date, which is never taken on the eve. That's never late, apart from those two eves. It's
   only early by a day for the eve, and a day for a missing thirtieth. A death in a regular month never
   goes by its repeat.
-- A rite is held on the day that it's due, unless it's marked movable. Then it's on the weekend day
-  that the customs choose, at most five days away. Either way it's inside the lunar year.
+- A rite is held on the day that it's due, unless it's marked movable. Then it's on a weekend: the
+  day that's chosen for it, at most six days away, or with no choice, the one that the customs give,
+  at most five. Either way it's inside the lunar year.
+- Every choice for the year is followed. No choice has a bearing on the day that any rite is due, or on
+  the day of another rite or of a rite in another year.
 - Gatherings are in order of date. Rites at home on one day share a gathering exactly when the family
   combines them, and the shared rite never does.
 - Outside the account, each gathering's host is the household whose turn it is.
@@ -159,7 +184,8 @@ date is converted exactly when the table has it, and as the table says.
 weekdays, and for whether two spellings are one name (NOTES.md says when). These are only **tested**:
 - Reading the three files and printing a plan. The command's output is compared with a model that
   walks a day at a time through generated tables of up to three years. It's also run on examples and
-  on damaged files.
+  on damaged files. With choices, that model is compared with the library's plans, and the printed
+  plan is checked by examples.
 - Which usual host comes first, steps 3 and 4 with their ties, and the account's figures. These are
   compared with a model on generated tables of six years, and on examples.
 - That an agreement or an excuse never changes a host on a day before its own, on those tables.
@@ -171,7 +197,7 @@ weekdays, and for whether two spellings are one name (NOTES.md says when). These
 - That another project can add the library and run the example above, by a script.
 - Size. A script plans for 200,000 ancestors and 1,000 households, which takes about a second.
   Another keeps an account for 9,990 years, in some seven seconds, and one of ten years for 100,000
-  ancestors, in three.
+  ancestors, in three. A third chooses a day for every rite, over as many years and as many ancestors.
 
 The files are **checked when they're read**, for values out of range, misspelled fields in the JSON,
 excuses that end before they begin, and holidays outside their list's span. Nothing checks the months
