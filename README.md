@@ -128,57 +128,65 @@ pub fn print_hosts(months_csv: Str, holidays_json: Str, family_json: Str) {
 
 ## What's proved, and what's tested
 It's **proved** that `plan_year` and `hosting_account` never crash or loop forever, short of running
-out of memory. `plan_year` returns a plan exactly when all of these hold, and otherwise refuses:
-- The table has the year, and the family has a head for it.
+out of memory. It's also proved when they answer and when they refuse. Both refuse records that aren't
+sound, which means that they break one of these:
 - No ancestor or household is listed twice, no two heads begin in one year, each combined rite has
   at least two ancestors, and some household hosts.
 - Any `hosting` names only known households and ancestors, has no household's count, ancestor's usual
   host or agreed date twice, and has no agreement with a household that's excused that day.
 - Every choice, for any year, names a known ancestor, and none names one twice for a year.
-- Each rite at home has a memorial date to go by.
-- Each of the year's choices names someone who is honored in it, and those for one rite agree. The
-  date is the day that the rite is due if it isn't movable. If it is, the date is on a weekend, in the
-  lunar year, and less than a week from that day.
-- The list of holidays covers every household's notice for every rite.
-- If the year is in the account, then for each year from `from_year` through it, the table and the
-  records give the gatherings, each has a possible host, and each agreed date has a gathering.
 
-`hosting_account` returns figures exactly when the records meet the second to fourth conditions, the
-year is in the account, and the last condition holds. It lists every household, in order.
+With sound records, `plan_year` returns a plan exactly when all of these hold:
+- The table has the year, and the family has a head for it.
+- Each rite at home has a memorial date to go by.
+- Each of the year's choices names someone who is honored in it, and those for one rite agree.
+- A movable rite's chosen day is on a weekend of that lunar year, less than a week from the day that
+  it's due. Any other rite's chosen day is the day that it's due.
+- The list of holidays covers every household's notice for every rite.
+- If the year is in the account, the account can be kept that far. That is, in each year from
+  `from_year` through this one, the table and the records give the gatherings, each gathering has a
+  possible host, and each agreed date has a gathering.
+
+With sound records, `hosting_account` returns figures exactly when the year is in the account, and the
+account can be kept that far. It lists every household, in order.
 
 These are **proved** of every plan. [src/rules.stet](src/rules.stet) has most of the exact wording.
 - Each of the family's ancestors is honored exactly once, from the year after death on, and nobody
   else is. An ancestor with no `died_in` is honored in every year. A combined or shared rite has its
   own date, which may come before an ancestor's first anniversary.
-- Rites start a year sooner exactly when the family keeps the eve, the death was on 1/1 or leap
-  1/1, and the ancestor's rite is at home and for one of those two dates. Nobody else is honored in
-  the year of death, and nobody is before it.
+- An ancestor is honored in the year of death exactly when the family keeps the eve, the death was on
+  1/1 or leap 1/1, and the rite is at home and for one of those two dates. Nobody is honored sooner.
+- The shared rite is for those who are more than `generations_at_home` above that year's head. Of the
+  rest, those who name one combined rite are honored together, and the others have a rite each.
+- A rite at home is due on the day that the customs give its first ancestor's memorial date. The shared
+  rite goes by its own date, and is never on the eve. A date in a regular month is counted from that
+  month, even in a year that repeats it.
 - With rites on the eve, a rite at home for 1/1 or leap 1/1 is due on the last day of the lunar year.
-- An ancestor is in the shared rite exactly when too many generations above that year's head. Of the
-  rest, those who name one combined rite are honored together, and each other has a rite alone.
-- A rite is due on the day that the customs give its first ancestor's memorial date, or the shared
-  rite's date, which is never taken on the eve. That's never late, apart from those two eves. It's
-  only early by a day for the eve, and a day for a missing thirtieth. A death in a regular month never
-  goes by its repeat.
-- A rite is held on the day that it's due, unless it's marked movable. Then it's on a weekend: the
-  day that's chosen for it, at most six days away, or with no choice, the one that the customs give,
-  at most five. Either way it's inside the lunar year.
-- Every choice for the year is followed. No choice has a bearing on the day that any rite is due, or on
-  the day of another rite or of a rite in another year.
+  Any other rite is due on its lunar date, or a day sooner for the eve. In a month with no thirtieth,
+  the custom for that may make it one more day sooner.
+- A rite is held on the day that it's due, unless it's marked movable. Then it's on a weekend of that
+  lunar year. The customs move it five days at most, and a choice six.
+- Every choice whose `year` is the plan's is followed. No choice changes the day that a rite is due, or
+  the day of another rite, or any day in another year.
 - Gatherings are in order of date. Rites at home on one day share a gathering exactly when the family
   combines them, and the shared rite never does.
-- Outside the account, each gathering's host is the household whose turn it is.
+- Outside the account, hosts take turns. The shared rite has the first, the other gatherings follow by
+  date, and each year starts one household further down the list.
 - In the account, no household hosts while it's excused. The host is the household agreed for that
-  day, or else one of the gathering's usual hosts if any is free, or else one that takes turns. Which
-  of several it is, is only tested.
+  day, or else one of the gathering's usual hosts if any is free, or else one that takes turns. The
+  choice among several such households is only tested.
 - In a year, no household that takes turns has two more gatherings than another, unless the year is
   in the account and there are usual hosts, agreements or excuses.
 - Every household has a deadline for every gathering. It's the last day that leaves the full notice,
   and the list of holidays covers every day that was counted.
 
-It's also **proved** that a list of months is accepted as a table exactly when it's whole years, with
-no gap, overlap, misnumbered month or second leap month in a year, and ends by 9999-12-31. A solar
-date is converted exactly when the table has it, and as the table says.
+It's also **proved** that a list of months is accepted as a table exactly when it runs from a month 1
+to a month 12, with no gap, overlap, misnumbered month or second leap month in a year, and ends by
+9999-12-31. A solar date is converted exactly when the table has it, and as the table says.
+
+**The proofs take the records at their word.** `died_in` and a choice's `year` are lunar years, and a
+wrong one can leave an ancestor or a choice out of a plan with no warning. A table that stops just
+before a leap month 12 is accepted as whole.
 
 **The proofs stop** at the library's values. They rely on Stet's own libraries for solar dates and
 weekdays, and for whether two spellings are one name (NOTES.md says when). These are only **tested**:
