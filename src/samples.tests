@@ -13,6 +13,13 @@ pub fn korean_table() -> lunar.Table { lunar.Table.from_csv(months_csv.utf8_loss
 
 pub fn kims() -> Family { Family.from_json(family_json.utf8_lossy()) }
 
+// Kim Yeong-su's date is 12/10 here, so his rite of lunar 2027 is due on 2028-01-05.
+pub fn kims_with_late_rite() -> Family {
+  var family = kims()
+  family.ancestors[7].memorial = lunar.MonthDay { month: 12, day: 10 }
+  family
+}
+
 // The example's records, with these fields as their `hosting`.
 pub fn json_with_hosting(fields: Str) -> Text {
   family_json.utf8_lossy().replace(`"heads"`, `"hosting": {` + fields + `}, "heads"`)

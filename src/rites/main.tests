@@ -1,8 +1,8 @@
 // These tests run the real main on a simulated machine.
 import json
 import server/scenarios { CommandResult, run_command, write_file }
-import ../family { ChosenDay, Family }
-import ../lunar
+import ../family { Ancestor, ChosenDay, Family }
+import ../lunar { MonthDay }
 import ../model { World, middle_year }
 import ../samples { choice, kims, kims_with }
 
@@ -63,6 +63,67 @@ test "plan prints the year" with scenarios {
     leap_year = run_command("plan kim 2028").stdout
     expect leap_year.contains("Thu 2028-01-27 to Mon 2029-02-12, with leap month 5\n")
     expect leap_year.contains("Sat 2028-07-01 (lunar leap 5/9), hosted by Seoul\n")
+  })
+}
+
+fn write_family(family: Family) { write_file("kim/family.json", json.encode(family)) }
+
+test "plan ends with an ancestor whose rites haven't begun" with scenarios {
+  var family = samples.kims_with_late_rite()
+  died_in = each(2027, 4359)
+  family.ancestors[7].died_in = died_in
+  with_example(() => {
+    write_family(Family { ..family, ancestors: family.ancestors[..7] })
+    without_him = run_command("plan kim 2027").stdout
+    expect without_him.count("hosted by") == 4
+
+    write_family(family)
+    stdout = without_him
+      + "\nRites not yet begun:\n  Kim Yeong-su (generation 28), died in lunar year {died_in}\n"
+    expect run_command("plan kim 2027") == CommandResult { stdout }
+  })
+}
+
+test "plan adds nothing if everyone is honored" with scenarios {
+  with_example(() => {
+    write_family(samples.kims_with_late_rite())
+    printed = run_command("plan kim 2027").stdout
+    expect printed.contains("\nWed 2028-01-05 (lunar 12/9), hosted by Andong\n")
+    expect printed.ends_with(": Andong, Daegu, Seoul\n") and not printed.contains("not yet begun")
+  })
+}
+
+test "plan lists those who aren't honored in the order of the records" with scenarios {
+  yi = Ancestor {
+    name: "Yi",
+    generation: 26,
+    memorial: MonthDay { month: 3, day: 3 },
+    died_in: 2029,
+  }
+
+  kim = Ancestor { name: "Kim", generation: 25, memorial: MonthDay { month: 1, day: 1 } }
+  with_example(() => {
+    write_family(Family { ..kims(), ancestors: [yi, Ancestor { ..kim, died_in: 2028 }] })
+    stdout = """
+      The Kims of Andong, lunar year 2027
+      Sun 2027-02-07 to Wed 2028-01-26
+
+      No gatherings.
+
+      Rites not yet begun:
+        Yi (generation 26), died in lunar year 2029
+        Kim (generation 25), died in lunar year 2028
+
+      """
+    expect run_command("plan kim 2027") == CommandResult { stdout }
+
+    // The eve of his first anniversary is in the year of his death.
+    write_family(Family { ..kims(), ancestors: [yi, Ancestor { ..kim, died_in: 2027 }] })
+    printed = run_command("plan kim 2027").stdout
+    expect printed.contains("\nWed 2028-01-26 (lunar 12/")
+    expect printed.ends_with(
+      "\n\nRites not yet begun:\n  Yi (generation 26), died in lunar year 2029\n"
+    )
   })
 }
 
@@ -217,7 +278,7 @@ test "both commands report a slip in hosting, even for a year before it" with sc
 }
 
 fn write_choices(family: Family, chosen_days: [ChosenDay]) {
-  write_file("kim/family.json", json.encode(Family { ..family, chosen_days }))
+  write_family(Family { ..family, chosen_days })
 }
 
 test "both commands report a faulty choice, whatever year is asked for" with scenarios {
