@@ -389,6 +389,18 @@ pub fn World.expected_text(self, year: Int) -> Text? {
   var lines: List<Text> = ["{family.name}, lunar year {year}", span + (leap else "")]
   if meetings.is_empty() { lines.extend(["", "No gatherings."]) }
   for meeting in meetings { lines.extend(meeting_lines(leaves, family, meeting)) }
+
+  left_out = family.ancestors.filter(
+    ancestor => meetings.all(
+      meeting => meeting.services.all(each => not each.honored.has(ancestor))
+    )
+  )
+  if not left_out.is_empty() { lines.extend(["", "Rites not yet begun:"]) }
+  for each in left_out {
+    died_in = each.died_in else panic("anyone else is honored in every year")
+    lines.push("  {each.name} (generation {each.generation}), died in lunar year {died_in}")
+  }
+
   lines.join("\n") + "\n"
 }
 

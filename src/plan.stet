@@ -18,8 +18,13 @@ pub data Invitation { household: Name, send_by: Day }
 // There's an invitation for each household, including the host, in the order of the records.
 pub data Gathering { day: Day, rites: List<Rite>, host: Name, invitations: List<Invitation> }
 
-// The gatherings are in order of date.
-pub data Plan { year: Year, gatherings: List<Gathering> }
+pub data Plan {
+  year: Year,
+  gatherings: List<Gathering>,  // They're in order of date.
+
+  // All who aren't honored this year, in the order of the records. A wrong `died_in` shows up here.
+  not_yet_begun: List<Ancestor> = [],
+}
 
 pub fn for_year(months: Table, holidays: Holidays, family: Family, year_number: Int) -> Plan {
   claim never panics
@@ -48,6 +53,16 @@ pub fn for_year(months: Table, holidays: Holidays, family: Family, year_number: 
       result.gatherings.sum(gathering => times_honored(gathering.rites, ancestor)) == Int(
         family.ancestors.has(ancestor) and is_owed_a_rite(family, head, year_number, ancestor)
       )
+    }
+  }
+
+  // Every ancestor is in the plan exactly once, either in a rite or as not yet begun, and nobody
+  // else is in it.
+  claim if succeeds {
+    every ancestor: Ancestor {
+      result.gatherings.sum(gathering => times_honored(gathering.rites, ancestor))
+          + result.not_yet_begun.count_of(ancestor)
+        == Int(family.ancestors.has(ancestor))
     }
   }
 
