@@ -8,7 +8,8 @@
 
 ## Rules that must always hold
 1. From the year after death on, every ancestor is honored exactly once in each lunar year, even one
-   with a repeated month.
+   with a repeated month. Every ancestor is in every plan exactly once, either in a rite or as not yet
+   begun.
 2. A rite is on the day that the family's customs give, unless the family marked it as movable.
    Then it's on a weekend, less than a week from that day.
 3. A date outside the supplied tables is refused, and never guessed.

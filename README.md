@@ -18,6 +18,12 @@ The first prints [example/2027.txt](example/2027.txt), where a gathering looks l
       Invite by Wed 2027-09-01: Jeju
       Invite by Wed 2027-09-08: Andong, Daegu, Seoul
 
+A plan ends with anyone who isn't honored that year. Check that list, since a wrong `died_in` puts an
+ancestor there. A death on 2027-01-17, for one, is in lunar year 2026.
+
+    Rites not yet begun:
+      Kim Yeong-su (generation 28), died in lunar year 2027
+
 The exit code is 1 if the files don't cover what was asked, a chosen day can't be used or a year can't
 be hosted as arranged, 2 for a faulty file or command line, and 3 if output was lost. A closed pipe
 ends it quietly, with 141.

@@ -24,7 +24,7 @@ fn combined(ancestors: [Ancestor]) -> Family {
   Family { ..kims(), ancestors: ancestors.map(each => Ancestor { ..each, combined_rite: "Both" }) }
 }
 
-// Returns the printed gatherings on one line, without their hosts and deadlines.
+// Returns the printed plan on one line, without its heading, hosts and deadlines.
 fn outline(family: Family, year: Int, months: Table = korean_table()) -> Text {
   holidays = Holidays { from: date("2026-01-01"), through: date("2030-12-31"), days: Map() }
   report.text(family.name, plan.for_year(months, holidays, family, year))
@@ -34,9 +34,12 @@ fn outline(family: Family, year: Int, months: Table = korean_table()) -> Text {
     .join("; ")
 }
 
+fn waiting(names: Str) -> Text { "; Rites not yet begun:; {names}" }
+
 test "she isn't honored on the day of her death, in a combined rite for 1/2" {
   family = combined([kim(1, 2), yi()])
-  expect outline(family, 2027) == `Sun 2027-02-07; Combined rite "Both" for 1/2; Kim`
+  expect outline(family, 2027)
+    == `Sun 2027-02-07; Combined rite "Both" for 1/2; Kim` + waiting("Yi")
   expect outline(family, 2028) == `Thu 2028-01-27; Combined rite "Both" for 1/2; Kim; Yi`
 }
 
@@ -44,12 +47,14 @@ test "until she's honored, she doesn't keep a combined rite from moving" {
   family = combined([Ancestor { ..kim(3, 3), movable: true }, yi()])
   expect outline(family, 2027)
     == `Sat 2027-04-10; Combined rite "Both" for 3/3, moved from Thu 2027-04-08; Kim`
+      + waiting("Yi")
   expect outline(family, 2028) == `Mon 2028-03-27; Combined rite "Both" for 3/3; Kim; Yi`
 }
 
 test "if she's listed first, a combined rite goes by her date from the year of her death" {
   family = combined([yi(), kim(3, 3)])
-  expect outline(family, 2026) == `Sat 2026-04-18; Combined rite "Both" for 3/3; Kim`
+  expect outline(family, 2026)
+    == `Sat 2026-04-18; Combined rite "Both" for 3/3; Kim` + waiting("Yi")
   expect outline(family, 2027) == `Wed 2028-01-26; Combined rite "Both" for 1/1; Yi; Kim`
 }
 
@@ -61,12 +66,12 @@ test "she joins a combined rite for 1/1 in the year of her death" {
 test "she joins the shared rite in the year after her death, whatever its date" {
   var family = alone(yi())
   family.customs.generations_at_home = 0
-  expect outline(family, 2027) == "No gatherings."
+  expect outline(family, 2027) == "No gatherings." + waiting("Yi")
   expect outline(family, 2028)
     == "Sat 2028-12-02; Shared rite for 10/15, moved from Thu 2028-11-30; Yi"
 
   family.shared_rite.date = new_years_day
-  expect outline(family, 2027) == "No gatherings."
+  expect outline(family, 2027) == "No gatherings." + waiting("Yi")
 }
 
 test "an ancestor who isn't honored at home that year doesn't decide whether she is" {
@@ -75,19 +80,21 @@ test "an ancestor who isn't honored at home that year doesn't decide whether she
     Ancestor { ..kim(3, 3), died_in: 2028 },
     Ancestor { ..kim(3, 3), generation: 20 },
   )
+  listed = if absent.died_in is none { "" } else { waiting("Kim") }
   expect outline(combined([absent, yi()]), 2027)
-    .ends_with(`Wed 2028-01-26; Combined rite "Both" for 1/1; Yi`)
+    .ends_with(`Wed 2028-01-26; Combined rite "Both" for 1/1; Yi` + listed)
 
   not_yet_dead = Ancestor { ..yi(), name: "Pak", died_in: 2028 }
   expect outline(combined([not_yet_dead, kim(1, 2), yi()]), 2027)
-    == `Sun 2027-02-07; Combined rite "Both" for 1/2; Kim`
+    == `Sun 2027-02-07; Combined rite "Both" for 1/2; Kim` + waiting("Pak; Yi")
 }
 
 test "she doesn't join a rite for another date that happens to end the year" {
   // The last month of 2028 is short, so its 30th is the next New Year's Day.
   var family = combined([kim(12, 30), Ancestor { ..yi(), died_in: 2028 }])
   family.customs.missing_thirtieth = :next_day
-  expect outline(family, 2028) == `Mon 2029-02-12; Combined rite "Both" for 12/30; Kim`
+  expect outline(family, 2028)
+    == `Mon 2029-02-12; Combined rite "Both" for 12/30; Kim` + waiting("Yi")
 }
 
 // The owner has settled that such a rite doesn't wait for the first anniversary.
@@ -113,7 +120,7 @@ fn leap_table() -> Table {
 test "a death on leap 1/1 is honored on the eve of its first anniversary" {
   var family = alone(Ancestor { ..yi(), memorial: leap_new_years_day, died_in: 2028 })
   family.customs.leap_month = each(LeapMonth.all)
-  expect outline(family, 2027, leap_table()) == "No gatherings."
+  expect outline(family, 2027, leap_table()) == "No gatherings." + waiting("Yi")
   expect outline(family, 2028, leap_table()) == "Mon 2029-02-12; Rite for leap 1/1; Yi"
   expect outline(family, 2029, leap_table()) == "Sat 2030-02-02; Rite for leap 1/1; Yi"
 }
@@ -132,7 +139,7 @@ test "leap 1/1 counts as 1/1 in a combined rite, for the one who has died and fo
   expect outline(combined([Ancestor { ..kim(1, 1), memorial: date }, widow]), 2028, leap_table())
     == "Mon 2029-02-12; Combined rite \"Both\" for {date}; Kim; Yi"
   expect outline(combined([kim(1, 2), widow]), 2028, leap_table())
-    == `Thu 2028-01-27; Combined rite "Both" for 1/2; Kim`
+    == `Thu 2028-01-27; Combined rite "Both" for 1/2; Kim` + waiting("Yi")
 }
 
 test "leap 1/2 keeps to the leap month, and so does leap 1/1 if it isn't taken on the eve" {

@@ -51,6 +51,14 @@ pub fn occasions_in(family: Family, year: Year) -> List<List<Rite>> {
   gather(all, family.customs.combine_same_day)
 }
 
+// Returns those of the ancestors who are honored on none of these occasions.
+pub fn left_out_of(occasions: [List<Rite>], ancestors: [Ancestor]) -> List<Ancestor> {
+  claim result == ancestors.filter(each => occasions.sum(held => times_honored(held, each)) == 0)
+
+  honored = Set.of(occasions.flat_map(held => held.flat_map(rite => rite.ancestors)))
+  ancestors.filter(each => not honored.has(each))
+}
+
 // No occasion is empty, and only one can be the shared rite.
 pub spec fn are_occasions(occasions: [List<Rite>]) -> Bool {
   (every held in occasions { held.size > 0 }) and every j in 0..occasions.size {

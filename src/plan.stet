@@ -6,7 +6,7 @@ import ./family { Ancestor, Family, Household, Name, have_different_names, is_ex
 import ./hosting
 import ./lunar { Day, Table, Year }
 import ./notice { Holidays, is_deadline }
-import ./occasions { are_occasions, occasions_in }
+import ./occasions { are_occasions, left_out_of, occasions_in }
 import ./rites { Rite }
 import ./rules {
   follows_customs, has_its_company, is_near_anniversary, is_owed_a_rite, may_be_one_gathering,
@@ -23,7 +23,7 @@ pub data Plan {
   gatherings: List<Gathering>,  // They're in order of date.
 
   // All who aren't honored this year, in the order of the records. A wrong `died_in` shows up here.
-  not_yet_begun: List<Ancestor> = [],
+  not_yet_begun: List<Ancestor>,
 }
 
 pub fn for_year(months: Table, holidays: Holidays, family: Family, year_number: Int) -> Plan {
@@ -64,6 +64,13 @@ pub fn for_year(months: Table, holidays: Holidays, family: Family, year_number: 
           + result.not_yet_begun.count_of(ancestor)
         == Int(family.ancestors.has(ancestor))
     }
+  }
+
+  // Those who aren't honored are in the order of the records.
+  claim if succeeds {
+    family.head_in(year_number) is some(head)
+      and result.not_yet_begun
+        == family.ancestors.filter(each => not is_owed_a_rite(family, head, year_number, each))
   }
 
   // Whatever the rule for the year of death, it leaves nobody out of a later year, and in that year
@@ -252,7 +259,7 @@ pub fn for_year(months: Table, holidays: Holidays, family: Family, year_number: 
     same_hosts_are_as_fair(family, hosts, gatherings)
   }
 
-  Plan { year, gatherings }
+  Plan { year, gatherings, not_yet_begun: left_out_of(occasions, family.ancestors) }
 }
 
 fn hosts_by_turn(family: Family, year: Year, occasions: [List<Rite>]) -> List<Name> {

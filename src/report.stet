@@ -1,6 +1,7 @@
 // Writes a plan, or the account of hosting, as text for the secretary.
 import time
 import ./account { Tally }
+import ./family { Ancestor }
 import ./lunar { Day, Year }
 import ./plan { Gathering, Plan }
 import ./rites { Rite }
@@ -17,6 +18,13 @@ pub fn text(family_name: Str, plan: Plan) -> Text {
   out.add("\n")
   if plan.gatherings.is_empty() { out.add("\nNo gatherings.\n") }
   for gathering in plan.gatherings { add_gathering(edit out, year, gathering) }
+  if not plan.not_yet_begun.is_empty() { out.add("\nRites not yet begun:\n") }
+  for ancestor in plan.not_yet_begun {
+    out.add("  {name_of(ancestor)}")
+    if ancestor.died_in is some(died_in) { out.add(", died in lunar year {died_in}") }
+    out.add("\n")
+  }
+
   out
 }
 
@@ -42,10 +50,10 @@ fn add_rite(edit out: Text, rite: Rite) {
   out.add("  {title} for {rite.date}")
   if rite.day != rite.due { out.add(", moved from {show(rite.due)}") }
   out.add("\n")
-  for ancestor in rite.ancestors {
-    out.add("    {ancestor.name} (generation {ancestor.generation})\n")
-  }
+  for ancestor in rite.ancestors { out.add("    {name_of(ancestor)}\n") }
 }
+
+fn name_of(ancestor: Ancestor) -> Text { "{ancestor.name} (generation {ancestor.generation})" }
 
 fn show(day: Day) -> Text { "{week.short_name(day)} {time.Date.from_day_number(day)}" }
 

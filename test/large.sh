@@ -61,6 +61,8 @@ test "$(grep -c '^    조상' plan)" = 100000
 test "$(grep '^    조상' plan | sort -u | wc -l)" -eq 100000
 test "$(grep -c '^    고인' plan)" = 50000
 test "$(grep -c '^    고인 [0-9]*[13579] ' plan)" = 50000
+test "$(grep -c '^  고인' plan)" = 50000
+test "$(grep -c '^  고인 [0-9]*[02468] (generation 30), died in lunar year 9975$' plan)" = 50000
 
 test "$("$PROGRAM" lunar large 0001-02-01)" = "0001-02-01 is 1/1 of lunar year 1"
 
