@@ -1,7 +1,7 @@
 // These tests run the real main on a simulated machine.
 import json
 import server/scenarios { CommandResult, run_command, write_file }
-import ../family { Ancestor, ChosenDay, Family }
+import ../family { Ancestor, ChosenDay, Family, Hosting }
 import ../lunar { MonthDay }
 import ../model { World, middle_year }
 import ../samples { choice, kims, kims_with }
@@ -340,6 +340,49 @@ test "both commands refuse a choice that can't be used, and the account's later 
     write_choices(family, [choice("Lady Yi of Jeonju", 26, "2027-09-25")])
     expect run_command(arguments)
       == failure(1, "2027-09-25 {for_her}: that ancestor isn't honored in that year")
+  })
+}
+
+test "a choice that's filed under its solar year refuses both years" with scenarios {
+  var family = samples.kims_with_late_rite()
+  family.ancestors[7].movable = true
+  chosen = choice("Kim Yeong-su", 28, "2028-01-08")
+  for_him = "2028-01-08 can't be chosen for Kim Yeong-su (generation 28) in lunar year 2028"
+  with_example(() => {
+    write_choices(family, [ChosenDay { ..chosen, year: 2028 }])
+    expect run_command("plan kim 2027") == failure(1, "{for_him}: that day is in lunar year 2027")
+    expect run_command("plan kim 2028")
+      == failure(1, "{for_him}: that year runs from 2028-01-27 to 2029-02-12")
+
+    write_choices(family, [chosen])
+    expect run_command("plan kim 2027").stdout
+        .lines()
+        .last_where(line => line.contains("hosted by"))
+      == "Sat 2028-01-08 (lunar 12/12), hosted by Andong"
+  })
+}
+
+test "a misfiled choice refuses the year of its date, and later ones only in the account"
+    with scenarios {
+  misfiled = ChosenDay { ..choice("Kim Jong-han", 26, "2027-09-25"), year: 2072 }
+  refused = failure(
+    1,
+    "2027-09-25 can't be chosen for Kim Jong-han (generation 26) in lunar year 2072: "
+      + "that day is in lunar year 2027",
+  )
+
+  command = each("plan", "hosts")
+  with_example(() => {
+    for family in [kims(), Family { ..kims(), hosting: Hosting { from_year: 2028 } }] {
+      write_family(family)
+      without_it = run_command("{command} kim 2028")
+      write_choices(family, [misfiled])
+      expect run_command("plan kim 2027") == refused
+      expect run_command("{command} kim 2028") == without_it
+    }
+
+    write_choices(kims_with(""), [misfiled])
+    for year in 2027..=2028 { expect run_command("{command} kim {year}") == refused }
   })
 }
 
