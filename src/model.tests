@@ -165,8 +165,9 @@ pub fn usable_choices(months: Table, family: Family, wishes: [Wish?]) -> List<Ch
 
 pub type Shift = Int where -8 <= it <= 8
 
-// A choice in the middle year for any ancestor, and for any day near the one that its rite is due.
-data Whim { ancestor: u8, shift: Shift }
+// A choice for any ancestor, and for any day near the one that its rite is due in the middle year.
+// It may be filed under another year.
+data Whim { ancestor: u8, shift: Shift, misfiling: Few }
 
 fn World.choices(self, wishes: [Wish?], whims: [Whim?]) -> List<ChosenDay> {
   (months, family) = (Table.new(@months()), @records())
@@ -177,10 +178,11 @@ fn World.choices(self, wishes: [Wish?], whims: [Whim?]) -> List<ChosenDay> {
     ancestor = pick(family.ancestors, whim.ancestor) else continue
     own = rites.of_year(family, year).filter(rite => rite.ancestors.has(ancestor))
     due = own.first()?.due else year.last_day
-    choice = choice_for(ancestor, middle_year, Date.from_day_number(due + whim.shift))
+    filed_under = middle_year + [0, 0, 0, 0, 1, -1, 45][whim.misfiling]
+    choice = choice_for(ancestor, filed_under, Date.from_day_number(due + whim.shift))
 
     // Naming an ancestor twice makes the records faulty, which family.tests covers.
-    chosen.retain(each => each.year != middle_year or each.ancestor != choice.ancestor)
+    chosen.retain(each => each.year != filed_under or each.ancestor != choice.ancestor)
     chosen.push(choice)
   }
 
@@ -294,6 +296,7 @@ fn expected_meetings(leaves: [Leaf], holidays: Holidays, family: Family) -> List
 
   for choice in family.chosen_days {
     if choice.year == year and not names(choice, elders + at_home) { fail Refused {} }
+    if choice.year != year and leaves.any(leaf => leaf.solar == choice.date) { fail Refused {} }
   }
 
   var meetings = List<Meeting>()
@@ -439,7 +442,8 @@ test "a plan matches the model" (world: World) {
 fn World.check_against_model(self, chosen_days: [ChosenDay]) {
   for year, leaves in almanac(@months()).group_by(leaf => leaf.year) {
     expected = expected_meetings(leaves, @public_holidays(), @records(chosen_days)) catch _ {
-      expect @planned(year, chosen_days) fails UnusableChoice { choice, .. } and choice.year == year
+      expect @planned(year, chosen_days) fails UnusableChoice { choice, .. }
+        and (choice.year == year or leaves.any(leaf => leaf.solar == choice.date))
       continue
     }
 

@@ -125,6 +125,15 @@ pub fn for_year(months: Table, holidays: Holidays, family: Family, year_number: 
     }
   }
 
+  // No day of this year that the family has chosen is passed over, whatever year it's filed under.
+  claim if succeeds {
+    every gathering in result.gatherings {
+      every rite in gathering.rites {
+        rules.passes_over_no_choice(family, result.year, rite.ancestors, gathering.day)
+      }
+    }
+  }
+
   // The gatherings are in order of date, and rites share one exactly when the customs say so.
   claim if succeeds {
     every at, later in result.gatherings {

@@ -67,6 +67,18 @@ pub spec fn keeps_choices(family: Family, year: Int, company: [Ancestor], day: I
   }
 }
 
+// Any date in this year that's chosen for one of these ancestors is this day.
+pub spec fn passes_over_no_choice(family: Family, year: Year, company: [Ancestor], day: Int) -> Bool {
+  opaque
+  every choice in family.chosen_days {
+    spec chosen = choice.date.day_number()
+
+    if year.first_day <= chosen <= year.last_day and any ancestor in company { is_choice_for(choice, ancestor) } {
+      chosen == day
+    }
+  }
+}
+
 // A choice keeps a rite in its year. It only moves one that's movable, to a weekend less than a
 // week from the day that it's due.
 pub spec fn may_be_chosen(year: Year, due: Int, is_movable: Bool, day: Int) -> Bool {
