@@ -23,7 +23,8 @@
 8. With rites on the eve, a rite at home for 1/1 or leap 1/1 is due on the last day of the lunar year.
 9. From `hosting.from_year` on, no household hosts while it's excused.
 10. An agreement or an excuse never changes the host of a gathering on a day before its own.
-11. A choice never changes the day of another rite, or any day in another year.
+11. A choice never changes the day of another rite, or any day in another year. It may refuse the year
+    that its date is in.
 12. A family with no choices gets the answers that it got before there were any.
 
 ## Other rules
@@ -93,6 +94,8 @@
 - A choice may change the hosts of other gatherings, even earlier ones, and in the account, those of
   later years.
 - A chosen date outside its lunar year refuses that year, which would otherwise lose the rite (rule 1).
+- A choice that's filed under another year refuses the year that its date is in, even if its own year
+  is outside the table or before the account, and even if that rite has the date anyway.
 - A choice of the day that a rite has anyway is accepted, even if the rite isn't movable.
 - A choice that lacks a field, names an unknown ancestor, or names one a second time for a year makes
   the records faulty for every year, even one that the table lacks. For such a year, `rites plan`

@@ -83,6 +83,9 @@ A choice that breaks this refuses its year. So does one whose ancestor isn't hon
 do two that give one rite different dates. Naming an unknown ancestor, or one ancestor twice for a
 year, makes the file faulty for every year.
 
+**`year` is the lunar year,** so a choice of 2028-01-08 goes under 2027. Filed under any other year, it
+refuses both that one and 2027.
+
 ## An account of hosting
 Add this to family.json. Only `from_year` is required, and earlier years still go by turns.
 

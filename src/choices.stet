@@ -7,13 +7,14 @@ import ./rites { Rite }
 import ./rules
 import ./week
 
-// A choice that refuses its year.
+// A choice that refuses its year, or the year that its date is in.
 pub data UnusableChoice { choice: ChosenDay, reason: Reason }
 
 pub type Reason =
   | not_honored
   | clashes_with(ChosenDay)
   | outside_year(first: Date, last: Date)
+  | misfiled(year_of_date: Int)
   | not_movable(due: Date)
   | too_far(due: Date)
   | weekday
@@ -24,6 +25,7 @@ UnusableChoice is Shown {
       :not_honored => "that ancestor isn't honored in that year"
       :clashes_with(other) => "{other.date} is chosen for {other.ancestor}, who is in the same rite"
       :outside_year(first, last) => "that year runs from {first} to {last}"
+      :misfiled(year) => "that day is in lunar year {year}"
       :not_movable(due) => "the rite is due on {due}, and isn't marked movable"
       :too_far(due) => "the rite is due on {due}, and has to be less than a week from that day"
       :weekday => "a movable rite has to be on a Saturday or a Sunday"
@@ -57,14 +59,22 @@ spec fn has_choices(family: Family, year: Int, by_ancestor: Map<(Text, Int), Cho
     }
 }
 
-pub fn Choices.new(family: Family, year: Int) -> Choices {
+// Refuses a choice of one of this year's days that's filed under another year, since the plan would
+// pass it over.
+pub fn Choices.new(family: Family, year: Year) -> Choices fails UnusableChoice {
   proved require has_sound_choices(family)
-  claim result.family == family and result.year == year
+  claim succeeds == rules.has_no_misfiled_choice(family, year)
+  claim if succeeds { result.family == family and result.year == year.number }
 
-  chosen = family.chosen_days.filter(choice => choice.year == year)
+  (first, last) = (Date.from_day_number(year.first_day), Date.from_day_number(year.last_day))
+  chosen = family.chosen_days.filter(each => each.year == year.number or first <= each.date <= last)
+  if chosen.first_where(each => each.year != year.number) is some(choice) {
+    fail UnusableChoice { choice, reason: :misfiled(year.number) }
+  }
+
   Choices {
     family: proof_only(family),
-    year: proof_only(year),
+    year: proof_only(year.number),
     by_ancestor: Map.of(chosen, each => ((unicode.name_key(each.ancestor), each.generation), each)),
   }
 }

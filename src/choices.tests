@@ -140,7 +140,16 @@ test "a choice can't take a rite out of its lunar year" {
     == :outside_year(date("2027-02-07"), date("2028-01-26"))
 }
 
-// This test and the next two keep the present answer to the open question in NOTES.md.
+test "a choice that's filed under another year refuses this one from its first day to its last" {
+  year = each(0, 2026, 2028, 9999)
+  inside = ChosenDay { ..jong_han(each("2027-02-07", "2028-01-26")), year }
+  expect refusal(kims(), [jong_han(), inside]) == :misfiled(2027)
+
+  outside = ChosenDay { ..jong_han(each("2027-02-06", "2028-01-27")), year }
+  expect planned(kims(), [outside]) == planned(kims(), [])
+}
+
+// The owner has settled that a choice never overrides the rule on which rites move, or how far.
 test "a rite that isn't movable can only be chosen for the day that it's due" {
   expect planned(kims(), [choice("Kim Hyeon-dong", 27, "2027-05-04")]) == planned(kims(), [])
   expect refusal(kims(), [choice("Kim Hyeon-dong", 27, each("2027-05-05", "2027-05-08"))])

@@ -217,7 +217,7 @@ pub fn of_year(family: Family, year: Year) -> List<Rite> {
     any group in entries { group.value.has(ancestor) }
   }
 
-  choices = Choices(family, year.number)
+  choices = Choices(family, year)
   var rites = List<Rite>()
   for at, group in groups.entry_list() {
     invariant every wanted: Ancestor {

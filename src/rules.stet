@@ -68,12 +68,18 @@ pub spec fn keeps_choices(family: Family, year: Int, company: [Ancestor], day: I
 }
 
 // Any date in this year that's chosen for one of these ancestors is this day.
-pub spec fn passes_over_no_choice(family: Family, year: Year, company: [Ancestor], day: Int) -> Bool {
+pub spec fn passes_over_no_choice(
+  family: Family,
+  year: Year,
+  company: [Ancestor],
+  day: Int,
+) -> Bool {
   opaque
   every choice in family.chosen_days {
     spec chosen = choice.date.day_number()
 
-    if year.first_day <= chosen <= year.last_day and any ancestor in company { is_choice_for(choice, ancestor) } {
+    if year.first_day <= chosen <= year.last_day
+        and any ancestor in company { is_choice_for(choice, ancestor) } {
       chosen == day
     }
   }
@@ -286,12 +292,21 @@ pub spec fn choices_name_the_honored(family: Family, head: Head, year: Int) -> B
   }
 }
 
+// Each choice of a day in this year is filed under it.
+pub spec fn has_no_misfiled_choice(family: Family, year: Year) -> Bool {
+  opaque
+  every choice in family.chosen_days {
+    if year.first_day <= choice.date.day_number() <= year.last_day { choice.year == year.number }
+  }
+}
+
 // The records are sound, the year has a head, each of its rites has a date to go by, and each of
-// its choices can be used.
+// its choices can be used, and is filed under it.
 pub spec fn has_records_for(family: Family, year: Year) -> Bool {
   is_sound(family)
     and family.head_in(year.number) is some(head)
     and choices_name_the_honored(family, head, year.number)
+    and has_no_misfiled_choice(family, year)
     and every ancestor in family.ancestors {
       if is_owed_a_rite(family, head, year.number, ancestor) {
         day_of_rite(family, head, year, ancestor) is not none

@@ -318,8 +318,13 @@ test "both commands refuse a choice that can't be used, and the account's later 
     )
 
     write_choices(family, [choice("Lady Yi of Jeonju", 26, "2028-09-23")])
-    expect run_command(arguments)
-      == failure(1, "2028-09-23 {for_her}: that year runs from 2027-02-07 to 2028-01-26")
+    why = if arguments == "plan kim 2028" {
+      "that day is in lunar year 2028"
+    } else {
+      "that year runs from 2027-02-07 to 2028-01-26"
+    }
+
+    expect run_command(arguments) == failure(1, "2028-09-23 {for_her}: {why}")
 
     write_choices(family, [choice("Lady Yi of Jeonju", 26, "2027-09-24")])
     expect run_command(arguments)
