@@ -1,7 +1,7 @@
-// The cases are those of the ticket "Let the family choose a rite's day for one year".
+// Most cases are those of the ticket "Let the family choose a rite's day for one year".
 import ./account
-import ./family { Hosting }
-import ./lunar { MonthDay }
+import ./family { Hosting, Name, UsualHost }
+import ./lunar { DayOfMonth, MonthDay }
 import ./plan { Plan }
 import ./report
 import ./samples { choice, date, day, kims, kims_with, korean_holidays, korean_table }
@@ -101,6 +101,38 @@ test "excuses and the account go by the chosen day" {
 test "an agreement goes by the chosen day" {
   family = kims_with(`"agreed": [{"date": "2027-09-25", "household": "Jeju"}]`)
   expect hosts_of(planned(family, [jong_han()])) == "Andong, Daegu, Jeju, Seoul, Andong"
+}
+
+// Adds Lady Pak on this day of month 8, with Andong as her usual host in an account from 2027.
+fn with_lady_pak(memorial_day: DayOfMonth, jong_hans_host: Name) -> Family {
+  usual: List<UsualHost> = [
+    UsualHost { ancestor: "Lady Pak of Miryang", generation: 27, household: "Andong" },
+    UsualHost { ancestor: "Kim Jong-han", generation: 26, household: jong_hans_host },
+  ]
+
+  var family = Family { ..kims(), hosting: Hosting { from_year: 2027, usual } }
+  memorial = MonthDay { month: 8, day: memorial_day }
+  family.ancestors.push(Ancestor { name: "Lady Pak of Miryang", generation: 27, memorial })
+  family
+}
+
+test "a choice that joins two gatherings changes no earlier host" {
+  family = with_lady_pak(26, "Daegu")
+  expect hosts_of(planned(family, [])) == "Seoul, Andong, Daegu, Andong, Seoul, Daegu"
+  expect hosts_of(planned(family, [jong_han()])) == "Seoul, Andong, Daegu, Seoul, Andong"
+}
+
+test "the account credits those who had hosted before a choice joined two gatherings" {
+  family = with_lady_pak(26, "Jeju")
+  tallies = account.for_year(korean_table(), Family { ..family, chosen_days: [jong_han()] }, 2027)
+  expect report.account_text(tallies).starts_with("Andong: 1 this year, 1 in all, 0 shared\n")
+  expect hosts_of(planned(family, [jong_han()])) == "Daegu, Seoul, Jeju, Seoul, Andong"
+}
+
+test "a choice that parts a gathering changes no earlier host" {
+  family = with_lady_pak(20, "Jeju")
+  expect hosts_of(planned(family, [])) == "Andong, Daegu, Jeju, Seoul, Andong"
+  expect hosts_of(planned(family, [jong_han()])) == "Andong, Daegu, Andong, Jeju, Seoul, Daegu"
 }
 
 // Returns why 2027 is refused, or none if it's planned.
