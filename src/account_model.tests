@@ -1,11 +1,12 @@
 // Compares the account of hosting with a slow model, which keeps a diary of every gathering and
 // reads it afresh for each choice. It takes the gatherings from the plans of the same family
 // without `hosting`, which model.tests checks, and shares no logic with the account.
+import arrays
 import time { Date }
 import ./account { CannotHost }
 import ./family { Agreement, Excuse, Family, HostedBefore, Hosting, Name, UsualHost }
 import ./lunar { Day, Table }
-import ./model { EdgeYear, Few, Wish, World, usable_choices }
+import ./model { EdgeDate, EdgeYear, Few, Person, Wish, World, names, usable_choices }
 import ./notice { Holidays }
 import ./plan { Gathering, Plan }
 import ./samples { date, months_of }
@@ -44,10 +45,12 @@ fn Scene.records(self, hosting: Hosting?) -> Family {
   Family { ..family, hosting, chosen_days: usable_choices(@months(), family, @wishes) }
 }
 
-fn Scene.planned(self, hosting: Hosting?, year: Int) -> Plan {
+fn Scene.plan_for(self, family: Family, year: Int) -> Plan {
   holidays = Holidays { from: date("1996-01-01"), through: date("2004-01-01"), days: Map() }
-  plan.for_year(@months(), holidays, @records(hosting), year)
+  plan.for_year(@months(), holidays, family, year)
 }
+
+fn Scene.planned(self, hosting: Hosting?, year: Int) -> Plan { @plan_for(@records(hosting), year) }
 
 fn Scene.plans_by_turn(self) -> List<Plan> {
   List.filled_by(@shapes.size, at => @planned(none, first_year + at))
@@ -114,6 +117,30 @@ fn Scene.hosting(self, plans: [Plan]) -> Hosting {
   hosting
 }
 
+// In few drawn scenes does a choice join or part gatherings that have usual hosts. So in this one,
+// six movable rites have usual hosts and fall within days of 2/1, after two rites that have none.
+data Crowd { scene: Scene, days: [Few; 6], usual: [Few; 6], wishes: [Wish; 4] }
+
+fn person_on(month: Few, day: Few) -> Person {
+  memorial = EdgeDate { month, day, leap: false }
+  Person { generation: 6, memorial, died: none, movable: true, combined: none, spelling: 0 }
+}
+
+fn Crowd.as_scene(self) -> Scene {
+  var scene = copy @scene
+  scene.world.people = @days.map(day => if day < 3 { person_on(2, day) } else { person_on(1, day) })
+    + [person_on(1, 2), person_on(1, 3)]
+    + scene.world.people.first_items(2)
+  scene.world.other_households[0] = (0, true)
+  scene.world.other_households[1] = (0, true)
+  scene.usual = arrays.map(@usual, drawn => if drawn < 6 { some(drawn) } else { none })
+
+  // All the choices are for the second year.
+  scene.wishes = arrays.map(@wishes, wish => some(Wish { ..wish, year: 13 }))
+  scene.years_before_account %= 2
+  scene
+}
+
 // The model
 data Entry { year: Int, day: Day, is_shared: Bool, host: Text }
 
@@ -168,8 +195,8 @@ fn Diary.by_steps_2_and_3(self, gathering: Gathering, day: Day) -> Text? {
   queue.first()
 }
 
-// Adds the year's gatherings to the diary.
-fn Diary.add(edit self, by_turn: Plan) fails CannotHost {
+// Adds the year's gatherings to the diary. `unchosen` is the same year with no choices.
+fn Diary.add(edit self, by_turn: Plan, unchosen: Plan) fails CannotHost {
   year = by_turn.year
   for agreement in @hosting.agreed {
     day = agreement.date.day_number()
@@ -181,9 +208,11 @@ fn Diary.add(edit self, by_turn: Plan) fails CannotHost {
   on_first_day = copy self
   for at, gathering in by_turn.gatherings {
     day = Date.from_day_number(gathering.day)
-    ahead = by_turn.gatherings[at + 1..].filter_map(
-      each => on_first_day.by_steps_2_and_3(each, year.first_day)
-    )
+    to_come = by_turn.gatherings[at + 1..].flat_map(each => each.rites.map(rite => rite.kind))
+    ahead = unchosen.gatherings
+      .map(each => Gathering { ..each, rites: each.rites.filter(rite => to_come.has(rite.kind)) })
+      .filter(each => not each.rites.is_empty())
+      .filter_map(each => on_first_day.by_steps_2_and_3(each, year.first_day))
     by_burden = @free_in_turn(gathering.day).sorted_by(
       name => (
         @hosted(name).count(entry => entry.year == year.number)
@@ -223,7 +252,8 @@ fn Scene.check_against_model(self, plans: [Plan], hosting: Hosting) {
     }
 
     if refusal is none {
-      diary.add(by_turn) catch e { refusal = e }
+      unchosen = @plan_for(@world.records(), year)
+      diary.add(by_turn, unchosen) catch e { refusal = e }
     }
 
     if refusal is some(reason) {
@@ -256,6 +286,12 @@ test "plans and accounts match the model when nothing is arranged" (scene: Scene
   scene.check_against_model(plans, hosting)
 }
 
+test "plans and accounts match the model when choices join and part gatherings" (crowd: Crowd) {
+  scene = crowd.as_scene()
+  plans = scene.plans_by_turn()
+  scene.check_against_model(plans, scene.hosting(plans))
+}
+
 // The gatherings of every year, up to the first that's refused.
 fn Scene.gatherings(self, hosting: Hosting) -> List<Gathering> {
   var all = List<Gathering>()
@@ -282,4 +318,31 @@ test "an agreement or an excuse never changes a host before its own day" (scene:
 
   before = scene.gatherings(hosting).filter(each => each.day < start.day_number())
   expect scene.gatherings(without).first_items(before.size) == before
+}
+
+// This doesn't use the model. It compares the plans with and without each of the choices.
+fn Scene.check_earlier_hosts(self) {
+  // An agreement would refuse the plan that has no gathering on its day.
+  family = @records(Hosting { ..@hosting(@plans_by_turn()), agreed: [] })
+  for choice in family.chosen_days {
+    without = Family { ..family, chosen_days: family.chosen_days.filter(each => each != choice) }
+    (before, after) = (
+      @plan_for(without, choice.year),
+      @plan_for(family, choice.year),
+    ) catch CannotHost(_) {
+      continue
+    }
+
+    left = before.gatherings.first_where(
+      each => each.rites.any(rite => names(choice, rite.ancestors))
+    ) else panic("the choice can be used")
+    start = min(left.day, choice.date.day_number())
+    expect after.gatherings.filter(each => each.day < start)
+      == before.gatherings.filter(each => each.day < start)
+  }
+}
+
+test "a choice never changes a host before both its day and the one that it leaves" (crowd: Crowd) {
+  crowd.scene.check_earlier_hosts()
+  crowd.as_scene().check_earlier_hosts()
 }

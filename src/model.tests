@@ -252,7 +252,7 @@ fn possible_days(leaves: [Leaf], due: Date, movable: Bool) -> List<Date> {
 
 data Refused {}
 
-fn names(choice: ChosenDay, honored: [Ancestor]) -> Bool {
+pub fn names(choice: ChosenDay, honored: [Ancestor]) -> Bool {
   honored.any(ancestor => ancestor.name.equals_no_case_ascii(choice.ancestor))
 }
 
