@@ -25,7 +25,8 @@
 10. An agreement or an excuse never changes the host of a gathering on a day before its own.
 11. A choice never changes the day of another rite, or any day in another year. It may refuse the year
     that its date is in.
-12. A family with no choices gets the answers that it got before there were any.
+12. A choice never changes the host of a gathering that's earlier than both the chosen day and the day
+    that its rite would have had.
 
 ## Other rules
 - A table's last year is taken to be whole, so one that ends with month 12 has no leap month 12.
@@ -77,9 +78,12 @@
 - README.md gives the four steps that choose a host. Not having hosted since `from_year` is longest of
   all, and remaining ties go round the list, from the household with `from_year`'s first turn.
 - Two households that last hosted on the same day have waited equally long.
-- Every gathering counts for its host. One that's still to come is counted this year for the usual
+- A gathering that has its host counts for that host, as it's really held. The rites still to come
+  count this year as the gatherings that they'd form with no choices. Each of those counts for the usual
   host, or the shared rite's next host, that it would get from those free on the year's first day.
   A gathering that's printed later on the same day is still to come.
+- If a choice parts a gathering, the rites that are left to come count as one gathering of their own.
+  The usual hosts of those that have been held have no more bearing on it.
 - Only the year that's planned needs holidays. An agreed date before `from_year`, or after the year
   that's asked for, is ignored.
 - A fault in `hosting` makes the records faulty for every year, even one before `from_year`, and
@@ -91,8 +95,8 @@
 
 ## Other rules, for chosen days
 - README.md says what a choice moves, and which choices are refused.
-- A choice may change the hosts of other gatherings, even earlier ones, and in the account, those of
-  later years.
+- Within rule 12, a choice may change the hosts of other gatherings, and in the account, those of later
+  years.
 - A chosen date outside its lunar year refuses that year, which would otherwise lose the rite (rule 1).
 - A choice that's filed under another year refuses the year that its date is in, even if its own year
   is outside the table or before the account, and even if that rite has the date anyway.

@@ -76,6 +76,7 @@ When the customs pick a bad day, add this to family.json. Each choice needs all 
 In that lunar year, the rite that honors that ancestor is held on `date`, with everyone who's in it.
 It's printed as moved from the day that it's due, and any other rite of its gathering stays behind.
 Hosts, agreements, excuses and deadlines go by the chosen day, so move any agreement along with it.
+Gatherings that are earlier than both the chosen day and the day that the rite leaves keep their hosts.
 
 **Only a movable rite can be moved,** and only to a Saturday or Sunday of its lunar year that's less
 than a week from the day it's due. A combined rite is movable if all who are honored in it are marked.
@@ -102,8 +103,8 @@ the order printed, and each goes to the first of these:
    of the first printed ancestor who has a free one.
 3. For the shared rite, the free household whose last shared rite is longest ago.
 4. At home, the free household with the fewest gatherings this year, including those that it's
-   expected to host later. Then it's the smallest total when the year began, which includes
-   `hosted_before`, and then the longest since it hosted.
+   expected to host later, as they'd be with no chosen days. Then it's the smallest total when the year
+   began, which includes `hosted_before`, and then the longest since it hosted.
 
 Only the first two can choose a household with `"hosts": false`. `rites hosts FOLDER YEAR` needs no
 holidays.json, and prints a line for each household as at that year's end:

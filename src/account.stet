@@ -4,6 +4,7 @@ part proofs/account
 
 import time { Date }
 import ./family { Family, Hosting, Name, is_checked, is_excused, is_sound }
+import ./forecast { Expectation }
 import ./lunar { Day, Table, Year }
 import ./occasions { are_occasions, occasions_in }
 import ./rites { Rite }
@@ -117,7 +118,7 @@ pub fn hosts_for(
   claim if succeeds and rules.is_plain(hosting) { is_fair(family, result) }
 
   var account = Account.up_to(months, family, hosting, year.number)
-  places = account.host_year(year, occasions)
+  places = account.host_year(family, year, occasions)
   hosts = places.map(place => family.households[place].name)
   prove every place, household in family.households {
     hosts.count(name => name == household.name) == places.count(each => each == place)
@@ -181,11 +182,11 @@ fn Account.add_year(edit self, months: Table, family: Family, number: Int) {
   claim if succeeds { totals_fit(@standings, number + 1) }
 
   year = months.year(number)
-  _ = @host_year(year, occasions_in(family, year))
+  _ = @host_year(family, year, occasions_in(family, year))
 }
 
 // Chooses the host of each of the next year's gatherings, and counts it.
-fn Account.host_year(edit self, year: Year, occasions: [List<Rite>]) -> List<Size> {
+fn Account.host_year(edit self, family: Family, year: Year, occasions: [List<Rite>]) -> List<Size> {
   proved require are_occasions(occasions), totals_fit(@standings, year.number)
   claim never panics
   claim identical(@terms, old @terms)
@@ -200,15 +201,17 @@ fn Account.host_year(edit self, year: Year, occasions: [List<Rite>]) -> List<Siz
 
   // A household with work ahead is spared, by counting that work until its turn comes. This only
   // looks at the year's first day, or an agreement or an excuse could change an earlier host.
-  expected = expected_hosts(@terms, @shared_days, occasions, year.first_day)
+  expected = expected_hosts(family, @terms, @shared_days, year, occasions)
+  beginning = expected.group_by(each => each.from)
+  ending = expected.group_by(each => each.until)
   for place, edit standing in @standings {
     invariant every k in 0..place {
       @standings[k].earlier == (old @standings)[k].earlier + (old @standings)[k].this_year
-        and @standings[k].this_year == expected.count(each => each == k)
+        and @standings[k].this_year == 0
     }
 
     standing.earlier += standing.this_year
-    standing.this_year = expected.count(each => each == place)
+    standing.this_year = 0
   }
 
   spec opening = @standings
@@ -219,7 +222,8 @@ fn Account.host_year(edit self, year: Year, occasions: [List<Rite>]) -> List<Siz
     invariant every k in 0..@standings.size {
       @standings[k].earlier == opening[k].earlier
         and @standings[k].this_year
-          == hosts.count(each => each == k) + expected[at..].count(each => each == k)
+          == hosts.count(each => each == k)
+            + expected.count(each => each.place == k and each.from < at <= each.until)
     }
 
     invariant if every k in 0..at { occasions[k][0].kind is not :shared } {
@@ -229,7 +233,8 @@ fn Account.host_year(edit self, year: Year, occasions: [List<Rite>]) -> List<Siz
     invariant if rules.is_plain(@terms.hosting) { counts_are_level(@terms.round, @standings) }
 
     day = held[0].day
-    if expected[at] is some(place) { @standings[place].this_year -= 1 }
+    for each in beginning.get(at) else [] { @standings[each.place].this_year += 1 }
+    for each in ending.get(at) else [] { @standings[each.place].this_year -= 1 }
     host = @choose(held) else fail CannotHost.nobody_free(Date.from_day_number(day))
     @standings[host].this_year += 1
     @standings[host].last_hosted = day
@@ -269,29 +274,22 @@ fn Account.choose(self, held: [Rite]) -> Size? {
 }
 
 fn expected_hosts(
+  family: Family,
   terms: Terms,
   shared_days: [List<Day>],
+  year: Year,
   occasions: [List<Rite>],
-  first_day: Day,
-) -> List<Size?> {
+) -> List<Expectation> {
   proved require are_occasions(occasions), shared_days.size == terms.family.households.size
   claim never panics
-  claim result.size == occasions.size and every each in result {
-    if each is some(place) { place < shared_days.size }
+
+  var expected = forecast.at_home(family, terms, year, occasions)
+  if occasions.find_where(held => held[0].kind is :shared) is some(at)
+      and natural_host(terms, shared_days, occasions[at], year.first_day) is some(place) {
+    expected.push(Expectation { place, from: 0, until: at })
   }
 
-  claim if rules.is_plain(terms.hosting) {
-    every at, held in occasions {
-      result[at]
-        == if held[0].kind is :shared {
-          next_for_shared_rite(terms.round, shared_days)
-        } else {
-          none
-        }
-    }
-  }
-
-  occasions.map(held => natural_host(terms, shared_days, held, first_day))
+  expected
 }
 
 // Returns the household that a gathering falls to, of those that are free on this day, whatever

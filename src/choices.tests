@@ -135,6 +135,20 @@ test "a choice that parts a gathering changes no earlier host" {
   expect hosts_of(planned(family, [jong_han()])) == "Andong, Daegu, Andong, Jeju, Seoul, Daegu"
 }
 
+// With no choices she'd be with Kim Jong-han on 09-19, at Jeju. Once that gathering has been held,
+// her rite counts for Seoul, which would otherwise have Lady Choe's on 09-22.
+test "a rite that's still to come after the rest of its gathering counts for its own usual host" {
+  var family = with_lady_pak(22, "Jeju")
+  family.ancestors[8].movable = true
+  if edit family.hosting is some(hosting) { hosting.usual[0].household = "Seoul" }
+  memorial = MonthDay { month: 8, day: 23 }
+  family.ancestors.push(Ancestor { name: "Lady Choe", generation: 27, memorial })
+
+  year = planned(family, [choice("Lady Pak of Miryang", 27, "2027-09-25")])
+  expect days_of(year) == "05-04, 06-13, 09-19, 09-22, 09-25, 11-13, 11-28"
+  expect hosts_of(year) == "Andong, Daegu, Jeju, Andong, Seoul, Seoul, Daegu"
+}
+
 // Returns why 2027 is refused, or none if it's planned.
 fn refusal(family: Family, chosen_days: [ChosenDay]) -> Reason? {
   _ = planned(family, chosen_days) catch UnusableChoice(e) { return e.reason }

@@ -91,6 +91,18 @@ fn kind_for(family: Family, head: Head, ancestor: Ancestor) -> Kind {
   :own(ancestor.name, ancestor.generation)
 }
 
+fn may_move(family: Family, kind: Kind, ancestors: [Ancestor]) -> Bool {
+  if kind is :shared { family.shared_rite.movable } else { ancestors.all(each => each.movable) }
+}
+
+// Returns the day on which the rite would be held if the family had chosen none.
+pub fn unchosen_day(family: Family, year: Year, rite: Rite) -> Day {
+  require year.has(rite.due)
+
+  if not may_move(family, rite.kind, rite.ancestors) { return rite.due }
+  family.customs.weekend_day(year, rite.due)
+}
+
 fn schedule(
   family: Family,
   year: Year,
@@ -112,14 +124,15 @@ fn schedule(
       and is_near_anniversary(year, result.date, rules.is_on_eve(family, result), result.due)
   }
 
-  (date, on_eve, is_movable) = if kind is :shared {
-    (family.shared_rite.date, false, family.shared_rite.movable)
+  (date, on_eve) = if kind is :shared {
+    (family.shared_rite.date, false)
   } else {
     first = ancestors[0]
     memorial = first.memorial else fail MissingRecord.memorial(first.name, year.number)
-    (memorial, family.customs.on_eve, ancestors.all(ancestor => ancestor.movable))
+    (memorial, family.customs.on_eve)
   }
 
+  is_movable = may_move(family, kind, ancestors)
   due = family.customs.due_day(year, date, on_eve)
   day = if choices.for_rite(ancestors) is some(choice) {
     allowed_day(choice, year, due, is_movable)
