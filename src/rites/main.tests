@@ -1,10 +1,10 @@
 // These tests run the real main on a simulated machine.
 import json
 import server/scenarios { CommandResult, run_command, write_file }
-import ../family { Ancestor, ChosenDay, Family, Hosting }
+import ../family { Agreement, Ancestor, ChosenDay, Excuse, Family, Hosting, Name }
 import ../lunar { MonthDay }
 import ../model { World, middle_year }
-import ../samples { choice, kims, kims_with }
+import ../samples { choice, date, kims, kims_with }
 
 // Runs a test's commands on a machine that has the example's files in the folder kim.
 fn with_example(scene: fn()) {
@@ -252,6 +252,59 @@ test "both commands refuse a year that can't be hosted, and the years after it" 
     write_hosting(`"from_year": 2027, "excused": [` + excuses.join(", ") + "]")
     expect run_command(arguments)
       == failure(1, "every household that could host on 2027-09-19 is excused")
+  })
+}
+
+// The account starts in 2028, so Andong has the gathering on 2028-01-05 by its turn in lunar 2027.
+fn write_late_account(agreed: [Agreement] = [], excused: [Excuse] = []) {
+  hosting = Hosting { from_year: 2028, agreed, excused }
+  write_family(Family { ..samples.kims_with_late_rite(), hosting })
+}
+
+fn mourning(household: Name) -> Excuse {
+  Excuse { household, from: date("2028-01-01"), through: date("2028-12-31") }
+}
+
+fn agreement(day: Str, household: Name) -> Agreement { Agreement { date: date(day), household } }
+
+fn refused_turn(clash: Str) -> CommandResult {
+  failure(
+    1,
+    "the gathering on 2028-01-05 is Andong's turn, but {clash} that day, "
+      + "and the account of hosting only starts in lunar year 2028",
+  )
+}
+
+test "a year before the account is refused if a host is excused, and no other year is"
+    with scenarios {
+  with_example(() => {
+    write_late_account(excused: [mourning("andong")])
+    expect run_command("plan kim 2027") == refused_turn("it's excused")
+    expect run_command("plan kim 2028").exit_code == 0
+    expect run_command("hosts kim 2028").stdout
+      .starts_with("Andong: 1 this year, 1 in all, 0 shared\n")
+  })
+}
+
+test "a year before the account is refused if another host is agreed" with scenarios {
+  with_example(() => {
+    write_late_account(agreed: [agreement("2028-01-05", "jeju")])
+    expect run_command("plan kim 2027") == refused_turn("Jeju is agreed for")
+    expect run_command("plan kim 2028").exit_code == 0
+  })
+}
+
+test "a year before the account is planned if nothing clashes with its turns" with scenarios {
+  with_example(() => {
+    write_late_account()
+    by_turn = run_command("plan kim 2027")
+    expect by_turn.stdout.contains("\nWed 2028-01-05 (lunar 12/9), hosted by Andong\n")
+
+    write_late_account(excused: [mourning("Daegu")])
+    expect run_command("plan kim 2027") == by_turn
+
+    write_late_account(agreed: [agreement("2028-01-05", "ANDONG"), agreement("2028-01-06", "Jeju")])
+    expect run_command("plan kim 2027") == by_turn
   })
 }
 
