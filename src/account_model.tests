@@ -152,6 +152,15 @@ fn is_free(hosting: Hosting, name: Str, day: Date) -> Bool {
   )
 }
 
+// The host is free, and no other household is agreed for that day.
+fn suits(hosting: Hosting, gathering: Gathering) -> Bool {
+  day = Date.from_day_number(gathering.day)
+  is_free(hosting, gathering.host, day)
+    and hosting.agreed.all(
+      each => each.date != day or each.household.lower_ascii() == gathering.host
+    )
+}
+
 fn Diary.hosted(self, name: Str) -> List<Entry> { @entries.filter(entry => entry.host == name) }
 
 fn Diary.total_before(self, name: Str, year: Int) -> Int {
@@ -247,7 +256,12 @@ fn Scene.check_against_model(self, plans: [Plan], hosting: Hosting) {
   for by_turn in plans {
     year = by_turn.year.number
     if year < hosting.from_year {
-      expect @planned(hosting, year) == by_turn
+      if by_turn.gatherings.all(each => suits(hosting, each)) {
+        expect @planned(hosting, year) == by_turn
+      } else {
+        expect @planned(hosting, year) fails CannotHost(_)
+      }
+
       continue
     }
 
@@ -292,17 +306,6 @@ test "plans and accounts match the model when choices join and part gatherings" 
   scene.check_against_model(plans, scene.hosting(plans))
 }
 
-// The gatherings of every year, up to the first that's refused.
-fn Scene.gatherings(self, hosting: Hosting) -> List<Gathering> {
-  var all = List<Gathering>()
-  for year in first_year..=last_year {
-    planned = @planned(hosting, year) catch CannotHost(_) { break }
-    all.extend(planned.gatherings)
-  }
-
-  all
-}
-
 // This doesn't use the model. It drops all the agreements and excuses from some day on.
 test "an agreement or an excuse never changes a host before its own day" (scene: Scene, drawn: u8) {
   hosting = scene.hosting(scene.plans_by_turn())
@@ -316,8 +319,12 @@ test "an agreement or an excuse never changes a host before its own day" (scene:
     excused: hosting.excused.filter(each => each.from < start),
   }
 
-  before = scene.gatherings(hosting).filter(each => each.day < start.day_number())
-  expect scene.gatherings(without).first_items(before.size) == before
+  for year in first_year..=last_year {
+    planned = scene.planned(hosting, year) catch CannotHost(_) { continue }
+    before = planned.gatherings.filter(each => each.day < start.day_number())
+    if before.is_empty() { continue }
+    expect scene.planned(without, year).gatherings.first_items(before.size) == before
+  }
 }
 
 // This doesn't use the model. It compares the plans with and without each of the choices.

@@ -173,8 +173,8 @@ pub fn for_year(months: Table, holidays: Holidays, family: Family, year_number: 
     is_fair(family, result.gatherings)
   }
 
-  // In the account's years, no household hosts while it's excused, and every agreement is kept.
-  claim if succeeds and family.hosting_in(year_number) is some(records) {
+  // In any year, no household hosts while it's excused, and no gathering goes against an agreement.
+  claim if succeeds and family.hosting is some(records) {
     every gathering in result.gatherings {
       not is_excused(records, gathering.host, gathering.day)
         and rules.keeps_agreements(records, gathering.day, gathering.host)
