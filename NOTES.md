@@ -21,8 +21,9 @@
 7. Nobody is honored in the year of death, except in a rite at home that's due on that year's last
    day, for a death on 1/1 or leap 1/1.
 8. With rites on the eve, a rite at home for 1/1 or leap 1/1 is due on the last day of the lunar year.
-9. From `hosting.from_year` on, no household hosts while it's excused.
-10. An agreement or an excuse never changes the host of a gathering on a day before its own.
+9. No plan, in any year, has a household host while it's excused.
+10. An agreement or an excuse never changes the host of a gathering on a day before its own. It may
+    refuse that gathering's year.
 11. A choice never changes the day of another rite, or any day in another year. It may refuse the year
     that its date is in.
 12. A choice never changes the host of a gathering that's earlier than both the chosen day and the day
@@ -84,8 +85,10 @@
   A gathering that's printed later on the same day is still to come.
 - If a choice parts a gathering, the rites that are left to come count as one gathering of their own.
   The usual hosts of those that have been held have no more bearing on it.
-- Only the year that's planned needs holidays. An agreed date before `from_year`, or after the year
-  that's asked for, is ignored.
+- Only the year that's planned needs holidays. An agreed date after the year that's asked for is
+  ignored, and so is one before `from_year` that has no gathering.
+- Before `from_year`, an excuse or an agreement that clashes with a turn refuses that year's plan, and
+  no other. So an agreement refuses it if two households have turns on that day.
 - A fault in `hosting` makes the records faulty for every year, even one before `from_year`, and
   even if the fault is in an agreement whose date is otherwise ignored.
 - An agreement is for the day on which a gathering is held, after any move or choice.

@@ -111,6 +111,10 @@ holidays.json, and prints a line for each household as at that year's end:
 
     Andong: 2 this year, 2 in all, 1 shared
 
+**A year before the account can't change its hosts.** Its plan is refused if a gathering's host is
+excused that day, or another household is agreed for it. Start the account in that year instead.
+Early January is always in the lunar year before.
+
 **Keep the old entries.** Nothing is saved, so each run works through every year from `from_year`.
 They all need their months and records, and removing an old agreement, excuse or choice changes the
 account. A gathering that nobody is free for, an agreed date with no gathering, or a choice that can't

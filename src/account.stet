@@ -11,16 +11,28 @@ import ./rites { Rite }
 import ./rules
 import ./terms { Terms }
 
-// Why a year of the account can't be hosted as the records stand.
-pub type CannotHost = nobody_free(Date) | no_gathering(agreed: Date)
+// Why a year can't be hosted as the records stand. The last two are for years before the account.
+pub type CannotHost =
+  | nobody_free(Date)
+  | no_gathering(agreed: Date)
+  | turn_while_excused(date: Date, host: Name, from_year: time.Year)
+  | turn_against_agreement(date: Date, host: Name, agreed: Name, from_year: time.Year)
 
 CannotHost is Shown {
   fn text(self) -> Text {
     match self {
       :nobody_free(date) => "every household that could host on {date} is excused"
       :no_gathering(date) => "a host is agreed for {date}, but there's no gathering on that day"
+      :turn_while_excused(date, host, from_year) => turn_text(date, host, "it's excused", from_year)
+      :turn_against_agreement(date, host, agreed, from_year) =>
+        turn_text(date, host, "{agreed} is agreed for", from_year)
     }
   }
+}
+
+fn turn_text(date: Date, host: Name, clash: Str, from_year: time.Year) -> Text {
+  "the gathering on {date} is {host}'s turn, but {clash} that day, "
+    + "and the account of hosting only starts in lunar year {from_year}"
 }
 
 // The records have no `hosting`, or its account starts after the year that was asked for.
@@ -125,6 +137,33 @@ pub fn hosts_for(
   }
 
   hosts
+}
+
+// A year before the account has no way to choose another host, so it's refused if its turns clash
+// with an excuse or an agreement.
+pub fn check_turns(family: Family, hosting: Hosting, occasions: [List<Rite>], hosts: [Name])
+    fails CannotHost {
+  proved require is_checked(family), family.hosting == hosting, are_occasions(occasions)
+  proved require hosts.size == occasions.size,
+    every host in hosts {
+      any household in family.households { household.name == host }
+    }
+
+  claim never panics
+  claim succeeds
+    == every at, host in hosts { rules.suits_records(hosting, occasions[at][0].day, host) }
+
+  terms = Terms(family, hosting)
+  for at, host in hosts {
+    day = occasions[at][0].day
+    date = Date.from_day_number(day)
+    place =
+      family.households.find_where(each => each.name == host) else panic("a host is a household")
+    if not terms.is_free(place, day) { fail :turn_while_excused(date, host, hosting.from_year) }
+    if terms.agreed_host(day) is some(agreed) and agreed != place {
+      fail :turn_against_agreement(date, host, family.households[agreed].name, hosting.from_year)
+    }
+  }
 }
 
 pub spec fn is_fair(family: Family, hosts: [Name]) -> Bool {

@@ -105,12 +105,20 @@ test "an agreed date with no gathering refuses its year and the later ones" {
   ) fails CannotHost.no_gathering(_)
 }
 
-test "an agreed date is ignored before the account, and after the year that's asked for" {
+test "an agreed date with no gathering is ignored before the account, and after the year asked for" {
   family = arranged(
-    [agreed("2027-02-06", "Jeju"), agreed("2028-01-27", "Jeju"), agreed("2026-05-14", "Jeju")],
+    [agreed("2027-02-06", "Jeju"), agreed("2028-01-27", "Jeju"), agreed("2026-05-16", "Jeju")],
     [],
   )
   year = each(2026, 2027)
+  expect hosts_in(family, year) == hosts_in(kims(), year)
+}
+
+test "an agreement against a turn before the account refuses that year alone" {
+  family = arranged([agreed("2026-05-14", "Jeju")], [])
+  expect hosts_in(family, 2026) fails CannotHost(e)
+    and e == :turn_against_agreement(date("2026-05-14"), "Seoul", "Jeju", 2027)
+  year = each(2025, 2027)
   expect hosts_in(family, year) == hosts_in(kims(), year)
 }
 

@@ -2,7 +2,7 @@
 part proofs/plan
 
 import ./account
-import ./family { Ancestor, Family, Household, Name, have_different_names, is_excused }
+import ./family { Ancestor, Family, Household, Name, have_different_names, is_checked, is_excused }
 import ./hosting
 import ./lunar { Day, Table, Year }
 import ./notice { Holidays, is_deadline }
@@ -31,7 +31,8 @@ pub fn for_year(months: Table, holidays: Holidays, family: Family, year_number: 
   claim terminates
 
   // A year gets a plan exactly when the table, the records and the holidays all cover it, and any
-  // account can be kept from its first year through this one.
+  // account can be kept from its first year through this one. Before that, the turns have to suit
+  // its excuses and agreements.
   claim succeeds
     == (months.year(year_number) returns wanted
       and can_be_planned(holidays, family, wanted)
@@ -39,6 +40,8 @@ pub fn for_year(months: Table, holidays: Holidays, family: Family, year_number: 
         every number in records.from_year..=year_number {
           account.can_be_kept(months, family, records, number)
         }
+      } else {
+        turns_suit_records(family, wanted)
       })
 
   // A year that the table lacks is refused, and any other is taken from the table.
@@ -215,10 +218,12 @@ pub fn for_year(months: Table, holidays: Holidays, family: Family, year_number: 
   hosts = if family.hosting_in(year.number) is some(records) {
     account.hosts_for(months, family, records, year, occasions)
   } else {
-    hosts_by_turn(family, year, occasions)
+    by_turn = hosts_by_turn(family, year, occasions)
+    if family.hosting is some(records) { account.check_turns(family, records, occasions, by_turn) }
+    by_turn
   }
 
-  prove if family.hosting_in(year_number) is some(records) {
+  prove if family.hosting is some(records) {
     every at, host in hosts {
       not is_excused(records, host, occasions[at][0].day)
         and rules.keeps_agreements(records, occasions[at][0].day, host)
@@ -303,6 +308,18 @@ spec fn can_be_planned(holidays: Holidays, family: Family, year: Year) -> Bool {
         rules.day_of_rite(family, head, year, ancestor) is some(day)
           and can_invite(holidays, family, day)
       }
+    }
+}
+
+spec fn turns_suit_records(family: Family, year: Year) -> Bool {
+  records = family.hosting else return true
+  is_checked(family)
+    and occasions_in(family, year) returns occasions
+    and every at, held in occasions {
+      spec turn = hosting.turn_of(at, occasions.find_where(each => each[0].kind is :shared))
+
+      rules.host_with_turn(family, year.number, turn) is some(host)
+        and rules.suits_records(records, held[0].day, host)
     }
 }
 

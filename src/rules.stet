@@ -356,6 +356,11 @@ pub spec fn keeps_agreements(hosting: Hosting, day: Int, host: Name) -> Bool {
   }
 }
 
+// This host isn't excused on this day, and no other is agreed for it.
+pub spec fn suits_records(hosting: Hosting, day: Int, host: Name) -> Bool {
+  not is_excused(hosting, host, day) and keeps_agreements(hosting, day, host)
+}
+
 pub spec fn has_agreement(hosting: Hosting, day: Int) -> Bool {
   any agreement in hosting.agreed { agreement.date.day_number() == day }
 }

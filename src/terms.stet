@@ -104,7 +104,7 @@ fn excuses_by_place(family: Family, hosting: Hosting) -> List<List<Excuse>> {
   family.households.map(household => by_key.get(unicode.name_key(household.name)) else [])
 }
 
-fn Terms.is_free(self, place: Size, day: Day) -> Bool {
+pub fn Terms.is_free(self, place: Size, day: Day) -> Bool {
   proved require place < @family.households.size
   claim never panics
   claim result == not is_excused(@hosting, @family.households[place].name, day)

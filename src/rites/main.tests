@@ -259,6 +259,10 @@ test "both commands refuse a year that can't be hosted, and the years after it" 
 fn write_late_account(agreed: [Agreement] = [], excused: [Excuse] = []) {
   hosting = Hosting { from_year: 2028, agreed, excused }
   write_family(Family { ..samples.kims_with_late_rite(), hosting })
+
+  // His next rite is in January 2029, which the example's holidays don't reach.
+  holidays = Holidays { ..samples.korean_holidays(), through: date("2029-12-31") }
+  write_file("kim/holidays.json", json.encode(holidays))
 }
 
 fn mourning(household: Name) -> Excuse {
