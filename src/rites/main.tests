@@ -353,11 +353,23 @@ test "both commands report a faulty choice, whatever year is asked for" with sce
   })
 }
 
-test "with no choices, a year that the table lacks is reported before any slip" with scenarios {
+test "both commands report faulty records, and not the table, for a year that it lacks"
+    with scenarios {
+  arguments = "{each("plan", "hosts")} kim 2040"
   with_example(() => {
-    write_choices(Family { ..kims(), households: [] }, [])
-    expect run_command("plan kim 2031")
-      == failure(1, "lunar year 2031 is outside the table of months, which covers 2025 to 2030")
+    write_hosting(`"from_year": 2027, "shared_host": "Nobody"`)
+    expect run_command(arguments)
+      == failure(2, `family.json: "hosting" names Nobody, which isn't one of the households`)
+
+    write_file("kim/family.json", samples.family_json.utf8_lossy().replace("Daegu", "Seoul"))
+    expect run_command(arguments) == failure(2, "family.json: the household Seoul is listed twice")
+
+    write_family(Family { ..kims(), households: [] })
+    expect run_command(arguments) == failure(2, "family.json: no household can host")
+
+    write_family(kims())
+    expect run_command("plan kim 2040")
+      == failure(1, "lunar year 2040 is outside the table of months, which covers 2025 to 2030")
   })
 }
 
