@@ -3,7 +3,7 @@
 part proofs/account
 
 import time { Date }
-import ./family { Family, Hosting, Name, is_checked, is_excused, is_sound }
+import ./family { BadFamily, Family, Hosting, Name, is_checked, is_excused, is_sound }
 import ./forecast { Expectation }
 import ./lunar { Day, Table, Year }
 import ./occasions { are_occasions, occasions_in }
@@ -74,6 +74,9 @@ pub fn for_year(months: Table, family: Family, year_number: Int) -> List<Tally> 
       and every number in records.from_year..=year_number {
         can_be_kept(months, family, records, number)
       })
+
+  // Faulty records are reported as such whatever the year, and sound ones never are.
+  claim (fails BadFamily) == not is_sound(family)
 
   claim if succeeds {
     result.size == family.households.size

@@ -2,7 +2,10 @@
 part proofs/plan
 
 import ./account
-import ./family { Ancestor, Family, Household, Name, have_different_names, is_checked, is_excused }
+import ./family {
+  Ancestor, BadFamily, Family, Household, Name, have_different_names, is_checked, is_excused,
+  is_sound,
+}
 import ./hosting
 import ./lunar { Day, Table, Year }
 import ./notice { Holidays, is_deadline }
@@ -43,6 +46,9 @@ pub fn for_year(months: Table, holidays: Holidays, family: Family, year_number: 
       } else {
         turns_suit_records(family, wanted)
       })
+
+  // Faulty records are reported as such whatever the year, and sound ones never are.
+  claim (fails BadFamily) == not is_sound(family)
 
   // A year that the table lacks is refused, and any other is taken from the table.
   claim if succeeds {
