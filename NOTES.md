@@ -28,6 +28,7 @@
     that its date is in.
 12. A choice never changes the host of a gathering that's earlier than both the chosen day and the day
     that its rite would have had.
+13. Records that are faulty for one year are so for every year, even one that the table lacks.
 
 ## Other rules
 - A table's last year is taken to be whole, so one that ends with month 12 has no leap month 12.
@@ -89,8 +90,7 @@
   ignored, and so is one before `from_year` that has no gathering.
 - Before `from_year`, an excuse or an agreement that clashes with a turn refuses that year's plan, and
   no other. So an agreement refuses it if two households have turns on that day.
-- A fault in `hosting` makes the records faulty for every year, even one before `from_year`, and
-  even if the fault is in an agreement whose date is otherwise ignored.
+- A fault in an agreement makes the records faulty, even if its date is otherwise ignored.
 - An agreement is for the day on which a gathering is held, after any move or choice.
 - An ancestor's usual host has no bearing on the shared rite, or before the ancestor's rites begin.
 - A household may have several excuses, and they may overlap.
@@ -104,6 +104,3 @@
 - A choice that's filed under another year refuses the year that its date is in, even if its own year
   is outside the table or before the account, and even if that rite has the date anyway.
 - A choice of the day that a rite has anyway is accepted, even if the rite isn't movable.
-- A choice that lacks a field, names an unknown ancestor, or names one a second time for a year makes
-  the records faulty for every year, even one that the table lacks. For such a year, `rites plan`
-  still reports the table before any other slip that's found after reading, such as one in `hosting`.

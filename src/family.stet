@@ -284,7 +284,7 @@ pub fn Family.check(self) fails BadFamily {
 }
 
 // Refuses the choices that are faulty whatever the year.
-pub fn Family.check_choices(self) fails BadFamily {
+fn Family.check_choices(self) fails BadFamily {
   claim succeeds == has_sound_choices(self)
 
   if @chosen_days.is_empty() { return }

@@ -207,14 +207,8 @@ pub fn for_year(months: Table, holidays: Holidays, family: Family, year_number: 
     }
   }
 
-  year = months.year(year_number) catch outside {
-    // Unlike the records' other faults, a faulty choice is reported for a year that the table
-    // lacks.
-    family.check_choices()
-    fail outside
-  }
-
   family.check()
+  year = months.year(year_number)
   occasions = occasions_in(family, year)
   prove if family.hosting is some(records) {
     account.can_be_kept(months, family, records, year_number)
