@@ -6,7 +6,7 @@ import time { Date }
 import ./family { BadFamily, Family, Hosting, Name, is_checked, is_excused, is_sound }
 import ./forecast { Expectation }
 import ./lunar { Day, Table, Year }
-import ./occasions { are_occasions, occasions_in }
+import ./occasions { are_due_in, are_occasions, occasions_in }
 import ./rites { Rite }
 import ./rules
 import ./terms { Terms }
@@ -114,7 +114,7 @@ pub fn hosts_for(
   occasions: [List<Rite>],
 ) -> List<Name> {
   proved require is_checked(family), family.hosting == hosting, hosting.from_year <= year.number
-  proved require are_occasions(occasions)
+  proved require are_occasions(occasions), are_due_in(year, occasions)
   claim never panics
   claim succeeds
     == (rules.can_host_year(family, hosting, year, occasions)
@@ -229,7 +229,9 @@ fn Account.add_year(edit self, months: Table, family: Family, number: Int) {
 
 // Chooses the host of each of the next year's gatherings, and counts it.
 fn Account.host_year(edit self, family: Family, year: Year, occasions: [List<Rite>]) -> List<Size> {
-  proved require are_occasions(occasions), totals_fit(@standings, year.number)
+  proved require are_occasions(occasions),
+    are_due_in(year, occasions),
+    totals_fit(@standings, year.number)
   claim never panics
   claim identical(@terms, old @terms)
   claim succeeds == rules.can_host_year(@terms.family, @terms.hosting, year, occasions)
@@ -264,8 +266,7 @@ fn Account.host_year(edit self, family: Family, year: Year, occasions: [List<Rit
     invariant every k in 0..@standings.size {
       @standings[k].earlier == opening[k].earlier
         and @standings[k].this_year
-          == hosts.count(each => each == k)
-            + expected.count(each => each.place == k and each.from < at <= each.until)
+          == hosts.count(each => each == k) + times_expected(expected, k, at)
     }
 
     invariant if every k in 0..at { occasions[k][0].kind is not :shared } {
@@ -275,8 +276,14 @@ fn Account.host_year(edit self, family: Family, year: Year, occasions: [List<Rit
     invariant if rules.is_plain(@terms.hosting) { counts_are_level(@terms.round, @standings) }
 
     day = held[0].day
-    for each in beginning.get(at) else [] { @standings[each.place].this_year += 1 }
-    for each in ending.get(at) else [] { @standings[each.place].this_year -= 1 }
+    recount(edit @standings, beginning.get(at) else [], ending.get(at) else [])
+    prove every k in 0..@standings.size {
+      @standings[k].this_year
+        == hosts.count(each => each == k) + times_expected(expected, k, at + 1)
+    } by {
+      expectations_begin_and_end(expected, k, at)
+    }
+
     host = @choose(held) else fail CannotHost.nobody_free(Date.from_day_number(day))
     @standings[host].this_year += 1
     @standings[host].last_hosted = day
@@ -285,6 +292,24 @@ fn Account.host_year(edit self, family: Family, year: Year, occasions: [List<Rit
   }
 
   hosts
+}
+
+// Counts the expectations that begin at an occasion, and stops counting those that end there.
+fn recount(edit standings: List<Standing>, begun: [Expectation], ended: [Expectation]) {
+  proved require every each in begun { each.place < standings.size }
+  proved require every each in ended { each.place < standings.size }
+  proved require every each in standings { 0 <= each.this_year <= 2 * Size.max_items() }
+  claim never panics
+  claim standings.size == (old standings).size and every k, before in old standings {
+    standings[k].earlier == before.earlier
+      and standings[k].this_year
+        == before.this_year
+          + begun.count(each => each.place == k)
+          - ended.count(each => each.place == k)
+  }
+
+  for each in begun { standings[each.place].this_year += 1 }
+  for each in ended { standings[each.place].this_year -= 1 }
 }
 
 fn Account.choose(self, held: [Rite]) -> Size? {
@@ -322,8 +347,22 @@ fn expected_hosts(
   year: Year,
   occasions: [List<Rite>],
 ) -> List<Expectation> {
-  proved require are_occasions(occasions), shared_days.size == terms.family.households.size
+  proved require are_occasions(occasions), are_due_in(year, occasions)
+  proved require shared_days.size == terms.family.households.size
   claim never panics
+  claim every each in result {
+    each.place < shared_days.size and each.until < occasions.size
+  }
+
+  // With no arrangements, only the shared rite's next host is expected, until that rite.
+  claim if rules.is_plain(terms.hosting) {
+    if occasions.find_where(held => held[0].kind is :shared) is some(at)
+        and next_for_shared_rite(terms.round, shared_days) is some(place) {
+      result == [Expectation { place, from: 0, until: at }]
+    } else {
+      result.size == 0
+    }
+  }
 
   var expected = forecast.at_home(family, terms, year, occasions)
   if occasions.find_where(held => held[0].kind is :shared) is some(at)

@@ -2,11 +2,13 @@
 // gatherings that they'd form with no choices, or choosing a day could change an earlier host.
 import ./family { Ancestor, Family }
 import ./lunar { Day, Year }
+import ./occasions { are_due_in, are_occasions }
 import ./rites { Rite }
+import ./rules
 import ./terms { Terms }
 
 // A household has a gathering ahead of it while the year's occasions `from..until` get their hosts.
-pub data Expectation { place: Size, from: Size, until: Size }
+pub data Expectation { place: Size, from: Size, until: Size } where from <= until
 
 // A rite's usual host, the position of its real occasion, and the day that it has with no choices.
 data Booking { place: Size, held_at: Size, unchosen_day: Day }
@@ -18,6 +20,14 @@ pub fn at_home(
   year: Year,
   occasions: [List<Rite>],
 ) -> List<Expectation> {
+  proved require are_occasions(occasions), are_due_in(year, occasions)
+  claim never panics
+  claim every each in result {
+    each.place < terms.family.households.size and each.until < occasions.size
+  }
+
+  claim if rules.is_plain(terms.hosting) { result.size == 0 }
+
   bookings = bookings_in(family, terms, year, occasions)
 
   // A gathering counts for the host of its first rite that's still to come. If a choice has that
@@ -42,6 +52,14 @@ fn bookings_in(
   year: Year,
   occasions: [List<Rite>],
 ) -> Map<Ancestor, Booking> {
+  proved require are_occasions(occasions), are_due_in(year, occasions)
+  claim never panics
+  claim every _, each in result {
+    each.place < terms.family.households.size and each.held_at < occasions.size
+  }
+
+  claim if rules.is_plain(terms.hosting) { result.size == 0 }
+
   var bookings = Map<Ancestor, Booking>()
   for held_at, held in occasions {
     if held[0].kind is :shared { continue }

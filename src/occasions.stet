@@ -18,7 +18,9 @@ pub fn occasions_in(family: Family, year: Year) -> List<List<Rite>> {
   proved require is_checked(family)
   claim succeeds == rules.has_records_for(family, year)
   claim if succeeds {
-    are_occasions(result) and are_gathered(family.customs.combine_same_day, result)
+    are_occasions(result)
+      and are_due_in(year, result)
+      and are_gathered(family.customs.combine_same_day, result)
   }
 
   claim if succeeds {
@@ -56,7 +58,31 @@ pub fn left_out_of(occasions: [List<Rite>], ancestors: [Ancestor]) -> List<Ances
   claim result == ancestors.filter(each => occasions.sum(held => times_honored(held, each)) == 0)
 
   honored = Set.of(occasions.flat_map(held => held.flat_map(rite => rite.ancestors)))
+  prove every each in ancestors {
+    honored.has(each) == any held in occasions {
+      any rite in held { rite.ancestors.has(each) }
+    }
+  }
+
+  prove every each in ancestors {
+    honored.has(each) == (occasions.sum(held => times_honored(held, each)) > 0)
+  } by {
+    honored_if_in_a_rite(occasions, each)
+  }
+
   ancestors.filter(each => not honored.has(each))
+}
+
+proof fn honored_if_in_a_rite(occasions: [List<Rite>], ancestor: Ancestor) {
+  claim occasions.sum(held => times_honored(held, ancestor)) >= 0
+  claim (occasions.sum(held => times_honored(held, ancestor)) > 0) == any held in occasions {
+    any rite in held { rite.ancestors.has(ancestor) }
+  }
+
+  prove every held in occasions {
+    times_honored(held, ancestor) >= 0
+      and (times_honored(held, ancestor) > 0) == any rite in held { rite.ancestors.has(ancestor) }
+  }
 }
 
 // No occasion is empty, and only one can be the shared rite.
@@ -65,6 +91,14 @@ pub spec fn are_occasions(occasions: [List<Rite>]) -> Bool {
     every i in 0..j {
       not (occasions[i][0].kind is :shared and occasions[j][0].kind is :shared)
     }
+  }
+}
+
+// Each rite is for somebody, and is due in this year.
+pub spec fn are_due_in(year: Year, occasions: [List<Rite>]) -> Bool {
+  opaque
+  every held in occasions {
+    every rite in held { rite.ancestors.size > 0 and year.has(rite.due) }
   }
 }
 

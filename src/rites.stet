@@ -116,6 +116,7 @@ fn schedule(
   claim if succeeds {
     result.kind == old kind
       and result.ancestors == old ancestors
+      and year.has(result.due)
       and year.has(result.day)
       and moves_only_if_marked(family, year.number, result)
       and rules.keeps_choices(family, year.number, result.ancestors, result.day)
@@ -146,7 +147,8 @@ fn schedule(
 }
 
 pub spec fn keeps_the_rules(family: Family, head: Head, year: Year, rite: Rite) -> Bool {
-  year.has(rite.day)
+  year.has(rite.due)
+    and year.has(rite.day)
     and moves_only_if_marked(family, year.number, rite)
     and rules.keeps_choices(family, year.number, rite.ancestors, rite.day)
     and follows_customs(family, year, rite)

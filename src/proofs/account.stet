@@ -10,6 +10,18 @@ spec fn totals_fit(standings: [Standing], years: Int) -> Bool {
   }
 }
 
+// How many gatherings a household has ahead of it, just before the year comes to this occasion.
+spec fn times_expected(expected: [Expectation], place: Int, at: Int) -> Int {
+  expected.count(each => each.place == place and each.from < at <= each.until)
+}
+
+proof fn expectations_begin_and_end(expected: [Expectation], place: Int, at: Int) {
+  claim times_expected(expected, place, at + 1)
+    == times_expected(expected, place, at)
+      + expected.filter(each => each.from == at).count(each => each.place == place)
+      - expected.filter(each => each.until == at).count(each => each.place == place)
+}
+
 spec fn counts_are_level(round: [Size], standings: [Standing]) -> Bool {
   every one in round {
     every other in round {
