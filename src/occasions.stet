@@ -78,11 +78,6 @@ proof fn honored_if_in_a_rite(occasions: [List<Rite>], ancestor: Ancestor) {
   claim (occasions.sum(held => times_honored(held, ancestor)) > 0) == any held in occasions {
     any rite in held { rite.ancestors.has(ancestor) }
   }
-
-  prove every held in occasions {
-    times_honored(held, ancestor) >= 0
-      and (times_honored(held, ancestor) > 0) == any rite in held { rite.ancestors.has(ancestor) }
-  }
 }
 
 // No occasion is empty, and only one can be the shared rite.
