@@ -1,7 +1,6 @@
 // Compares the account of hosting with a slow model, which keeps a diary of every gathering and
 // reads it afresh for each choice. It takes the gatherings from the plans of the same family
 // without `hosting`, which model.tests checks, and shares no logic with the account.
-import arrays
 import time { Date }
 import ./account { CannotHost }
 import ./family { Agreement, Excuse, Family, HostedBefore, Hosting, Name, UsualHost }
@@ -118,7 +117,8 @@ fn Scene.hosting(self, plans: [Plan]) -> Hosting {
 }
 
 // In few drawn scenes does a choice join or part gatherings that have usual hosts. So in this one,
-// six movable rites have usual hosts and fall within days of 2/1, after two rites that have none.
+// six movable rites early in the year mostly have usual hosts, and many fall within days of 2/1.
+// Two earlier rites have none.
 data Crowd { scene: Scene, days: [Few; 6], usual: [Few; 6], wishes: [Wish; 4] }
 
 fn person_on(month: Few, day: Few) -> Person {
@@ -133,10 +133,12 @@ fn Crowd.as_scene(self) -> Scene {
     + scene.world.people.first_items(2)
   scene.world.other_households[0] = (0, true)
   scene.world.other_households[1] = (0, true)
-  scene.usual = arrays.map(@usual, drawn => if drawn < 6 { some(drawn) } else { none })
+  for at, drawn in @usual {
+    scene.usual[at] = if drawn < 6 { drawn } else { none }
+  }
 
   // All the choices are for the second year.
-  scene.wishes = arrays.map(@wishes, wish => some(Wish { ..wish, year: 13 }))
+  for at, wish in @wishes { scene.wishes[at] = Wish { ..wish, year: 13 } }
   scene.years_before_account %= 2
   scene
 }
@@ -323,7 +325,16 @@ test "an agreement or an excuse never changes a host before its own day" (scene:
     planned = scene.planned(hosting, year) catch CannotHost(_) { continue }
     before = planned.gatherings.filter(each => each.day < start.day_number())
     if before.is_empty() { continue }
-    expect scene.planned(without, year).gatherings.first_items(before.size) == before
+
+    other = scene.planned(without, year) catch CannotHost(e) {
+      // A dropped agreement may have been the only way to host its day.
+      expect e is :nobody_free(day)
+        and day >= start
+        and hosting.agreed.any(each => each.date == day)
+      continue
+    }
+
+    expect other.gatherings.first_items(before.size) == before
   }
 }
 
