@@ -1,17 +1,17 @@
 # Notes
 
 ## Open questions
-1. **May a chosen day break rule 2 below?** No, since the ticket for chosen days doesn't lift that
-   rule, and all its cases keep it. So a year is refused if a choice moves a rite that isn't marked
-   movable, or puts a movable one on a weekday (even the day it's due), or a week or more from the day
-   it's due. The alternative is to let a choice name any day of its lunar year.
+1. **Whom does the rest of a parted gathering count for, once its first part has been held?** For the
+   first usual host among the rites that are still to come, since those are what step 4 counts. The
+   alternative is the host that the whole gathering would have had, which could count that household
+   twice. Both keep rule 12, and no case of the ticket tells them apart.
 
 ## Rules that must always hold
 1. From the year after death on, every ancestor is honored exactly once in each lunar year, even one
    with a repeated month. Every ancestor is in every plan exactly once, either in a rite or as not yet
    begun.
 2. A rite is on the day that the family's customs give, unless the family marked it as movable.
-   Then it's on a weekend, less than a week from that day.
+   Then it's on a weekend, less than a week from that day. A choice never overrides this.
 3. A date outside the supplied tables is refused, and never guessed.
 4. The generations that are too old for rites at home are in the shared rite, and nobody else is.
 5. Every gathering has a host. In a year, no household that takes turns has two more gatherings than
@@ -84,8 +84,6 @@
   count this year as the gatherings that they'd form with no choices. Each of those counts for the usual
   host, or the shared rite's next host, that it would get from those free on the year's first day.
   A gathering that's printed later on the same day is still to come.
-- If a choice parts a gathering, the rites that are left to come count as one gathering of their own.
-  The usual hosts of those that have been held have no more bearing on it.
 - Only the year that's planned needs holidays. An agreed date after the year that's asked for is
   ignored, and so is one before `from_year` that has no gathering.
 - Before `from_year`, an excuse or an agreement that clashes with a turn refuses that year's plan, and

@@ -30,7 +30,8 @@ ends it quietly, with 141.
 
 ## What the secretary supplies
 Copy the folder example/, and edit its three files. Its family is made up, and its months and
-holidays are samples, so check those against an official almanac.
+holidays are samples, so check those against an official almanac. **Use a Korean almanac,** since
+China's can differ by a day.
 
 **months.csv** has a row for each lunar month, in order and in whole years, with the columns `year`,
 `month`, `leap` (true or false), `first_day` and `days` (29 or 30).
@@ -54,6 +55,10 @@ holidays are samples, so check those against an official almanac.
 | `first_turn_year` | A lunar year in which the first household has the first turn. |
 | `hosting` | Optional. It starts [an account of hosting](#an-account-of-hosting). |
 | `chosen_days` | Optional. Each one [chooses a rite's day](#choosing-a-rites-day) for one year. |
+
+**Start a new head in his first whole lunar year.** A head's `from_year` applies from that year's first
+day. So if he succeeds in the autumn of 2027, give 2028, or an ancestor whose rite was held at home in
+the spring is put in that year's shared rite too.
 
 **Without an account, hosting totals can drift over the years.** The turns are even within each year,
 but no year makes up for the ones before it. So one household can end up having hosted more often
@@ -112,13 +117,17 @@ holidays.json, and prints a line for each household as at that year's end:
     Andong: 2 this year, 2 in all, 1 shared
 
 **A year before the account can't change its hosts.** Its plan is refused if a gathering's host is
-excused that day, or another household is agreed for it. Start the account in that year instead.
-Early January is always in the lunar year before.
+excused that day, or another household is agreed for it. To spare that host, start the account in that
+year. `from_year` is a lunar year, so an account from 2028 doesn't cover 2028-01-05.
 
 **Keep the old entries.** Nothing is saved, so each run works through every year from `from_year`.
 They all need their months and records, and removing an old agreement, excuse or choice changes the
 account. A gathering that nobody is free for, an agreed date with no gathering, or a choice that can't
 be used refuses its year and every later one.
+
+**Record past hosts as `agreed` before you add a household or change its `hosts`.** Do so for every
+gathering since `from_year`. Otherwise those years are worked out again with the new list, and the
+account credits households that didn't host.
 
 ## As a library
 Add this folder to a Stet project with `stet add FOLDER lineage/rite_calendar`.
@@ -142,8 +151,8 @@ pub fn print_hosts(months_csv: Str, holidays_json: Str, family_json: Str) {
 
 ## What's proved, and what's tested
 It's **proved** that `plan_year` and `hosting_account` never crash or loop forever, short of running
-out of memory. It's also proved when they answer and when they refuse. Both refuse records that aren't
-sound, which means that they break one of these:
+out of memory. It's also proved when they answer and when they refuse. Whatever the year, both report
+the records as faulty exactly when they aren't sound, which means that they break one of these:
 - No ancestor or household is listed twice, no two heads begin in one year, each combined rite has
   at least two ancestors, and some household hosts.
 - Any `hosting` names only known households and ancestors, has no household's count, ancestor's usual
@@ -154,17 +163,22 @@ With sound records, `plan_year` returns a plan exactly when all of these hold:
 - The table has the year, and the family has a head for it.
 - Each rite at home has a memorial date to go by.
 - Each of the year's choices names someone who is honored in it, and those for one rite agree.
+- No day of the year is chosen under another `year`.
 - A movable rite's chosen day is on a weekend of that lunar year, less than a week from the day that
   it's due. Any other rite's chosen day is the day that it's due.
 - The list of holidays covers every household's notice for every rite.
 - If the year is in the account, the account can be kept that far. That is, in each year from
   `from_year` through this one, the table and the records give the gatherings, each gathering has a
   possible host, and each agreed date has a gathering.
+- If the year is before the account, no gathering's turn falls to a household that's excused that day,
+  or on a day for which another is agreed.
 
 With sound records, `hosting_account` returns figures exactly when the year is in the account, and the
 account can be kept that far. It lists every household, in order.
 
 These are **proved** of every plan. [src/rules.stet](src/rules.stet) has most of the exact wording.
+- Every ancestor is in the plan exactly once, either in a rite or as not yet begun. Those not yet begun
+  are in the order of the records.
 - Each of the family's ancestors is honored exactly once, from the year after death on, and nobody
   else is. An ancestor with no `died_in` is honored in every year. A combined or shared rite has its
   own date, which may come before an ancestor's first anniversary.
@@ -180,15 +194,16 @@ These are **proved** of every plan. [src/rules.stet](src/rules.stet) has most of
   the custom for that may make it one more day sooner.
 - A rite is held on the day that it's due, unless it's marked movable. Then it's on a weekend of that
   lunar year. The customs move it five days at most, and a choice six.
-- Every choice whose `year` is the plan's is followed. No choice changes the day that a rite is due, or
-  the day of another rite, or any day in another year.
+- Every choice whose `year` is the plan's is followed, and no chosen date in that year is passed over.
+  No choice changes the day that a rite is due, or the day of another rite, or any day in another year.
 - Gatherings are in order of date. Rites at home on one day share a gathering exactly when the family
   combines them, and the shared rite never does.
 - Outside the account, hosts take turns. The shared rite has the first, the other gatherings follow by
   date, and each year starts one household further down the list.
-- In the account, no household hosts while it's excused. The host is the household agreed for that
-  day, or else one of the gathering's usual hosts if any is free, or else one that takes turns. The
-  choice among several such households is only tested.
+- In any year, no household hosts while it's excused, or on a day for which another is agreed.
+- In the account, the host is the household agreed for that day, or else one of the gathering's usual
+  hosts if any is free, or else one that takes turns. The choice among several such households is only
+  tested.
 - In a year, no household that takes turns has two more gatherings than another, unless the year is
   in the account and there are usual hosts, agreements or excuses.
 - Every household has a deadline for every gathering. It's the last day that leaves the full notice,
@@ -198,9 +213,9 @@ It's also **proved** that a list of months is accepted as a table exactly when i
 to a month 12, with no gap, overlap, misnumbered month or second leap month in a year, and ends by
 9999-12-31. A solar date is converted exactly when the table has it, and as the table says.
 
-**The proofs take the records at their word.** `died_in` and a choice's `year` are lunar years, and a
-wrong one can leave an ancestor or a choice out of a plan with no warning. A table that stops just
-before a leap month 12 is accepted as whole.
+**The proofs take the records at their word.** A `died_in` that's too late only shows in the list of
+rites not yet begun, and one that's too early isn't noticed. A table that stops just before a leap
+month 12 is accepted as whole.
 
 **The proofs stop** at the library's values. They rely on Stet's own libraries for solar dates and
 weekdays, and for whether two spellings are one name (NOTES.md says when). These are only **tested**:
@@ -211,7 +226,9 @@ weekdays, and for whether two spellings are one name (NOTES.md says when). These
 - Which usual host comes first, steps 3 and 4 with their ties, and the account's figures. These are
   compared with a model on generated tables of six years, and on examples.
 - That an agreement or an excuse never changes a host on a day before its own, on those tables.
-- Which reason a refusal gives, its wording, and the exit codes, by examples.
+- That a choice never changes the host of a gathering that's earlier than both the chosen day and the
+  day that its rite would have had, on those tables.
+- Which fault or other reason a refusal gives, its wording, and the exit codes, by examples.
 - The order of the rites within a gathering, and of gatherings at home on one day, against the model.
 - That an ancestor's own rite is due 12 to 14 months after the death or the rite before it, on
   generated tables of three years.
