@@ -25,7 +25,7 @@
 10. An agreement or an excuse never changes the host of a gathering on a day before its own. It may
     refuse that gathering's year.
 11. A choice never changes the day of another rite, or any day in another year. It may refuse the year
-    that its date is in.
+    that its date is in, and in the account, the later ones.
 12. A choice never changes the host of a gathering that's earlier than both the chosen day and the day
     that its rite would have had.
 13. Records that are faulty for one year are so for every year, even one that the table lacks.
