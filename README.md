@@ -62,7 +62,8 @@ the spring is put in that year's shared rite too.
 
 **Without an account, hosting totals can drift over the years.** The turns are even within each year,
 but no year makes up for the ones before it. So one household can end up having hosted more often
-than another.
+than another. Hosts are worked out afresh on each run, so editing the records changes those of past
+years too.
 
 **Check the lunar years yourself,** because two slips aren't refused:
 - A `year` in months.csv that doesn't match its solar dates, since some registers count years from
@@ -101,9 +102,9 @@ Add this to family.json. Only `from_year` is required, and earlier years still g
       "agreed": [{"date": "2027-06-13", "household": "Jeju"}],
       "excused": [{"household": "Daegu", "from": "2027-05-01", "through": "2027-12-31"}]}
 
-A household is free unless it's `excused` that day, both ends included. Gatherings get their hosts in
-the order printed, and each goes to the first of these:
-1. The household `agreed` for that date. Use this to say who really hosted, too.
+A household is free unless it's `excused` that day, both ends included, and its excuses may overlap.
+Gatherings get their hosts in the order printed, and each goes to the first of these:
+1. The household `agreed` for the day on which it's held. Use this to say who really hosted, too.
 2. A usual host that's free. That's `shared_host` for the shared rite, and at home the `usual` host
    of the first printed ancestor who has a free one.
 3. For the shared rite, the free household whose last shared rite is longest ago.
@@ -153,8 +154,8 @@ pub fn print_hosts(months_csv: Str, holidays_json: Str, family_json: Str) {
 It's **proved** that `plan_year` and `hosting_account` never crash or loop forever, short of running
 out of memory. It's also proved when they answer and when they refuse. Whatever the year, both report
 the records as faulty exactly when they aren't sound, which means that they break one of these:
-- No ancestor or household is listed twice, no two heads begin in one year, each combined rite has
-  at least two ancestors, and some household hosts.
+- No household is listed twice, nor any ancestor twice in one generation. No two heads begin in one
+  year, each combined rite has at least two ancestors, and some household hosts.
 - Any `hosting` names only known households and ancestors, has no household's count, ancestor's usual
   host or agreed date twice, and has no agreement with a household that's excused that day.
 - Every choice, for any year, names a known ancestor, and none names one twice for a year.
