@@ -1,14 +1,9 @@
-// The cases are those of the ticket "Keep an account of hosting from year to year".
 import time
-import ./family { Agreement, Excuse, Generation, Household, UsualHost }
-import ./notice { Holidays }
+import ./family { Agreement, Excuse, Household, UsualHost }
 import ./plan
-import ./samples { date, kims, kims_with, korean_holidays, korean_table }
-
-// Plans any year of the example's table, as if there were no holidays but those of 2027 and 2028.
-fn hosts_in(family: Family, year: Int) -> Text {
-  holidays = Holidays { ..korean_holidays(), from: date("2024-01-01"), through: date("2031-12-31") }
-  plan.for_year(korean_table(), holidays, family, year).gatherings.map(each => each.host).join(", ")
+import ./samples {
+  agreement, date, excuse, hosts_in, kims, kims_with, korean_holidays, korean_table, usual,
+  yong_gyun,
 }
 
 fn kims_from(from_year: time.Year) -> Family { Family { ..kims(), hosting: Hosting { from_year } } }
@@ -54,14 +49,8 @@ test "the account's earlier years need their months and their records" {
 
   // He's in the shared rite from 2028 on, so that year alone wouldn't need the date.
   family = kims_from(2027)
-  family.ancestors[2].memorial = none
+  family.ancestors[yong_gyun].memorial = none
   expect hosts_in(family, 2028) fails rites.MissingRecord.memorial("Kim Yong-gyun", 2027)
-}
-
-fn agreed(day: Str, household: Name) -> Agreement { Agreement { date: date(day), household } }
-
-fn excused(household: Name, from: Str, through: Str) -> Excuse {
-  Excuse { household, from: date(from), through: date(through) }
 }
 
 fn arranged(agreements: [Agreement], excuses: [Excuse]) -> Family {
@@ -69,30 +58,30 @@ fn arranged(agreements: [Agreement], excuses: [Excuse]) -> Family {
 }
 
 test "an agreed host has the gathering, and it counts from then on" {
-  expect hosts_in(arranged([agreed("2027-06-13", "ANDONG")], []), 2027)
+  expect hosts_in(arranged([agreement("2027-06-13", "ANDONG")], []), 2027)
     == "Andong, Andong, Daegu, Seoul, Daegu"
 
-  at_jeju = arranged([agreed("2027-11-13", "Jeju")], [])
+  at_jeju = arranged([agreement("2027-11-13", "Jeju")], [])
   expect hosts_in(at_jeju, 2027) == "Andong, Daegu, Seoul, Jeju, Andong"
   expect hosts_in(at_jeju, 2028).split_text(", ").get(3) == "Seoul"
 }
 
 test "an agreed host has all of its day's gatherings" {
-  var family = arranged([agreed("2027-05-04", "Jeju")], [])
+  var family = arranged([agreement("2027-05-04", "Jeju")], [])
   family.customs.combine_same_day = false
   expect hosts_in(family, 2027) == "Jeju, Jeju, Andong, Daegu, Seoul, Andong"
 }
 
 test "an excuse only changes what's expected of a household if it covers the year's first day" {
   first_day = each("2027-02-08", "2027-10-01", "2027-11-13")
-  expect hosts_in(arranged([], [excused("Seoul", first_day, "2027-11-13")]), 2027)
+  expect hosts_in(arranged([], [excuse("Seoul", first_day, "2027-11-13")]), 2027)
     == if first_day == "2027-02-08" {
       "Andong, Daegu, Andong, Andong, Seoul"
     } else {
       "Andong, Daegu, Seoul, Andong, Daegu"
     }
 
-  expect hosts_in(arranged([], [excused("seoul", "2027-02-07", "2027-11-13")]), 2027)
+  expect hosts_in(arranged([], [excuse("seoul", "2027-02-07", "2027-11-13")]), 2027)
     == "Daegu, Andong, Daegu, Andong, Seoul"
 }
 
@@ -100,14 +89,18 @@ test "an agreed date with no gathering refuses its year and the later ones" {
   // The second is the day from which a rite has moved, and the others are the year's two ends.
   day = each("2027-06-14", "2027-09-21", "2027-02-07", "2028-01-26")
   expect hosts_in(
-    arranged([agreed(day, "Andong")], []),
+    arranged([agreement(day, "Andong")], []),
     each(2027, 2028),
   ) fails CannotHost.no_gathering(_)
 }
 
 test "an agreed date with no gathering is ignored before the account, and after the year asked for" {
   family = arranged(
-    [agreed("2027-02-06", "Jeju"), agreed("2028-01-27", "Jeju"), agreed("2026-05-16", "Jeju")],
+    [
+      agreement("2027-02-06", "Jeju"),
+      agreement("2028-01-27", "Jeju"),
+      agreement("2026-05-16", "Jeju"),
+    ],
     [],
   )
   year = each(2026, 2027)
@@ -115,7 +108,7 @@ test "an agreed date with no gathering is ignored before the account, and after 
 }
 
 test "an agreement against a turn before the account refuses that year alone" {
-  family = arranged([agreed("2026-05-14", "Jeju")], [])
+  family = arranged([agreement("2026-05-14", "Jeju")], [])
   expect hosts_in(family, 2026) fails CannotHost(e)
     and e == :turn_against_agreement(date("2026-05-14"), "Seoul", "Jeju", 2027)
   year = each(2025, 2027)
@@ -124,13 +117,9 @@ test "an agreement against a turn before the account refuses that year alone" {
 
 test "a day on which all who take turns are excused is refused, unless another host is agreed" {
   day = each("2027-09-19", "2027-11-13")
-  excuses = ["Andong", "Daegu", "Seoul"].map(name => excused(name, day, day))
+  excuses = ["Andong", "Daegu", "Seoul"].map(name => excuse(name, day, day))
   expect hosts_in(arranged([], excuses), each(2027, 2028)) fails CannotHost.nobody_free(_)
-  expect hosts_in(arranged([agreed(day, "Jeju")], excuses), 2027).count("Jeju") == 1
-}
-
-fn usual(ancestor: Name, generation: Generation, household: Name) -> UsualHost {
-  UsualHost { ancestor, generation, household }
+  expect hosts_in(arranged([agreement(day, "Jeju")], excuses), 2027).count("Jeju") == 1
 }
 
 fn with_usual(hosts: [UsualHost], excuses: [Excuse] = []) -> Family {
@@ -158,7 +147,7 @@ test "the shared rite has a usual host of its own, and its ancestors' have no be
 
 test "a gathering goes to the first printed ancestor's usual host that's free" {
   hosts = [usual("Kim Hyeon-dong", 27, "Jeju"), usual("Kim Yong-gyun", 24, "Toronto")]
-  excuses = ["Toronto", "Jeju"].map(name => excused(name, "2027-05-04", "2027-05-04"))
+  excuses = ["Toronto", "Jeju"].map(name => excuse(name, "2027-05-04", "2027-05-04"))
   count = each(0..=2)
   expect hosts_in(with_usual(hosts, excuses[..count]), 2027)
     .starts_with(["Toronto", "Jeju", "Andong"][count])
@@ -196,7 +185,7 @@ test "three years of five gatherings come out even" {
 }
 
 test "a gathering counts for its real host alone, even one that takes no turns" {
-  expect figures(arranged([agreed("2027-11-13", "Jeju")], []), 2027)
+  expect figures(arranged([agreement("2027-11-13", "Jeju")], []), 2027)
     == [(2, 2, 0), (1, 1, 0), (1, 1, 0), (1, 1, 1), (0, 0, 0)]
 }
 

@@ -1,10 +1,12 @@
-// Most cases are those of the ticket "Let the family choose a rite's day for one year".
 import ./account
-import ./family { Hosting, Name, UsualHost }
+import ./family { Hosting, Name }
 import ./lunar { DayOfMonth, MonthDay }
 import ./plan { Plan }
 import ./report
-import ./samples { choice, date, day, kims, kims_with, korean_holidays, korean_table }
+import ./samples {
+  choice, date, day, hosts_of, hyeon_dong, jong_han, kims, kims_with, korean_holidays, korean_table,
+  lady_yi, tae_jin, usual, yeong_su, yong_gyun,
+}
 
 fn planned(family: Family, chosen_days: [ChosenDay], year: Int = 2027) -> Plan {
   plan.for_year(korean_table(), korean_holidays(), Family { ..family, chosen_days }, year)
@@ -23,16 +25,15 @@ fn days_of(year: Plan) -> Text {
   year.gatherings.map(each => "{Date.from_day_number(each.day)}").join(", ").replace("2027-", "")
 }
 
-fn hosts_of(year: Plan) -> Text { year.gatherings.map(each => each.host).join(", ") }
+fn for_jong_han(chosen: Str = "2027-09-25") -> ChosenDay { choice("Kim Jong-han", 26, chosen) }
 
-fn jong_han(chosen: Str = "2027-09-25") -> ChosenDay { choice("Kim Jong-han", 26, chosen) }
+fn for_lady_yi(chosen: Str = "2027-09-25") -> ChosenDay { choice("lady yi of jeonju", 26, chosen) }
 
-fn lady_yi(chosen: Str = "2027-09-25") -> ChosenDay { choice("lady yi of jeonju", 26, chosen) }
-
-fn byeong_hak() -> ChosenDay { choice("Kim Byeong-hak", 23, "2027-11-14") }
+fn for_byeong_hak() -> ChosenDay { choice("Kim Byeong-hak", 23, "2027-11-14") }
 
 test "naming anyone in a combined rite moves it, and nothing else" {
-  chosen_days: List<ChosenDay> = each([jong_han()], [lady_yi()], [jong_han(), lady_yi()])
+  chosen_days: List<ChosenDay> =
+    each([for_jong_han()], [for_lady_yi()], [for_jong_han(), for_lady_yi()])
   var expected = printed(kims(), [])
   expected[2] = """
     Sat 2027-09-25 (lunar 8/25), hosted by Seoul
@@ -58,12 +59,12 @@ test "naming anyone in the shared rite moves it" {
       Invite by Mon 2027-11-01: Jeju
       Invite by Mon 2027-11-08: Andong, Daegu, Seoul
     """
-  expect printed(kims(), [byeong_hak()]) == expected
+  expect printed(kims(), [for_byeong_hak()]) == expected
 }
 
 test "the other rite of a gathering stays where it was" {
   var family = kims()
-  for position in [2, 6] { family.ancestors[position].movable = true }
+  for position in [yong_gyun, hyeon_dong] { family.ancestors[position].movable = true }
   expect days_of(planned(family, [])) == "05-02, 06-13, 09-19, 11-13, 11-28"
 
   year = planned(family, [choice("Kim Hyeon-dong", 27, "2027-05-08")])
@@ -79,7 +80,7 @@ test "a rite is combined with the others of its chosen day" {
   family.ancestors.push(Ancestor { name: "Lady Pak of Miryang", generation: 27, memorial })
   expect days_of(planned(family, [])) == "05-04, 06-13, 09-19, 09-25, 11-13, 11-28"
 
-  year = planned(family, [jong_han()])
+  year = planned(family, [for_jong_han()])
   expect hosts_of(year) == "Andong, Daegu, Seoul, Seoul, Andong"
   expect year.gatherings[2].day == day("2027-09-25")
   expect year.gatherings[2].rites.map(rite => (rite.kind, rite.date)) == [
@@ -92,25 +93,22 @@ test "excuses and the account go by the chosen day" {
   family =
     kims_with(`"excused": [{"household": "Seoul", "from": "2027-11-14", "through": "2027-11-20"}]`)
   expect hosts_of(planned(family, [])) == "Andong, Daegu, Seoul, Seoul, Andong"
-  expect hosts_of(planned(family, [byeong_hak()])) == "Andong, Daegu, Seoul, Andong, Daegu"
+  expect hosts_of(planned(family, [for_byeong_hak()])) == "Andong, Daegu, Seoul, Andong, Daegu"
 
-  tallies = account.for_year(korean_table(), Family { ..family, chosen_days: [byeong_hak()] }, 2027)
+  tallies =
+    account.for_year(korean_table(), Family { ..family, chosen_days: [for_byeong_hak()] }, 2027)
   expect report.account_text(tallies).starts_with("Andong: 2 this year, 2 in all, 1 shared\n")
 }
 
 test "an agreement goes by the chosen day" {
   family = kims_with(`"agreed": [{"date": "2027-09-25", "household": "Jeju"}]`)
-  expect hosts_of(planned(family, [jong_han()])) == "Andong, Daegu, Jeju, Seoul, Andong"
+  expect hosts_of(planned(family, [for_jong_han()])) == "Andong, Daegu, Jeju, Seoul, Andong"
 }
 
 // Adds Lady Pak on this day of month 8, with Andong as her usual host in an account from 2027.
 fn with_lady_pak(memorial_day: DayOfMonth, jong_hans_host: Name) -> Family {
-  usual: List<UsualHost> = [
-    UsualHost { ancestor: "Lady Pak of Miryang", generation: 27, household: "Andong" },
-    UsualHost { ancestor: "Kim Jong-han", generation: 26, household: jong_hans_host },
-  ]
-
-  var family = Family { ..kims(), hosting: Hosting { from_year: 2027, usual } }
+  hosts = [usual("Lady Pak of Miryang", 27, "Andong"), usual("Kim Jong-han", 26, jong_hans_host)]
+  var family = Family { ..kims(), hosting: Hosting { from_year: 2027, usual: hosts } }
   memorial = MonthDay { month: 8, day: memorial_day }
   family.ancestors.push(Ancestor { name: "Lady Pak of Miryang", generation: 27, memorial })
   family
@@ -119,27 +117,29 @@ fn with_lady_pak(memorial_day: DayOfMonth, jong_hans_host: Name) -> Family {
 test "a choice that joins two gatherings changes no earlier host" {
   family = with_lady_pak(26, "Daegu")
   expect hosts_of(planned(family, [])) == "Seoul, Andong, Daegu, Andong, Seoul, Daegu"
-  expect hosts_of(planned(family, [jong_han()])) == "Seoul, Andong, Daegu, Seoul, Andong"
+  expect hosts_of(planned(family, [for_jong_han()])) == "Seoul, Andong, Daegu, Seoul, Andong"
 }
 
 test "the account credits those who had hosted before a choice joined two gatherings" {
   family = with_lady_pak(26, "Jeju")
-  tallies = account.for_year(korean_table(), Family { ..family, chosen_days: [jong_han()] }, 2027)
+  tallies =
+    account.for_year(korean_table(), Family { ..family, chosen_days: [for_jong_han()] }, 2027)
   expect report.account_text(tallies).starts_with("Andong: 1 this year, 1 in all, 0 shared\n")
-  expect hosts_of(planned(family, [jong_han()])) == "Daegu, Seoul, Jeju, Seoul, Andong"
+  expect hosts_of(planned(family, [for_jong_han()])) == "Daegu, Seoul, Jeju, Seoul, Andong"
 }
 
 test "a choice that parts a gathering changes no earlier host" {
   family = with_lady_pak(20, "Jeju")
   expect hosts_of(planned(family, [])) == "Andong, Daegu, Jeju, Seoul, Andong"
-  expect hosts_of(planned(family, [jong_han()])) == "Andong, Daegu, Andong, Jeju, Seoul, Daegu"
+  expect hosts_of(planned(family, [for_jong_han()])) == "Andong, Daegu, Andong, Jeju, Seoul, Daegu"
 }
 
 // With no choices she'd be with Kim Jong-han on 09-19, at Jeju. Once that gathering has been held,
 // her rite counts for Seoul, which would otherwise have Lady Choe's on 09-22.
 test "a rite that's still to come after the rest of its gathering counts for its own usual host" {
   var family = with_lady_pak(22, "Jeju")
-  family.ancestors[8].movable = true
+  lady_pak = family.ancestors.size - 1
+  family.ancestors[lady_pak].movable = true
   if edit family.hosting is some(hosting) { hosting.usual[0].household = "Seoul" }
   memorial = MonthDay { month: 8, day: 23 }
   family.ancestors.push(Ancestor { name: "Lady Choe", generation: 27, memorial })
@@ -156,8 +156,8 @@ fn refusal(family: Family, chosen_days: [ChosenDay]) -> Reason? {
 }
 
 test "two dates for one rite refuse that year, and without an account, no other" {
-  chosen_days = [jong_han(), lady_yi("2027-09-26")]
-  expect refusal(kims(), chosen_days) == :clashes_with(jong_han())
+  chosen_days = [for_jong_han(), for_lady_yi("2027-09-26")]
+  expect refusal(kims(), chosen_days) == :clashes_with(for_jong_han())
   expect planned(kims(), chosen_days, 2028) == planned(kims(), [], 2028)
 
   // Nor does it matter to an account that starts later.
@@ -167,9 +167,9 @@ test "two dates for one rite refuse that year, and without an account, no other"
 
 test "a choice for someone who isn't honored that year is refused" {
   var family = kims()
-  family.ancestors[5].died_in = each(2027, 2028)
-  expect refusal(family, each([lady_yi()], [jong_han(), lady_yi()])) == :not_honored
-  expect refusal(family, [jong_han()]) is none
+  family.ancestors[lady_yi].died_in = each(2027, 2028)
+  expect refusal(family, each([for_lady_yi()], [for_jong_han(), for_lady_yi()])) == :not_honored
+  expect refusal(family, [for_jong_han()]) is none
 }
 
 test "a choice can't take a rite out of its lunar year" {
@@ -177,8 +177,8 @@ test "a choice can't take a rite out of its lunar year" {
   (memorial_day, inside, outside) =
     each((2, "2027-02-13", "2027-02-06"), (1, "2028-01-22", "2028-01-29"))
   var family = kims()
-  family.ancestors[7].memorial = MonthDay { month: 1, day: memorial_day }
-  family.ancestors[7].movable = true
+  family.ancestors[yeong_su].memorial = MonthDay { month: 1, day: memorial_day }
+  family.ancestors[yeong_su].movable = true
   family.households = family.households[..1]
 
   expect refusal(family, [choice("Kim Yeong-su", 28, inside)]) is none
@@ -188,31 +188,31 @@ test "a choice can't take a rite out of its lunar year" {
 
 test "a choice that's filed under another year refuses this one from its first day to its last" {
   year = each(0, 2026, 2028, 9999)
-  inside = ChosenDay { ..jong_han(each("2027-02-07", "2028-01-26")), year }
-  expect refusal(kims(), [jong_han(), inside]) == :misfiled(2027)
+  inside = ChosenDay { ..for_jong_han(each("2027-02-07", "2028-01-26")), year }
+  expect refusal(kims(), [for_jong_han(), inside]) == :misfiled(2027)
 
-  outside = ChosenDay { ..jong_han(each("2027-02-06", "2028-01-27")), year }
+  outside = ChosenDay { ..for_jong_han(each("2027-02-06", "2028-01-27")), year }
   expect planned(kims(), [outside]) == planned(kims(), [])
 }
 
-// The owner has settled that a choice never overrides the rule on which rites move, or how far.
+// A choice never overrides the rule on which rites move, or how far.
 test "a rite that isn't movable can only be chosen for the day that it's due" {
   expect planned(kims(), [choice("Kim Hyeon-dong", 27, "2027-05-04")]) == planned(kims(), [])
   expect refusal(kims(), [choice("Kim Hyeon-dong", 27, each("2027-05-05", "2027-05-08"))])
     == :not_movable(date("2027-05-04"))
 
   var family = kims()
-  family.ancestors[each(4, 5)].movable = false
-  expect refusal(family, [jong_han()]) == :not_movable(date("2027-09-21"))
+  family.ancestors[each(jong_han, lady_yi)].movable = false
+  expect refusal(family, [for_jong_han()]) == :not_movable(date("2027-09-21"))
 
   // The shared rite has a mark of its own.
   family.shared_rite.movable = false
   for edit ancestor in family.ancestors { ancestor.movable = true }
-  expect refusal(family, [byeong_hak()]) == :not_movable(date("2027-11-12"))
+  expect refusal(family, [for_byeong_hak()]) == :not_movable(date("2027-11-12"))
 }
 
 test "a movable rite can't be chosen for a weekday, even the one that it's due" {
-  expect refusal(kims(), [jong_han(each("2027-09-20", "2027-09-21", "2027-09-24"))]) == :weekday
+  expect refusal(kims(), [for_jong_han(each("2027-09-20", "2027-09-21", "2027-09-24"))]) == :weekday
 }
 
 test "a movable rite can be chosen for six days from the day that it's due, but not for seven" {
@@ -223,6 +223,6 @@ test "a movable rite can be chosen for six days from the day that it's due, but 
   expect refusal(family, [choice("Kim Tae-jin", 25, each("2027-06-06", "2027-06-20"))])
     == :too_far(date("2027-06-13"))
 
-  family.ancestors[3].memorial = MonthDay { month: 5, day: 9 }
+  family.ancestors[tae_jin].memorial = MonthDay { month: 5, day: 9 }
   expect days_of(planned(family, [choice("Kim Tae-jin", 25, "2027-06-06")])).contains("06-06")
 }

@@ -1,4 +1,4 @@
-import ./samples { choice, date, kims, kims_with }
+import ./samples { agreement, choice, excuse, kims, kims_with, lady_yi, tae_jin }
 
 fn read_with(before: Str, after: Str) -> Family {
   Family.from_json(samples.family_json.utf8_lossy().replace(before, after))
@@ -7,7 +7,7 @@ fn read_with(before: Str, after: Str) -> Family {
 test "the example is read, and nothing is movable unless it's marked" {
   family = kims()
   family.check()
-  expect family.ancestors[3] == Ancestor {
+  expect family.ancestors[tae_jin] == Ancestor {
     name: "Kim Tae-jin",
     generation: 25,
     memorial: MonthDay { month: 5, day: 10, leap: true },
@@ -45,7 +45,7 @@ test "an ancestor can't be listed twice, however the name was typed" {
 
 test "a misspelled combined rite is refused" {
   var family = kims()
-  family.ancestors[5].combined_rite = "Jonghan and his wife"
+  family.ancestors[lady_yi].combined_rite = "Jonghan and his wife"
   expect family.check() fails :lone_combined_rite(_)
 }
 
@@ -123,15 +123,15 @@ test "hosting can't settle anything twice, even in the same way" {
     25,
   )
 
-  agreement = `{"date": "2027-06-13", "household": "Jeju"}`
-  expect kims_with("\"agreed\": [{agreement}, {agreement}]").check() fails :two_agreements(_)
+  agreed = `{"date": "2027-06-13", "household": "Jeju"}`
+  expect kims_with("\"agreed\": [{agreed}, {agreed}]").check() fails :two_agreements(_)
 }
 
 fn agreed_around_an_excuse(agreed_date: Str) -> Family {
   hosting = Hosting {
     from_year: 2027,
-    agreed: [Agreement { date: date(agreed_date), household: "Jeju" }],
-    excused: [Excuse { household: "JEJU", from: date("2027-06-13"), through: date("2027-06-15") }],
+    agreed: [agreement(agreed_date, "Jeju")],
+    excused: [excuse("JEJU", "2027-06-13", "2027-06-15")],
   }
 
   Family { ..kims(), hosting }

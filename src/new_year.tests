@@ -97,7 +97,7 @@ test "she doesn't join a rite for another date that happens to end the year" {
     == `Mon 2029-02-12; Combined rite "Both" for 12/30; Kim` + waiting("Yi")
 }
 
-// The owner has settled that such a rite doesn't wait for the first anniversary.
+// Such a rite doesn't wait for the first anniversary.
 test "a death at the year's end joins a combined rite in the next, however early that's held" {
   widow = Ancestor { ..yi(), memorial: MonthDay { month: 12, day: 30 } }
   expect outline(combined([kim(1, 2), widow]), 2028)

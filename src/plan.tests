@@ -1,12 +1,6 @@
 import time
 import ./family { Head, SharedRite }
-import ./samples { date, day, kims, korean_holidays, korean_table }
-
-// Plans any year of the example's table, as if there were no holidays but those of 2027 and 2028.
-fn plan_for(family: Family, year: Int) -> Plan {
-  holidays = Holidays { ..korean_holidays(), from: date("2024-01-01"), through: date("2031-12-31") }
-  for_year(korean_table(), holidays, family, year)
-}
+import ./samples { date, day, hosts_in, kims, korean_holidays, korean_table, plan_for, yong_gyun }
 
 // Gives each gathering's date, and the number of its rites.
 fn outline(family: Family, year: Int) -> List<(Text, Int)> {
@@ -32,7 +26,7 @@ test "the shared rite is never combined with one at home" {
   var family = kims()
   family.shared_rite = SharedRite { date: lunar.MonthDay { month: 3, day: 28 } }
   if each(false, true) {
-    family.ancestors = family.ancestors[2..] + family.ancestors[..2]
+    family.ancestors = family.ancestors[yong_gyun..] + family.ancestors[..yong_gyun]
   }
 
   expect outline(family, 2027)[..2] == [("2027-05-04", 1), ("2027-05-04", 2)]
@@ -46,13 +40,9 @@ test "a year outside the table is refused" {
   expect plan_for(kims(), each(2024, 2031)) fails lunar.OutsideTable.year(_, 2025, 2030)
 }
 
-fn hosts_in(family: Family, year: Int) -> List<Text> {
-  plan_for(family, year).gatherings.map(gathering => gathering.host)
-}
-
 test "the shared rite takes the first turn, and the rites at home follow by date" {
   // The shared rite is the fourth gathering, and 2027 starts with the third household.
-  expect hosts_in(kims(), 2027) == ["Andong", "Daegu", "Seoul", "Seoul", "Andong"]
+  expect hosts_in(kims(), 2027) == "Andong, Daegu, Seoul, Seoul, Andong"
 }
 
 test "the shared rite passes down the list each year, even before the first turn's year" {
@@ -67,7 +57,8 @@ test "the shared rite passes down the list each year, even before the first turn
 }
 
 test "over a round of years with the same gatherings, every host has as many" {
-  hosts = [2028, 2029, 2030].flat_map(year => hosts_in(kims(), year))
+  hosts =
+    [2028, 2029, 2030].flat_map(year => plan_for(kims(), year).gatherings.map(each => each.host))
   expect hosts.size == 15
   name = each("Andong", "Daegu", "Seoul")
   expect hosts.count(host => host == name) == 5

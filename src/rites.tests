@@ -1,5 +1,5 @@
 import time
-import ./samples { kims, korean_table }
+import ./samples { jong_han, kims, korean_table, lady_yi, sang_ro, yeong_su, yong_gyun }
 
 fn rites_of(family: Family, year: Int) -> List<Rite> { of_year(family, korean_table().year(year)) }
 
@@ -13,11 +13,6 @@ fn held_on(family: Family, year: Int, position: Int) -> Text {
   "{time.Date.from_day_number(rite_for(family, year, position).day)}"
 }
 
-const yong_gyun = 2
-const jong_han = 4
-const lady_yi = 5
-const yeong_su = 7
-
 test "a new head moves the oldest generation at home into the shared rite" {
   expect rite_for(kims(), 2027, yong_gyun).kind == :own("Kim Yong-gyun", 24)
 
@@ -28,14 +23,14 @@ test "a new head moves the oldest generation at home into the shared rite" {
 
 test "the shared rite is never on the eve, and only moves if it's marked" {
   var family = kims()
-  expect held_on(family, 2027, 0) == "2027-11-13"
+  expect held_on(family, 2027, sang_ro) == "2027-11-13"
   family.shared_rite.movable = false
-  expect held_on(family, 2027, 0) == "2027-11-12"
+  expect held_on(family, 2027, sang_ro) == "2027-11-12"
 }
 
 test "there's no shared rite until someone is in it" {
   var family = kims()
-  family.ancestors.remove_range(0, 2)
+  family.ancestors.remove_range(0, yong_gyun)
   expect not rites_of(family, 2027).any(rite => rite.kind is :shared)
 }
 

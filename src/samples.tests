@@ -1,8 +1,9 @@
 // What the tests of several modules share.
 import time
-import ./family { ChosenDay, Family, Generation, Name }
+import ./family { Agreement, ChosenDay, Excuse, Family, Generation, Name, UsualHost }
 import ./lunar
 import ./notice { Holidays }
+import ./plan { Plan }
 
 pub const months_csv: [u8] = embed "../example/months.csv"
 pub const family_json: [u8] = embed "../example/family.json"
@@ -13,10 +14,19 @@ pub fn korean_table() -> lunar.Table { lunar.Table.from_csv(months_csv.utf8_loss
 
 pub fn kims() -> Family { Family.from_json(family_json.utf8_lossy()) }
 
+// Where each of the Kims is in the list of ancestors.
+pub const sang_ro = 0
+pub const yong_gyun = 2
+pub const tae_jin = 3
+pub const jong_han = 4
+pub const lady_yi = 5
+pub const hyeon_dong = 6
+pub const yeong_su = 7
+
 // Kim Yeong-su's date is 12/10 here, so his rite of lunar 2027 is due on 2028-01-05.
 pub fn kims_with_late_rite() -> Family {
   var family = kims()
-  family.ancestors[7].memorial = lunar.MonthDay { month: 12, day: 10 }
+  family.ancestors[yeong_su].memorial = lunar.MonthDay { month: 12, day: 10 }
   family
 }
 
@@ -36,8 +46,30 @@ pub fn choice(ancestor: Name, generation: Generation, day: Str) -> ChosenDay {
   ChosenDay { year: 2027, ancestor, generation, date: date(day) }
 }
 
+pub fn agreement(day: Str, household: Name) -> Agreement {
+  Agreement { date: date(day), household }
+}
+
+pub fn excuse(household: Name, from: Str, through: Str) -> Excuse {
+  Excuse { household, from: date(from), through: date(through) }
+}
+
+pub fn usual(ancestor: Name, generation: Generation, household: Name) -> UsualHost {
+  UsualHost { ancestor, generation, household }
+}
+
 // These cover 2027 and 2028.
 pub fn korean_holidays() -> Holidays { Holidays.from_json(holidays_json.utf8_lossy()) }
+
+// Plans any year of the example's table, as if there were no holidays but those of 2027 and 2028.
+pub fn plan_for(family: Family, year: Int) -> Plan {
+  holidays = Holidays { ..korean_holidays(), from: date("2024-01-01"), through: date("2031-12-31") }
+  plan.for_year(korean_table(), holidays, family, year)
+}
+
+pub fn hosts_of(planned: Plan) -> Text { planned.gatherings.map(each => each.host).join(", ") }
+
+pub fn hosts_in(family: Family, year: Int) -> Text { hosts_of(plan_for(family, year)) }
 
 pub fn date(text: Str) -> time.Date { time.Date.parse(text) else panic("that's a date") }
 

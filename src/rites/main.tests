@@ -4,7 +4,7 @@ import server/scenarios { CommandResult, run_command, write_file }
 import ../family { Agreement, Ancestor, ChosenDay, Excuse, Family, Hosting, Name }
 import ../lunar { MonthDay }
 import ../model { World, middle_year }
-import ../samples { choice, date, kims, kims_with }
+import ../samples { agreement, choice, date, excuse, jong_han, kims, kims_with, lady_yi, yeong_su }
 
 // Runs a test's commands on a machine that has the example's files in the folder kim.
 fn with_example(scene: fn()) {
@@ -71,9 +71,9 @@ fn write_family(family: Family) { write_file("kim/family.json", json.encode(fami
 test "plan ends with an ancestor whose rites haven't begun" with scenarios {
   var family = samples.kims_with_late_rite()
   died_in = each(2027, 4359)
-  family.ancestors[7].died_in = died_in
+  family.ancestors[yeong_su].died_in = died_in
   with_example(() => {
-    write_family(Family { ..family, ancestors: family.ancestors[..7] })
+    write_family(Family { ..family, ancestors: family.ancestors[..yeong_su] })
     without_him = run_command("plan kim 2027").stdout
     expect without_him.count("hosted by") == 4
 
@@ -265,11 +265,7 @@ fn write_late_account(agreed: [Agreement] = [], excused: [Excuse] = []) {
   write_file("kim/holidays.json", json.encode(holidays))
 }
 
-fn mourning(household: Name) -> Excuse {
-  Excuse { household, from: date("2028-01-01"), through: date("2028-12-31") }
-}
-
-fn agreement(day: Str, household: Name) -> Agreement { Agreement { date: date(day), household } }
+fn mourning(household: Name) -> Excuse { excuse(household, "2028-01-01", "2028-12-31") }
 
 fn refused_turn(clash: Str) -> CommandResult {
   failure(
@@ -376,11 +372,11 @@ test "both commands report faulty records, and not the table, for a year that it
 test "both commands refuse a choice that can't be used, and the account's later years"
     with scenarios {
   arguments = "{each("plan", "hosts")} kim {each(2027, 2028)}"
-  jong_han = choice("Kim Jong-han", 26, "2027-09-25")
+  for_him = choice("Kim Jong-han", 26, "2027-09-25")
   for_her = "can't be chosen for Lady Yi of Jeonju (generation 26) in lunar year 2027"
   with_example(() => {
     var family = kims_with("")
-    write_choices(family, [jong_han, choice("Lady Yi of Jeonju", 26, "2027-09-26")])
+    write_choices(family, [for_him, choice("Lady Yi of Jeonju", 26, "2027-09-26")])
     expect run_command(arguments) == failure(
       1,
       "2027-09-26 {for_her}: 2027-09-25 is chosen for Kim Jong-han, who is in the same rite",
@@ -405,12 +401,12 @@ test "both commands refuse a choice that can't be used, and the account's later 
       "2027-10-02 {for_her}: the rite is due on 2027-09-21, and has to be less than a week from that day",
     )
 
-    family.ancestors[4].movable = false
+    family.ancestors[jong_han].movable = false
     write_choices(family, [choice("Lady Yi of Jeonju", 26, "2027-09-25")])
     expect run_command(arguments)
       == failure(1, "2027-09-25 {for_her}: the rite is due on 2027-09-21, and isn't marked movable")
 
-    family.ancestors[5].died_in = 2027
+    family.ancestors[lady_yi].died_in = 2027
     write_choices(family, [choice("Lady Yi of Jeonju", 26, "2027-09-25")])
     expect run_command(arguments)
       == failure(1, "2027-09-25 {for_her}: that ancestor isn't honored in that year")
@@ -419,7 +415,7 @@ test "both commands refuse a choice that can't be used, and the account's later 
 
 test "a choice that's filed under its solar year refuses both years" with scenarios {
   var family = samples.kims_with_late_rite()
-  family.ancestors[7].movable = true
+  family.ancestors[yeong_su].movable = true
   chosen = choice("Kim Yeong-su", 28, "2028-01-08")
   for_him = "2028-01-08 can't be chosen for Kim Yeong-su (generation 28) in lunar year 2028"
   with_example(() => {
