@@ -8,7 +8,7 @@ import ./lunar { Day, Table }
 import ./model { EdgeDate, EdgeYear, Few, Person, Wish, World, names, usable_choices }
 import ./notice { Holidays }
 import ./plan { Gathering, Plan }
-import ./samples { date, months_of }
+import ./samples { date, months_from }
 
 const first_year = 1997
 const last_year = 2002
@@ -30,13 +30,7 @@ data Scene {
 }
 
 fn Scene.months(self) -> Table {
-  var months = List<lunar.Month>()
-  for at, shape in @shapes {
-    first_day = months.last().map(month => month.last_day() + 1) else 9900
-    months.extend(months_of(first_year + at, first_day, shape.shape()))
-  }
-
-  Table.new(months)
+  Table.new(months_from(first_year, 9900, @shapes.map(each => each.shape())))
 }
 
 fn Scene.records(self, hosting: Hosting?) -> Family {
@@ -121,6 +115,9 @@ fn Scene.hosting(self, plans: [Plan]) -> Hosting {
 // Two earlier rites have none.
 data Crowd { scene: Scene, days: [Few; 6], usual: [Few; 6], wishes: [Wish; 4] }
 
+// All of a crowd's choices are for this year of the table.
+const second_year: u8 = 1
+
 fn person_on(month: Few, day: Few) -> Person {
   memorial = EdgeDate { month, day, leap: false }
   Person { generation: 6, memorial, died: none, movable: true, combined: none, spelling: 0 }
@@ -137,8 +134,7 @@ fn Crowd.as_scene(self) -> Scene {
     scene.usual[at] = if drawn < 6 { drawn } else { none }
   }
 
-  // All the choices are for the second year.
-  for at, wish in @wishes { scene.wishes[at] = Wish { ..wish, year: 13 } }
+  for at, wish in @wishes { scene.wishes[at] = Wish { ..wish, year: second_year } }
   scene.years_before_account %= 2
   scene
 }

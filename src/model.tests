@@ -8,7 +8,7 @@ import ./lunar { MonthDay, Table }
 import ./notice { Holidays }
 import ./plan
 import ./rites
-import ./samples { YearShape, kims, months_of }
+import ./samples { YearShape, kims, months_from }
 
 // Every table has this year, and may have the one before and the one after.
 pub const middle_year = 2000
@@ -71,15 +71,10 @@ pub data World {
 }
 
 pub fn World.months(self) -> List<lunar.Month> {
-  var months = List<lunar.Month>(), next_day = 10_600 + @first_weekday
-  for at, drawn in [@year_before, some(@middle), @year_after] {
-    shape = (drawn else @middle).shape()
-    year = months_of(middle_year - 1 + at, next_day, shape)
-    next_day += year.sum(month => Int(month.days))
-    if drawn is not none { months.extend(year) }
-  }
-
-  months
+  years = [@year_before, some(@middle), @year_after]
+  shapes = years.map(drawn => (drawn else @middle).shape())
+  months_from(middle_year - 1, 10_600 + @first_weekday, shapes)
+    .filter(month => years[month.year - middle_year + 1] is not none)
 }
 
 pub fn World.public_holidays(self) -> Holidays {
@@ -128,6 +123,7 @@ pub fn World.records(self, chosen_days: [ChosenDay] = []) -> Family {
   }
 }
 
+// Each field picks one of the possibilities, counting from 0 and going round.
 pub data Wish { year: u8, rite: u8, ancestor: u8, day: u8 }
 
 fn pick<T: Copy + Owned>(items: [T], drawn: u8) -> T? {
@@ -141,10 +137,11 @@ fn choice_for(ancestor: Ancestor, year: time.Year, date: Date) -> ChosenDay {
 // Few dates that were drawn freely could be used, so these are drawn from each rite's possible
 // days. Any two wishes for one rite get the same date.
 pub fn usable_choices(months: Table, family: Family, wishes: [Wish?]) -> List<ChosenDay> {
+  years = Set.of(months.months.map(month => month.year)).keys()
   var chosen = List<ChosenDay>(), dates = Map<(Int, Text), Date>()
   for drawn in wishes {
     wish = drawn else continue
-    year = months.year(months.months[Int(wish.year) % months.months.size].year)
+    year = months.year(years[Int(wish.year) % years.size])
     rite = pick(rites.of_year(family, year), wish.rite) else continue
     movable = if rite.kind is :shared {
       family.shared_rite.movable
@@ -514,12 +511,7 @@ test "an own rite falls due about a year after the death, and after the rite bef
   customs: Customs,
   died_in_first_year: Bool,
 ) {
-  var months = List<lunar.Month>()
-  for at, shape in shapes {
-    first_day = months.last().map(month => month.last_day() + 1) else 10_600
-    months.extend(months_of(2000 + at, first_day, shape.shape()))
-  }
-
+  months = months_from(2000, 10_600, shapes.map(each => each.shape()))
   calendar = Table.new(months)
   var family = Family { ..kims(), customs }
   for death in almanac(months) {

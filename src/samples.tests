@@ -91,3 +91,18 @@ pub fn months_of(year: time.Year, first_day: lunar.Day, shape: YearShape) -> Lis
 
   months
 }
+
+// Chains years of these shapes, each from the day after the one before it ends.
+pub fn months_from(
+  first_year: time.Year,
+  first_day: lunar.Day,
+  shapes: [YearShape],
+) -> List<lunar.Month> {
+  var months = List<lunar.Month>()
+  for at, shape in shapes {
+    next_day = months.last().map(month => month.last_day() + 1) else first_day
+    months.extend(months_of(first_year + at, next_day, shape))
+  }
+
+  months
+}
