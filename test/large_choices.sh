@@ -3,21 +3,13 @@
 # that spans nearly the whole solar calendar, and in two years of a lineage of 100,000.
 set -eu
 
+support=$(cd "$(dirname "$0")/support" && pwd)
 scratch=$(mktemp -d)
 trap 'rm -rf "$scratch"' EXIT
 cd "$scratch"
 
-mkdir long wide
-python3 - <<'PYTHON'
-import datetime, json
-
-first_days, rows, day = {}, ["year,month,leap,first_day,days"], datetime.date(1, 2, 1)
-for year in range(1, 9991):
-    for month in range(1, 13):
-        first_days[year, month] = day
-        days = 30 - month % 2
-        rows.append(f"{year},{month},false,{day},{days}")
-        day += datetime.timedelta(days)
+PYTHONPATH="$support" python3 -B - <<'PYTHON'
+import datetime, lineage
 
 # Half of the ancestors are in the shared rite, on 10/15, and the rest have their own, on 1/15 to 9/15.
 def month_of(n):
@@ -28,35 +20,25 @@ def named(n):
 
 # The customs would give the Saturday after, unless a rite is due on a Sunday.
 def choice(year, n):
-    due = first_days[year, month_of(n)] + datetime.timedelta(14)
+    due = lineage.first_days[year, month_of(n)] + datetime.timedelta(14)
     sunday = due + datetime.timedelta(6 - due.weekday())
     return dict(zip(["ancestor", "generation"], named(n)), year=year, date=str(sunday))
 
 def write(folder, ancestors, years):
-    with open(f"{folder}/months.csv", "w") as file:
-        file.write("\n".join(rows) + "\n")
-    with open(f"{folder}/holidays.json", "w") as file:
-        json.dump({"from": "0001-01-01", "through": "9999-12-31", "days": {}}, file)
-    with open(f"{folder}/family.json", "w") as file:
-        json.dump({
-            "name": "큰 문중",
-            "customs": {"leap_month": "regular_month", "missing_thirtieth": "next_day",
-                        "on_eve": False, "weekend": "after", "combine_same_day": True,
-                        "generations_at_home": 4},
-            "shared_rite": {"date": {"month": 10, "day": 15}, "movable": True},
-            "heads": [{"from_year": 1, "generation": 6}],
-            "ancestors": [
-                dict(zip(["name", "generation"], named(n)), movable=True,
-                     memorial={"month": month_of(n), "day": 15})
-                for n in range(ancestors)
-            ],
-            "households": [{"name": f"집 {n}", "notice_days": 5} for n in range(3)],
-            "first_turn_year": 1,
-            "hosting": {"from_year": years[0]},
-            "chosen_days": [choice(year, n) for year in years for n in range(ancestors)],
-        }, file)
+    lineage.write(
+        folder,
+        shared_rite_moves=True,
+        ancestors=[
+            dict(zip(["name", "generation"], named(n)), movable=True,
+                 memorial={"month": month_of(n), "day": 15})
+            for n in range(ancestors)
+        ],
+        households=lineage.households(3),
+        hosting={"from_year": years[0]},
+        chosen_days=[choice(year, n) for year in years for n in range(ancestors)],
+    )
 
-write("long", 4, range(1, 9991))
+write("long", 4, lineage.years)
 write("wide", 100_000, range(9989, 9991))
 PYTHON
 
