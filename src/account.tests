@@ -1,9 +1,9 @@
 import time
-import ./family { Agreement, Excuse, Household, UsualHost }
+import ./family { Agreement, Excuse, HostedBefore, Household, UsualHost }
 import ./plan
 import ./samples {
-  agreement, date, excuse, hosts_in, kims, kims_with, korean_holidays, korean_table, usual,
-  yong_gyun,
+  agreement, date, excuse, hosts_in, kims, kims_with, korean_holidays, korean_table, plan_for,
+  usual, yeong_su, yong_gyun,
 }
 
 fn kims_from(from_year: time.Year) -> Family { Family { ..kims(), hosting: Hosting { from_year } } }
@@ -168,6 +168,19 @@ test "a usual host is spared for a gathering that's printed later on the same da
   expect hosts_in(family, 2027) == "Daegu, Andong, Seoul, Andong, Seoul, Daegu"
 }
 
+test "a usual host isn't spared for an ancestor whose rites haven't begun" {
+  var family = with_usual(each([], [usual("Kim Yeong-su", 28, "Andong")]))
+  family.ancestors[yeong_su].died_in = 2027
+  expect hosts_in(family, 2027) == "Andong, Daegu, Seoul, Seoul"
+  expect plan_for(family, 2027).not_yet_begun == [family.ancestors[yeong_su]]
+}
+
+test "a usual host is spared once its ancestor's rites have begun" {
+  var family = with_usual([usual("Kim Yeong-su", 28, "Andong")])
+  family.ancestors[yeong_su].died_in = 2027
+  expect hosts_in(family, 2028) == "Daegu, Seoul, Daegu, Andong, Andong"
+}
+
 fn figures(family: Family, year: Int) -> List<(Int, i128, Int)> {
   for_year(korean_table(), family, year).map(each => (each.this_year, each.in_all, each.shared))
 }
@@ -176,6 +189,18 @@ test "a total includes what was hosted before the account, however large that is
   count = each(3, Int.max_value())
   family = kims_with(`"hosted_before": [{"household": "Andong", "gatherings": ` + "{count}" + "}]")
   expect figures(family, 2027)[0] == (1, i128(count) + 1, 0)
+}
+
+test "the account runs on through years that have no gatherings" {
+  hosted_before: List<HostedBefore> = [HostedBefore { household: "Andong", gatherings: 1 }]
+  hosting = Hosting { from_year: 2025, hosted_before }
+  family = Family { ..kims(), ancestors: [kims().ancestors[yeong_su]], hosting }
+  expect [2025, 2026].all(year => plan_for(family, year).gatherings.is_empty())
+  expect figures(family, 2026) == [(0, 1, 0), (0, 0, 0), (0, 0, 0), (0, 0, 0), (0, 0, 0)]
+  expect [2027, 2028]
+      .flat_map(year => plan_for(family, year).gatherings)
+      .map(each => (each.day, each.host))
+    == [(samples.day("2027-11-28"), "Daegu"), (samples.day("2028-12-16"), "Seoul")]
 }
 
 test "three years of five gatherings come out even" {

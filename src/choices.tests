@@ -4,8 +4,8 @@ import ./lunar { DayOfMonth, MonthDay }
 import ./plan { Plan }
 import ./report
 import ./samples {
-  choice, date, day, hosts_of, hyeon_dong, jong_han, kims, kims_with, korean_holidays, korean_table,
-  lady_yi, tae_jin, usual, yeong_su, yong_gyun,
+  agreement, choice, date, day, hosts_of, hyeon_dong, jong_han, kims, kims_with, korean_holidays,
+  korean_table, lady_pak, lady_yi, tae_jin, usual, yeong_su, yong_gyun,
 }
 
 fn planned(family: Family, chosen_days: [ChosenDay], year: Int = 2027) -> Plan {
@@ -76,8 +76,7 @@ test "the other rite of a gathering stays where it was" {
 
 test "a rite is combined with the others of its chosen day" {
   var family = kims()
-  memorial = MonthDay { month: 8, day: 26 }
-  family.ancestors.push(Ancestor { name: "Lady Pak of Miryang", generation: 27, memorial })
+  family.ancestors.push(lady_pak(8, 26))
   expect days_of(planned(family, [])) == "05-04, 06-13, 09-19, 09-25, 11-13, 11-28"
 
   year = planned(family, [for_jong_han()])
@@ -85,7 +84,7 @@ test "a rite is combined with the others of its chosen day" {
   expect year.gatherings[2].day == day("2027-09-25")
   expect year.gatherings[2].rites.map(rite => (rite.kind, rite.date)) == [
     (:combined("Jong-han and his wife"), MonthDay { month: 8, day: 22 }),
-    (:own("Lady Pak of Miryang", 27), memorial),
+    (:own("Lady Pak of Miryang", 27), MonthDay { month: 8, day: 26 }),
   ]
 }
 
@@ -105,12 +104,46 @@ test "an agreement goes by the chosen day" {
   expect hosts_of(planned(family, [for_jong_han()])) == "Andong, Daegu, Jeju, Seoul, Andong"
 }
 
+test "the shared rite comes first on its chosen day, and an agreed host has both gatherings" {
+  var family = Family { ..kims(), chosen_days: [choice("Kim Sang-ro", 22, "2027-11-14")] }
+  family.ancestors.insert(0, lady_pak(10, 18))
+  that_day =
+    planned(family, family.chosen_days).gatherings.filter(each => each.day == day("2027-11-14"))
+  expect that_day.map(each => (each.rites.map(rite => rite.kind), each.host))
+    == [([:shared], "Seoul"), ([:own("Lady Pak of Miryang", 27)], "Andong")]
+
+  family.hosting = Hosting { from_year: 2027, agreed: [agreement("2027-11-14", "Jeju")] }
+  expect hosts_of(planned(family, family.chosen_days)) == "Andong, Daegu, Seoul, Jeju, Jeju, Andong"
+  expect report.account_text(account.for_year(korean_table(), family, 2027))
+    .contains("\nJeju: 2 this year, 2 in all, 1 shared\n")
+}
+
+test "a usual host or a choice is for one generation's bearer of a name" {
+  hosting = Hosting { from_year: 2027, usual: [usual("LADY YI OF JEONJU", 25, "Jeju")] }
+  var family = Family { ..kims(), hosting }
+  memorial = MonthDay { month: 7, day: 10 }
+  family.ancestors.push(Ancestor {
+    name: "Lady Yi of Jeonju",
+    generation: 25,
+    memorial,
+    movable: true,
+  })
+
+  (chosen_days, days): (List<ChosenDay>, Str) = each(
+    ([], "05-04, 06-13, 08-08, 09-19, 11-13, 11-28"),
+    ([choice("lady yi of jeonju", 26, "2027-09-25")], "05-04, 06-13, 08-08, 09-25, 11-13, 11-28"),
+    ([choice("lady yi of jeonju", 25, "2027-08-14")], "05-04, 06-13, 08-14, 09-19, 11-13, 11-28"),
+  )
+
+  expect days_of(planned(family, chosen_days)) == days
+  expect hosts_of(planned(family, chosen_days)) == "Andong, Daegu, Jeju, Seoul, Seoul, Andong"
+}
+
 // Adds Lady Pak on this day of month 8, with Andong as her usual host in an account from 2027.
 fn with_lady_pak(memorial_day: DayOfMonth, jong_hans_host: Name) -> Family {
   hosts = [usual("Lady Pak of Miryang", 27, "Andong"), usual("Kim Jong-han", 26, jong_hans_host)]
   var family = Family { ..kims(), hosting: Hosting { from_year: 2027, usual: hosts } }
-  memorial = MonthDay { month: 8, day: memorial_day }
-  family.ancestors.push(Ancestor { name: "Lady Pak of Miryang", generation: 27, memorial })
+  family.ancestors.push(lady_pak(8, memorial_day))
   family
 }
 
@@ -134,12 +167,19 @@ test "a choice that parts a gathering changes no earlier host" {
   expect hosts_of(planned(family, [for_jong_han()])) == "Andong, Daegu, Andong, Jeju, Seoul, Daegu"
 }
 
+test "where rites aren't combined, each on a day counts for its own usual host" {
+  var family = with_lady_pak(20, "Daegu")
+  family.customs.combine_same_day = false
+  expect hosts_of(planned(family, [])) == "Seoul, Andong, Daegu, Daegu, Andong, Seoul, Andong"
+  expect hosts_of(planned(family, [for_jong_han()]))
+    == "Seoul, Andong, Daegu, Andong, Daegu, Seoul, Andong"
+}
+
 // With no choices she'd be with Kim Jong-han on 09-19, at Jeju. Once that gathering has been held,
 // her rite counts for Seoul, which would otherwise have Lady Choe's on 09-22.
 test "a rite that's still to come after the rest of its gathering counts for its own usual host" {
   var family = with_lady_pak(22, "Jeju")
-  lady_pak = family.ancestors.size - 1
-  family.ancestors[lady_pak].movable = true
+  if edit family.ancestors.last() is some(her) { her.movable = true }
   if edit family.hosting is some(hosting) { hosting.usual[0].household = "Seoul" }
   memorial = MonthDay { month: 8, day: 23 }
   family.ancestors.push(Ancestor { name: "Lady Choe", generation: 27, memorial })

@@ -1,6 +1,6 @@
 // What the tests of several modules share.
 import time
-import ./family { Agreement, ChosenDay, Excuse, Family, Generation, Name, UsualHost }
+import ./family { Agreement, Ancestor, ChosenDay, Excuse, Family, Generation, Name, UsualHost }
 import ./lunar
 import ./notice { Holidays }
 import ./plan { Plan }
@@ -28,6 +28,12 @@ pub fn kims_with_late_rite() -> Family {
   var family = kims()
   family.ancestors[yeong_su].memorial = lunar.MonthDay { month: 12, day: 10 }
   family
+}
+
+// She isn't one of the example's ancestors.
+pub fn lady_pak(month: lunar.MonthNumber, day_of_month: lunar.DayOfMonth) -> Ancestor {
+  memorial = lunar.MonthDay { month, day: day_of_month }
+  Ancestor { name: "Lady Pak of Miryang", generation: 27, memorial }
 }
 
 // The example's records, with these fields as their `hosting`.

@@ -4,7 +4,9 @@ import server/scenarios { CommandResult, run_command, write_file }
 import ../family { Agreement, Ancestor, ChosenDay, Excuse, Family, Hosting, Name }
 import ../lunar { MonthDay }
 import ../model { World, middle_year }
-import ../samples { agreement, choice, date, excuse, jong_han, kims, kims_with, lady_yi, yeong_su }
+import ../samples {
+  agreement, choice, date, excuse, jong_han, kims, kims_with, lady_yi, usual, yeong_su,
+}
 
 // Runs a test's commands on a machine that has the example's files in the folder kim.
 fn with_example(scene: fn()) {
@@ -267,10 +269,10 @@ fn write_late_account(agreed: [Agreement] = [], excused: [Excuse] = []) {
 
 fn mourning(household: Name) -> Excuse { excuse(household, "2028-01-01", "2028-12-31") }
 
-fn refused_turn(clash: Str) -> CommandResult {
+fn refused_turn(day: Str, host: Str, clash: Str) -> CommandResult {
   failure(
     1,
-    "the gathering on 2028-01-05 is Andong's turn, but {clash} that day, "
+    "the gathering on {day} is {host}'s turn, but {clash} that day, "
       + "and the account of hosting only starts in lunar year 2028",
   )
 }
@@ -279,7 +281,7 @@ test "a year before the account is refused if a host is excused, and no other ye
     with scenarios {
   with_example(() => {
     write_late_account(excused: [mourning("andong")])
-    expect run_command("plan kim 2027") == refused_turn("it's excused")
+    expect run_command("plan kim 2027") == refused_turn("2028-01-05", "Andong", "it's excused")
     expect run_command("plan kim 2028").exit_code == 0
     expect run_command("hosts kim 2028").stdout
       .starts_with("Andong: 1 this year, 1 in all, 0 shared\n")
@@ -289,8 +291,50 @@ test "a year before the account is refused if a host is excused, and no other ye
 test "a year before the account is refused if another host is agreed" with scenarios {
   with_example(() => {
     write_late_account(agreed: [agreement("2028-01-05", "jeju")])
-    expect run_command("plan kim 2027") == refused_turn("Jeju is agreed for")
+    expect run_command("plan kim 2027")
+      == refused_turn("2028-01-05", "Andong", "Jeju is agreed for")
     expect run_command("plan kim 2028").exit_code == 0
+  })
+}
+
+test "an agreement refuses a day before the account on which two households have turns"
+    with scenarios {
+  var family = Family { ..kims(), hosting: Hosting { from_year: 2028 } }
+  family.customs.combine_same_day = false
+  expect samples.hosts_in(family, 2027) == "Andong, Daegu, Seoul, Andong, Seoul, Daegu"
+  expect samples.plan_for(family, 2027).gatherings[..2]
+    .all(each => each.day == samples.day("2027-05-04"))
+
+  (agreed, other) = each(("Andong", "Daegu"), ("Daegu", "Andong"))
+  family.hosting = Hosting { from_year: 2028, agreed: [agreement("2027-05-04", agreed)] }
+  with_example(() => {
+    write_family(family)
+    expect run_command("plan kim 2027")
+      == refused_turn("2027-05-04", other, "{agreed} is agreed for")
+  })
+}
+
+test "a year before the account reports its earliest clash, and an excuse before anything else"
+    with scenarios {
+  excused: List<Excuse> = [excuse("Daegu", "2027-06-13", "2027-06-13")]
+  hosting = Hosting { from_year: 2028, agreed: [agreement("2027-06-13", "Jeju")], excused }
+  with_example(() => {
+    write_family(Family { ..kims(), hosting })
+    expect run_command("plan kim 2027") == refused_turn("2027-06-13", "Daegu", "it's excused")
+
+    // These holidays begin too late for May's notice.
+    var holidays = samples.korean_holidays()
+    holidays.days.retain((day, _) => day >= date("2027-04-01"))
+    write_file("kim/holidays.json", json.encode(Holidays { ..holidays, from: date("2027-04-01") }))
+    expect run_command("plan kim 2027") == refused_turn("2027-06-13", "Daegu", "it's excused")
+
+    write_family(Family {
+      ..kims(),
+      hosting: Hosting { ..hosting, agreed: [agreement("2027-05-04", "Jeju")] },
+    })
+
+    expect run_command("plan kim 2027")
+      == refused_turn("2027-05-04", "Andong", "Jeju is agreed for")
   })
 }
 
@@ -346,6 +390,21 @@ test "both commands report a faulty choice, whatever year is asked for" with sce
     write_choices(kims(), List.filled(2, choice("Kim Jong-han", 26, "2027-09-25")))
     expect run_command(arguments)
       == failure(2, `family.json: Kim Jong-han of generation 26 is in "chosen_days" twice for 2027`)
+  })
+}
+
+test "both commands report an unknown household first, then a usual host's ancestor, then a choice's"
+    with scenarios {
+  arguments = "{each("plan", "hosts")} kim 2027"
+  (household, fault) = each(
+    ("Jeju", "Kim Nobody, who isn't an ancestor in generation 25"),
+    ("Busan", "Busan, which isn't one of the households"),
+  )
+
+  hosting = Hosting { from_year: 2027, usual: [usual("Kim Nobody", 25, household)] }
+  with_example(() => {
+    write_choices(Family { ..kims(), hosting }, [choice("Kim Nobody", 25, "2027-09-25")])
+    expect run_command(arguments) == failure(2, "family.json: \"hosting\" names {fault}")
   })
 }
 
