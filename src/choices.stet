@@ -1,7 +1,8 @@
 // The days that the family has chosen for its rites in one lunar year.
 import time { Date }
-import unicode
-import ./family { Ancestor, ChosenDay, Family, has_sound_choices, is_choice_for }
+import ./family {
+  Ancestor, AncestorKey, ChosenDay, Family, has_sound_choices, identity, is_choice_for,
+}
 import ./lunar { Day, Year }
 import ./rites { Rite }
 import ./rules
@@ -36,25 +37,24 @@ UnusableChoice is Shown {
   }
 }
 
-// The keys are an ancestor's name key and generation. Only the proofs keep the other fields.
+// Only the proofs keep the family and the year.
 pub type Choices {
   pub readonly family: ProofOnly<Family>,
   pub readonly year: ProofOnly<Int>,
-  by_ancestor: Map<(Text, Int), ChosenDay>,
+  by_ancestor: Map<AncestorKey, ChosenDay>,
 }
   claim has_choices(@family, @year, @by_ancestor)
 
-spec fn has_choices(family: Family, year: Int, by_ancestor: Map<(Text, Int), ChosenDay>) -> Bool {
+spec fn has_choices(family: Family, year: Int, by_ancestor: Map<AncestorKey, ChosenDay>) -> Bool {
   opaque
   (every key, choice in by_ancestor {
     family.chosen_days.has(choice)
       and choice.year == year
-      and unicode.name_key(choice.ancestor) == key.0
-      and choice.generation == key.1
+      and identity(choice.ancestor, choice.generation) == key
   })
     and every choice in family.chosen_days {
       if choice.year == year {
-        by_ancestor.get((unicode.name_key(choice.ancestor), choice.generation)) == choice
+        by_ancestor.get(identity(choice.ancestor, choice.generation)) == choice
       }
     }
 }
@@ -75,7 +75,7 @@ pub fn Choices.new(family: Family, year: Year) -> Choices fails UnusableChoice {
   Choices {
     family: proof_only(family),
     year: proof_only(year.number),
-    by_ancestor: Map.of(chosen, each => ((unicode.name_key(each.ancestor), each.generation), each)),
+    by_ancestor: Map.of(chosen, each => (each.ancestor_key(), each)),
   }
 }
 
@@ -104,7 +104,7 @@ pub fn Choices.for_rite(self, ancestors: [Ancestor]) -> ChosenDay? fails Unusabl
       }
     }
 
-    choice = @by_ancestor.get((unicode.name_key(ancestor.name), ancestor.generation)) else continue
+    choice = @by_ancestor.get(ancestor.key()) else continue
     if first is some(other) {
       if other.date != choice.date { fail UnusableChoice { choice, reason: :clashes_with(other) } }
     } else {
@@ -130,10 +130,7 @@ pub fn Choices.check_honored(self, all: [Rite]) fails UnusableChoice {
 
   if @by_ancestor.is_empty() { return }
 
-  honored = Set.of(
-    all.flat_map(rite => rite.ancestors.map(each => (unicode.name_key(each.name), each.generation)))
-  )
-
+  honored = Set.of(all.flat_map(rite => rite.ancestors.map(each => each.key())))
   for key, choice in @by_ancestor {
     if not honored.has(key) { fail UnusableChoice { choice, reason: :not_honored } }
   }

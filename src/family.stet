@@ -24,6 +24,16 @@ pub data Ancestor {
   combined_rite: Name? = none,  // Ancestors who name the same rite are honored together.
 }
 
+// What tells one ancestor from another, however the name was typed. A name may recur in another
+// generation, since a register often names a wife by her clan alone.
+pub data AncestorKey { name_key: Text, generation: Generation }
+
+fn key_for(name: Name, generation: Generation) -> AncestorKey {
+  AncestorKey { name_key: unicode.name_key(name), generation }
+}
+
+internal fn Ancestor.key(self) -> AncestorKey { key_for(@name, @generation) }
+
 // The head of the lineage, from a lunar year until the next head's.
 pub data Head { from_year: time.Year, generation: Generation }
 
@@ -40,6 +50,8 @@ pub data HostedBefore { household: Name, gatherings: GatheringCount }
 
 // The household that has an ancestor's rite at home whenever it's free.
 pub data UsualHost { ancestor: Name, generation: Generation, household: Name }
+
+internal fn UsualHost.ancestor_key(self) -> AncestorKey { key_for(@ancestor, @generation) }
 
 // The household has all of that day's gatherings.
 pub data Agreement { date: time.Date, household: Name }
@@ -61,6 +73,8 @@ pub data Hosting {
 
 // In this lunar year, the rite that honors the ancestor is held on `date`.
 pub data ChosenDay { year: time.Year, ancestor: Name, generation: Generation, date: time.Date }
+
+internal fn ChosenDay.ancestor_key(self) -> AncestorKey { key_for(@ancestor, @generation) }
 
 pub data Family {
   name: Name,
@@ -127,7 +141,7 @@ pub spec fn have_different_names(households: [Household]) -> Bool {
 // Nobody is listed twice, however the name was typed, and no year has two heads. Each combined rite
 // has at least two ancestors, and there's a household to host.
 pub spec fn is_sound(family: Family) -> Bool {
-  all_differ(family.ancestors.map(each => (unicode.name_key(each.name), each.generation)))
+  all_differ(identities(family))
     and all_differ(family.households.map(each => unicode.name_key(each.name)))
     and all_differ(family.heads.map(head => head.from_year))
     and family.households.any(household => household.hosts)
@@ -166,7 +180,7 @@ spec fn knows_ancestors(family: Family, hosting: Hosting) -> Bool {
 
 pub spec fn settles_nothing_twice(hosting: Hosting) -> Bool {
   all_differ(hosting.hosted_before.map(each => unicode.name_key(each.household)))
-    and all_differ(hosting.usual.map(each => (unicode.name_key(each.ancestor), each.generation)))
+    and all_differ(hosting.usual.map(each => identity(each.ancestor, each.generation)))
     and all_differ(hosting.agreed.map(each => each.date))
 }
 
@@ -179,12 +193,23 @@ pub spec fn agreed_hosts_are_free(hosting: Hosting) -> Bool {
 // Each choice names one of the ancestors, and nobody is named twice for one year.
 pub spec fn has_sound_choices(family: Family) -> Bool {
   opaque
-  all_differ(
-    family.chosen_days.map(each => (each.year, unicode.name_key(each.ancestor), each.generation))
-  )
+  all_differ(family.chosen_days.map(each => (each.year, identity(each.ancestor, each.generation))))
     and every choice in family.chosen_days {
       any ancestor in family.ancestors { is_choice_for(choice, ancestor) }
     }
+}
+
+// The key that the claims expect. It's kept apart from `key_for`, so that a slip there shows.
+pub spec fn identity(name: Name, generation: Generation) -> AncestorKey {
+  AncestorKey { name_key: unicode.name_key(name), generation }
+}
+
+spec fn identities(family: Family) -> [AncestorKey] {
+  family.ancestors.map(each => identity(each.name, each.generation))
+}
+
+spec fn are_keys_of(family: Family, keys: Set<AncestorKey>) -> Bool {
+  every key: AncestorKey { keys.has(key) == identities(family).has(key) }
 }
 
 pub spec fn is_choice_for(choice: ChosenDay, ancestor: Ancestor) -> Bool {
@@ -253,11 +278,7 @@ pub fn Family.check(self) fails BadFamily {
   claim succeeds == is_sound(self)
   claim if succeeds { is_checked(self) }
 
-  // A name may recur in another generation, since a register often names a wife by her clan alone.
-  ancestor_keys = @ancestors.map(each => (unicode.name_key(each.name), each.generation))
-  if find_repeat(ancestor_keys) is some(at) {
-    fail BadFamily.repeated_ancestor(@ancestors[at].name, @ancestors[at].generation)
-  }
+  known = @ancestor_keys()
 
   // A misspelled rite would part a couple without a word.
   rites = @ancestors.filter_map(each => each.combined_rite).group_by(name => unicode.name_key(name))
@@ -279,35 +300,48 @@ pub fn Family.check(self) fails BadFamily {
   }
 
   if not @households.any(household => household.hosts) { fail BadFamily.no_host }
-  if @hosting is some(hosting) { check_hosting(self, hosting) }
-  @check_choices()
+  if @hosting is some(hosting) { check_hosting(self, hosting, known) }
+  @check_choices(known)
+}
+
+// Returns the keys that the other records may name, and refuses an ancestor who is listed twice.
+fn Family.ancestor_keys(self) -> Set<AncestorKey> fails BadFamily {
+  claim succeeds == all_differ(identities(self))
+  claim if succeeds { are_keys_of(self, result) }
+
+  var keys = Set<AncestorKey>()
+  for ancestor in @ancestors {
+    if not keys.add(ancestor.key()) {
+      fail BadFamily.repeated_ancestor(ancestor.name, ancestor.generation)
+    }
+  }
+
+  keys
 }
 
 // Refuses the choices that are faulty whatever the year.
-fn Family.check_choices(self) fails BadFamily {
+fn Family.check_choices(self, known: Set<AncestorKey>) fails BadFamily {
+  proved require are_keys_of(self, known)
   claim succeeds == has_sound_choices(self)
 
-  if @chosen_days.is_empty() { return }
-
-  ancestors = Set.of(@ancestors.map(each => (unicode.name_key(each.name), each.generation)))
   for choice in @chosen_days {
-    if not ancestors.has((unicode.name_key(choice.ancestor), choice.generation)) {
+    if not known.has(choice.ancestor_key()) {
       fail BadFamily.choice_for_unknown(choice.ancestor, choice.generation)
     }
   }
 
-  keys = @chosen_days.map(each => (each.year, unicode.name_key(each.ancestor), each.generation))
-  if find_repeat(keys) is some(at) {
+  if find_repeat(@chosen_days.map(each => (each.year, each.ancestor_key()))) is some(at) {
     choice = @chosen_days[at]
     fail BadFamily.two_choices(choice.ancestor, choice.generation, choice.year)
   }
 }
 
-fn check_hosting(family: Family, hosting: Hosting) fails BadFamily {
+fn check_hosting(family: Family, hosting: Hosting, known: Set<AncestorKey>) fails BadFamily {
+  proved require are_keys_of(family, known)
   claim succeeds == is_sound_hosting(family, hosting)
 
   check_households_named(family, hosting)
-  check_ancestors_named(family, hosting)
+  check_ancestors_named(family, hosting, known)
   check_repeats(hosting)
   check_agreed_hosts(hosting)
 }
@@ -323,12 +357,13 @@ fn check_households_named(family: Family, hosting: Hosting) fails BadFamily {
   for each in hosting.excused { check_household(households, each.household) }
 }
 
-fn check_ancestors_named(family: Family, hosting: Hosting) fails BadFamily {
+fn check_ancestors_named(family: Family, hosting: Hosting, known: Set<AncestorKey>)
+    fails BadFamily {
+  proved require are_keys_of(family, known)
   claim succeeds == knows_ancestors(family, hosting)
 
-  ancestors = Set.of(family.ancestors.map(each => (unicode.name_key(each.name), each.generation)))
   for usual in hosting.usual {
-    if not ancestors.has((unicode.name_key(usual.ancestor), usual.generation)) {
+    if not known.has(usual.ancestor_key()) {
       fail BadFamily.unknown_ancestor(usual.ancestor, usual.generation)
     }
   }
@@ -341,8 +376,7 @@ fn check_repeats(hosting: Hosting) fails BadFamily {
     fail BadFamily.two_counts(hosting.hosted_before[at].household)
   }
 
-  usual_keys = hosting.usual.map(each => (unicode.name_key(each.ancestor), each.generation))
-  if find_repeat(usual_keys) is some(at) {
+  if find_repeat(hosting.usual.map(each => each.ancestor_key())) is some(at) {
     fail BadFamily.two_usual_hosts(hosting.usual[at].ancestor, hosting.usual[at].generation)
   }
 

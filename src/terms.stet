@@ -5,8 +5,8 @@ part proofs/terms
 import time
 import unicode
 import ./family {
-  Ancestor, Excuse, Family, GatheringCount, Hosting, Name, is_checked, is_excused, is_household,
-  is_same_name, is_sound_hosting, is_usual_host_of,
+  Ancestor, AncestorKey, Excuse, Family, GatheringCount, Hosting, Name, identity, is_checked,
+  is_excused, is_household, is_same_name, is_sound_hosting, is_usual_host_of,
 }
 import ./lunar { Day, Year }
 import ./rites { Rite }
@@ -20,7 +20,7 @@ pub type Terms {
   pub readonly round: List<Size>,  // These take turns, and a tie goes to the earlier.
   agreed: Map<Day, Size>,
   shared_host: Size?,
-  usual: Map<(Text, Int), Size>,  // The keys are an ancestor's name key and generation.
+  usual: Map<AncestorKey, Size>,
   excuses: List<List<Excuse>>,
 }
   claim @hosted_before.size == @family.households.size
@@ -87,14 +87,11 @@ fn usual_places(
   family: Family,
   hosting: Hosting,
   places: Map<Text, Size>,
-) -> Map<(Text, Int), Size> {
+) -> Map<AncestorKey, Size> {
   proved require are_places(family, places), is_sound_hosting(family, hosting)
   claim has_usual_hosts(family, hosting, result)
 
-  Map.of(
-    hosting.usual,
-    each => ((unicode.name_key(each.ancestor), each.generation), place_of(places, each.household)),
-  )
+  Map.of(hosting.usual, each => (each.ancestor_key(), place_of(places, each.household)))
 }
 
 fn excuses_by_place(family: Family, hosting: Hosting) -> List<List<Excuse>> {
@@ -192,6 +189,6 @@ fn Terms.free_host_of(self, ancestor: Ancestor, day: Day) -> Size? {
     }
   }
 
-  place = try @usual.get((unicode.name_key(ancestor.name), ancestor.generation))
+  place = try @usual.get(ancestor.key())
   if @is_free(place, day) { place } else { none }
 }

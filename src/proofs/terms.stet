@@ -34,15 +34,13 @@ spec fn has_shared_host(family: Family, hosting: Hosting, shared_host: Size?) ->
   shared_host is some(place) and is_at(family, place, name)
 }
 
-spec fn has_usual_hosts(family: Family, hosting: Hosting, usual: Map<(Text, Int), Size>) -> Bool {
+spec fn has_usual_hosts(family: Family, hosting: Hosting, usual: Map<AncestorKey, Size>) -> Bool {
   opaque
   (every key, _ in usual {
-    any each in hosting.usual {
-      unicode.name_key(each.ancestor) == key.0 and each.generation == key.1
-    }
+    any each in hosting.usual { identity(each.ancestor, each.generation) == key }
   })
     and every each in hosting.usual {
-      usual.get((unicode.name_key(each.ancestor), each.generation)) is some(place)
+      usual.get(identity(each.ancestor, each.generation)) is some(place)
         and is_at(family, place, each.household)
     }
 }
