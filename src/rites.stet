@@ -91,15 +91,16 @@ fn kind_for(family: Family, head: Head, ancestor: Ancestor) -> Kind {
   :own(ancestor.name, ancestor.generation)
 }
 
-fn may_move(family: Family, kind: Kind, ancestors: [Ancestor]) -> Bool {
-  if kind is :shared { family.shared_rite.movable } else { ancestors.all(each => each.movable) }
+fn may_move(family: Family, rite: Rite) -> Bool {
+  if rite.kind is :shared { return family.shared_rite.movable }
+  rite.ancestors.all(each => each.movable)
 }
 
 // Returns the day on which the rite would be held if the family had chosen none.
 pub fn unchosen_day(family: Family, year: Year, rite: Rite) -> Day {
   require year.has(rite.due)
 
-  if not may_move(family, rite.kind, rite.ancestors) { return rite.due }
+  if not may_move(family, rite) { return rite.due }
   family.customs.weekend_day(year, rite.due)
 }
 
@@ -133,17 +134,15 @@ fn schedule(
     (memorial, family.customs.on_eve)
   }
 
-  is_movable = may_move(family, kind, ancestors)
   due = family.customs.due_day(year, date, on_eve)
-  day = if choices.for_rite(ancestors) is some(choice) {
-    allowed_day(choice, year, due, is_movable)
-  } else if is_movable {
-    family.customs.weekend_day(year, due)
+  var rite = Rite { kind, ancestors, date, due, day: due }
+  rite.day = if choices.for_rite(rite.ancestors) is some(choice) {
+    allowed_day(choice, year, due, may_move(family, rite))
   } else {
-    due
+    unchosen_day(family, year, rite)
   }
 
-  Rite { kind, ancestors, date, due, day }
+  rite
 }
 
 pub spec fn keeps_the_rules(family: Family, head: Head, year: Year, rite: Rite) -> Bool {
