@@ -15,12 +15,16 @@ type Command =
 
 Command is cli.Cli
 
-// The ways that a run can fail. Each one holds the message for the user.
-type Failure = refused(Text) | bad_file(Text)
+// A file couldn't be read, or couldn't be understood.
+data BadFile { message: Text }
+
+BadFile is Shown {
+  fn text(self) -> Text { @message }
+}
 
 fn load<T: Owned, E: Shown>(folder: Path, name: Str, parse: fn(Str) -> T fails E) -> T {
-  text = io.read_text("{folder}/{name}") catch e { fail Failure.bad_file("{e.unquoted()}") }
-  parse(text) catch e { fail Failure.bad_file("{name}: {e}") }
+  text = io.read_text("{folder}/{name}") catch e { fail BadFile { message: "{e.unquoted()}" } }
+  parse(text) catch e { fail BadFile { message: "{name}: {e}" } }
 }
 
 fn load_months(folder: Path) -> Table { load(folder, "months.csv", text => Table.from_csv(text)) }
@@ -33,28 +37,18 @@ fn show_plan(folder: Path, year: Int) -> Text {
   months = load_months(folder)
   holidays = load(folder, "holidays.json", text => Holidays.from_json(text))
   family = load_family(folder)
-  planned = rite_calendar.plan_year(months, holidays, family, year) catch e {
-    if e is BadFamily(problem) { fail Failure.bad_file("family.json: {problem}") }
-    fail Failure.refused("{e}")
-  }
-
-  rite_calendar.plan_text(family.name, planned)
+  rite_calendar.plan_text(family.name, rite_calendar.plan_year(months, holidays, family, year))
 }
 
 fn show_account(folder: Path, year: Int) -> Text {
   months = load_months(folder)
   family = load_family(folder)
-  tallies = rite_calendar.hosting_account(months, family, year) catch e {
-    if e is BadFamily(problem) { fail Failure.bad_file("family.json: {problem}") }
-    fail Failure.refused("{e}")
-  }
-
-  rite_calendar.account_text(tallies)
+  rite_calendar.account_text(rite_calendar.hosting_account(months, family, year))
 }
 
 fn show_lunar_date(folder: Path, date: time.Date) -> Text {
   months = load_months(folder)
-  found = months.date_of(date) catch e { fail Failure.refused("{e}") }
+  found = months.date_of(date)
   "{date} is {found.month_day} of lunar year {found.year}\n"
 }
 
@@ -72,10 +66,12 @@ fn report_error(exit_code: u8, message: Str) -> u8 {
 
 fn main() -> u8 {
   command = cli.read<Command>("rites") catch e { return cli.report(e) }
-  output = run(command) catch failure {
-    return match failure {
-      :refused(message) => report_error(1, message)
-      :bad_file(message) => report_error(2, message)
+  output = run(command) catch e {
+    return match e {
+      BadFile(problem) => report_error(2, "{problem}")
+      BadFamily(problem) => report_error(2, "family.json: {problem}")
+      // The files are sound, but the library refuses what was asked.
+      else => report_error(1, "{e}")
     }
   }
 
