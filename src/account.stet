@@ -5,9 +5,8 @@ part proofs/account
 import time { Date }
 import ./family { BadFamily, Family, Hosting, Name, is_checked, is_excused, is_sound }
 import ./forecast { Expectation }
-import ./lunar { Day, Table, Year }
-import ./occasions { are_due_in, are_occasions, occasions_in }
-import ./rites { Rite }
+import ./lunar { Day, Table }
+import ./occasions { Agenda, Occasion, agenda_for }
 import ./rules
 import ./terms { Terms }
 
@@ -57,8 +56,8 @@ pub spec fn can_be_kept(months: Table, family: Family, hosting: Hosting, number:
   opaque
   is_checked(family)
     and months.year(number) returns year
-    and occasions_in(family, year) returns occasions
-    and rules.can_host_year(family, hosting, year, occasions)
+    and agenda_for(family, year) returns agenda
+    and rules.can_host_year(family, hosting, agenda)
 }
 
 // Returns each household's figures at the end of a lunar year, in the order of the records.
@@ -106,34 +105,30 @@ pub fn for_year(months: Table, family: Family, year_number: Int) -> List<Tally> 
 }
 
 // Returns the host of each of a year's gatherings.
-pub fn hosts_for(
-  months: Table,
-  family: Family,
-  hosting: Hosting,
-  year: Year,
-  occasions: [List<Rite>],
-) -> List<Name> {
-  proved require is_checked(family), family.hosting == hosting, hosting.from_year <= year.number
-  proved require are_occasions(occasions), are_due_in(year, occasions)
+pub fn hosts_for(months: Table, family: Family, hosting: Hosting, agenda: Agenda) -> List<Name> {
+  proved require is_checked(family),
+    family.hosting == hosting,
+    hosting.from_year <= agenda.year.number
   claim never panics
   claim succeeds
-    == (rules.can_host_year(family, hosting, year, occasions)
-      and every number in hosting.from_year..year.number {
+    == (rules.can_host_year(family, hosting, agenda)
+      and every number in hosting.from_year..agenda.year.number {
         can_be_kept(months, family, hosting, number)
       })
 
   claim if succeeds {
-    result.size == occasions.size and every at, host in result {
+    result.size == agenda.occasions.size and every at, host in result {
       any household in family.households {
-        household.name == host and rules.may_host(family, hosting, occasions[at], household)
+        household.name == host
+          and rules.may_host(family, hosting, agenda.occasions[at].rites, household)
       }
     }
   }
 
   claim if succeeds and rules.is_plain(hosting) { is_fair(family, result) }
 
-  var account = Account.up_to(months, family, hosting, year.number)
-  places = account.host_year(family, year, occasions)
+  var account = Account.up_to(months, family, hosting, agenda.year.number)
+  places = account.host_year(family, agenda)
   hosts = places.map(place => family.households[place].name)
   prove every place, household in family.households {
     hosts.count(name => name == household.name) == places.count(each => each == place)
@@ -144,21 +139,21 @@ pub fn hosts_for(
 
 // A year before the account has no way to choose another host, so it's refused if its turns clash
 // with an excuse or an agreement.
-pub fn check_turns(family: Family, hosting: Hosting, occasions: [List<Rite>], hosts: [Name])
+pub fn check_turns(family: Family, hosting: Hosting, agenda: Agenda, hosts: [Name])
     fails CannotHost {
-  proved require is_checked(family), family.hosting == hosting, are_occasions(occasions)
-  proved require hosts.size == occasions.size,
+  proved require is_checked(family), family.hosting == hosting
+  proved require hosts.size == agenda.occasions.size,
     every host in hosts {
       any household in family.households { household.name == host }
     }
 
   claim never panics
   claim succeeds
-    == every at, host in hosts { rules.suits_records(hosting, occasions[at][0].day, host) }
+    == every at, host in hosts { rules.suits_records(hosting, agenda.occasions[at].day, host) }
 
   terms = Terms(family, hosting)
   for at, host in hosts {
-    day = occasions[at][0].day
+    day = agenda.occasions[at].day
     date = Date.from_day_number(day)
     place =
       family.households.find_where(each => each.name == host) else panic("a host is a household")
@@ -223,29 +218,29 @@ fn Account.add_year(edit self, months: Table, family: Family, number: Int) {
   claim succeeds == can_be_kept(months, family, @terms.hosting, number)
   claim if succeeds { totals_fit(@standings, number + 1) }
 
-  year = months.year(number)
-  _ = @host_year(family, year, occasions_in(family, year))
+  _ = @host_year(family, agenda_for(family, months.year(number)))
 }
 
 // Chooses the host of each of the next year's gatherings, and counts it.
-fn Account.host_year(edit self, family: Family, year: Year, occasions: [List<Rite>]) -> List<Size> {
-  proved require are_occasions(occasions),
-    are_due_in(year, occasions),
-    totals_fit(@standings, year.number)
+fn Account.host_year(edit self, family: Family, agenda: Agenda) -> List<Size> {
+  proved require totals_fit(@standings, agenda.year.number)
   claim never panics
   claim identical(@terms, old @terms)
-  claim succeeds == rules.can_host_year(@terms.family, @terms.hosting, year, occasions)
-  claim if succeeds { are_hosts(@terms.family, @terms.hosting, occasions, result) }
-  claim if succeeds and rules.is_plain(@terms.hosting) { is_level(@terms.family, result) }
-  claim if succeeds { totals_fit(@standings, year.number + 1) }
+  claim succeeds == rules.can_host_year(@terms.family, @terms.hosting, agenda)
+  claim if succeeds {
+    are_hosts(@terms.family, @terms.hosting, agenda.occasions, result)
+  }
 
-  if @terms.agreed_in_vain(year, occasions) is some(day) {
+  claim if succeeds and rules.is_plain(@terms.hosting) { is_level(@terms.family, result) }
+  claim if succeeds { totals_fit(@standings, agenda.year.number + 1) }
+
+  if @terms.agreed_in_vain(agenda) is some(day) {
     fail CannotHost.no_gathering(Date.from_day_number(day))
   }
 
   // A household with work ahead is spared, by counting that work until its turn comes. This only
   // looks at the year's first day, or an agreement or an excuse could change an earlier host.
-  expected = expected_hosts(family, @terms, @shared_days, year, occasions)
+  expected = expected_hosts(family, @terms, @shared_days, agenda)
   beginning = expected.group_by(each => each.from)
   ending = expected.group_by(each => each.until)
   for place, edit standing in @standings {
@@ -260,22 +255,22 @@ fn Account.host_year(edit self, family: Family, year: Year, occasions: [List<Rit
 
   spec opening = @standings
   var hosts = List<Size>()
-  for at, held in occasions {
+  for at, occasion in agenda.occasions {
     invariant @standings.size == opening.size and @shared_days.size == opening.size
-    invariant are_hosts(@terms.family, @terms.hosting, occasions[..at], hosts)
+    invariant are_hosts(@terms.family, @terms.hosting, agenda.occasions[..at], hosts)
     invariant every k in 0..@standings.size {
       @standings[k].earlier == opening[k].earlier
         and @standings[k].this_year
           == hosts.count(each => each == k) + times_expected(expected, k, at)
     }
 
-    invariant if every k in 0..at { occasions[k][0].kind is not :shared } {
+    invariant if every k in 0..at { not agenda.occasions[k].is_shared } {
       @shared_days == old @shared_days
     }
 
     invariant if rules.is_plain(@terms.hosting) { counts_are_level(@terms.round, @standings) }
 
-    day = held[0].day
+    day = occasion.day
     recount(edit @standings, beginning.get(at) else [], ending.get(at) else [])
     prove every k in 0..@standings.size {
       @standings[k].this_year
@@ -284,10 +279,10 @@ fn Account.host_year(edit self, family: Family, year: Year, occasions: [List<Rit
       expectations_begin_and_end(expected, k, at)
     }
 
-    host = @choose(held) else fail CannotHost.nobody_free(Date.from_day_number(day))
+    host = @choose(occasion) else fail CannotHost.nobody_free(Date.from_day_number(day))
     @standings[host].this_year += 1
     @standings[host].last_hosted = day
-    if held[0].kind is :shared { @shared_days[host].push(day) }
+    if occasion.is_shared { @shared_days[host].push(day) }
     hosts.push(host)
   }
 
@@ -312,20 +307,24 @@ fn recount(edit standings: List<Standing>, begun: [Expectation], ended: [Expecta
   for each in ended { standings[each.place].this_year -= 1 }
 }
 
-fn Account.choose(self, held: [Rite]) -> Size? {
-  proved require held.size > 0
+fn Account.choose(self, occasion: Occasion) -> Size? {
   claim never panics
   claim if result is some(place) {
     place < @standings.size
-      and rules.may_host(@terms.family, @terms.hosting, held, @terms.family.households[place])
+      and rules.may_host(
+        @terms.family,
+        @terms.hosting,
+        occasion.rites,
+        @terms.family.households[place],
+      )
   } else {
     every household in @terms.family.households {
-      not rules.may_host(@terms.family, @terms.hosting, held, household)
+      not rules.may_host(@terms.family, @terms.hosting, occasion.rites, household)
     }
   }
 
   claim if rules.is_plain(@terms.hosting) and result is some(place) {
-    if held[0].kind is :shared {
+    if occasion.is_shared {
       result == next_for_shared_rite(@terms.round, @shared_days)
     } else {
       @terms.round.has(place) and every other in @terms.round {
@@ -334,9 +333,9 @@ fn Account.choose(self, held: [Rite]) -> Size? {
     }
   }
 
-  day = held[0].day
+  day = occasion.day
   @terms.agreed_host(day)
-    else natural_host(@terms, @shared_days, held, day)
+    else natural_host(@terms, @shared_days, occasion, day)
     else least_burdened(@terms.free_on(day), @standings)
 }
 
@@ -344,19 +343,17 @@ fn expected_hosts(
   family: Family,
   terms: Terms,
   shared_days: [List<Day>],
-  year: Year,
-  occasions: [List<Rite>],
+  agenda: Agenda,
 ) -> List<Expectation> {
-  proved require are_occasions(occasions), are_due_in(year, occasions)
   proved require shared_days.size == terms.family.households.size
   claim never panics
   claim every each in result {
-    each.place < shared_days.size and each.until < occasions.size
+    each.place < shared_days.size and each.until < agenda.occasions.size
   }
 
   // With no arrangements, only the shared rite's next host is expected, until that rite.
   claim if rules.is_plain(terms.hosting) {
-    if occasions.find_where(held => held[0].kind is :shared) is some(at)
+    if agenda.shared_at is some(at)
         and next_for_shared_rite(terms.round, shared_days) is some(place) {
       result == [Expectation { place, from: 0, until: at }]
     } else {
@@ -364,9 +361,10 @@ fn expected_hosts(
     }
   }
 
-  var expected = forecast.at_home(family, terms, year, occasions)
-  if occasions.find_where(held => held[0].kind is :shared) is some(at)
-      and natural_host(terms, shared_days, occasions[at], year.first_day) is some(place) {
+  var expected = forecast.at_home(family, terms, agenda)
+  if agenda.shared_at is some(at)
+      and natural_host(terms, shared_days, agenda.occasions[at], agenda.year.first_day)
+        is some(place) {
     expected.push(Expectation { place, from: 0, until: at })
   }
 
@@ -375,16 +373,16 @@ fn expected_hosts(
 
 // Returns the household that a gathering falls to, of those that are free on this day, whatever
 // else they've hosted this year.
-fn natural_host(terms: Terms, shared_days: [List<Day>], held: [Rite], day: Day) -> Size? {
-  proved require held.size > 0, shared_days.size == terms.family.households.size
-  spec has_usual = rules.has_free_usual_host(terms.family, terms.hosting, held, day)
+fn natural_host(terms: Terms, shared_days: [List<Day>], occasion: Occasion, day: Day) -> Size? {
+  proved require shared_days.size == terms.family.households.size
+  spec has_usual = rules.has_free_usual_host(terms.family, terms.hosting, occasion.rites, day)
 
   claim never panics
   claim if result is some(place) {
     place < terms.family.households.size
       and not is_excused(terms.hosting, terms.family.households[place].name, day)
       and if has_usual {
-        rules.is_usual_host(terms.hosting, held, terms.family.households[place].name)
+        rules.is_usual_host(terms.hosting, occasion.rites, terms.family.households[place].name)
       } else {
         terms.family.households[place].hosts
       }
@@ -393,12 +391,11 @@ fn natural_host(terms: Terms, shared_days: [List<Day>], held: [Rite], day: Day) 
   }
 
   claim if rules.is_plain(terms.hosting) {
-    result
-      == if held[0].kind is :shared { next_for_shared_rite(terms.round, shared_days) } else { none }
+    result == if occasion.is_shared { next_for_shared_rite(terms.round, shared_days) } else { none }
   }
 
-  if terms.usual_host(held, day) is some(place) { return place }
-  if held[0].kind is not :shared { return none }
+  if terms.usual_host(occasion, day) is some(place) { return place }
+  if not occasion.is_shared { return none }
   next_for_shared_rite(terms.free_on(day), shared_days)
 }
 

@@ -9,7 +9,7 @@ import ./family {
 import ./hosting
 import ./lunar { Day, Table, Year }
 import ./notice { Holidays, is_deadline }
-import ./occasions { are_occasions, left_out_of, occasions_in }
+import ./occasions { Agenda, agenda_for, left_out_of }
 import ./rites { Rite }
 import ./rules {
   follows_customs, has_its_company, is_near_anniversary, is_owed_a_rite, may_be_one_gathering,
@@ -209,55 +209,55 @@ pub fn for_year(months: Table, holidays: Holidays, family: Family, year_number: 
 
   family.check()
   year = months.year(year_number)
-  occasions = occasions_in(family, year)
+  agenda = agenda_for(family, year)
   prove if family.hosting is some(records) {
     account.can_be_kept(months, family, records, year_number)
-      == rules.can_host_year(family, records, year, occasions)
+      == rules.can_host_year(family, records, agenda)
   }
 
   hosts = if family.hosting_in(year.number) is some(records) {
-    account.hosts_for(months, family, records, year, occasions)
+    account.hosts_for(months, family, records, agenda)
   } else {
-    by_turn = hosts_by_turn(family, year, occasions)
-    if family.hosting is some(records) { account.check_turns(family, records, occasions, by_turn) }
+    by_turn = hosts_by_turn(family, agenda)
+    if family.hosting is some(records) { account.check_turns(family, records, agenda, by_turn) }
     by_turn
   }
 
   prove if family.hosting is some(records) {
     every at, host in hosts {
-      not is_excused(records, host, occasions[at][0].day)
-        and rules.keeps_agreements(records, occasions[at][0].day, host)
+      not is_excused(records, host, agenda.occasions[at].day)
+        and rules.keeps_agreements(records, agenda.occasions[at].day, host)
     }
   }
 
   var gatherings = List<Gathering>()
-  for at, held in occasions {
+  for at, occasion in agenda.occasions {
     invariant gatherings.size == at and every k in 0..at {
-      gatherings[k].rites == occasions[k]
-        and gatherings[k].day == occasions[k][0].day
+      gatherings[k].rites == agenda.occasions[k].rites
+        and gatherings[k].day == agenda.occasions[k].day
         and gatherings[k].host == hosts[k]
     }
 
     // Making a gathering of each occasion neither drops an ancestor nor repeats one.
     invariant every ancestor: Ancestor {
       gatherings.sum(gathering => times_honored(gathering.rites, ancestor))
-        == occasions[..at].sum(done => times_honored(done, ancestor))
+        == agenda.occasions[..at].sum(done => times_honored(done.rites, ancestor))
     }
 
     // The holidays have covered every gathering so far, which is why a plan implies that they do.
-    invariant every k in 0..at { can_invite(holidays, family, occasions[k][0].day) }
+    invariant every k in 0..at { can_invite(holidays, family, agenda.occasions[k].day) }
 
-    prove held[0].ancestors.has(held[0].ancestors[0])
-    day = held[0].day
+    prove occasion.rites[0].ancestors.has(occasion.rites[0].ancestors[0])
+    day = occasion.day
     gatherings.push(Gathering {
       day,
-      rites: held,
+      rites: occasion.rites,
       host: hosts[at],
       invitations: invite(holidays, family, day),
     })
   }
 
-  spec shared_at = occasions.find_where(held => held[0].kind is :shared)
+  spec shared_at = agenda.shared_at
   prove every at in 0..gatherings.size { is_shared(gatherings, at) == (shared_at == at) }
   prove every at in 0..gatherings.size {
     turn_by_rule(gatherings, at) == hosting.turn_of(at, shared_at)
@@ -273,28 +273,25 @@ pub fn for_year(months: Table, holidays: Holidays, family: Family, year_number: 
     same_hosts_are_as_fair(family, hosts, gatherings)
   }
 
-  Plan { year, gatherings, not_yet_begun: left_out_of(occasions, family.ancestors) }
+  Plan { year, gatherings, not_yet_begun: left_out_of(agenda.occasions, family.ancestors) }
 }
 
-fn hosts_by_turn(family: Family, year: Year, occasions: [List<Rite>]) -> List<Name> {
-  proved require family.households.any(household => household.hosts), are_occasions(occasions)
-  spec shared = occasions.find_where(held => held[0].kind is :shared)
-
+fn hosts_by_turn(family: Family, agenda: Agenda) -> List<Name> {
+  proved require family.households.any(household => household.hosts)
   claim never panics
-  claim result.size == occasions.size and every at, host in result {
-    rules.host_with_turn(family, year.number, hosting.turn_of(at, shared)) == host
+  claim result.size == agenda.occasions.size and every at, host in result {
+    rules.host_with_turn(family, agenda.year.number, hosting.turn_of(at, agenda.shared_at)) == host
       and any household in family.households { household.hosts and household.name == host }
   }
 
-  shared_at = occasions.find_where(held => held[0].kind is :shared)
   var hosts = List<Name>()
-  for at in 0..occasions.size {
+  for at in 0..agenda.occasions.size {
     invariant hosts.size == at and every k, host in hosts {
-      rules.host_with_turn(family, year.number, hosting.turn_of(k, shared)) == host
+      rules.host_with_turn(family, agenda.year.number, hosting.turn_of(k, agenda.shared_at)) == host
         and any household in family.households { household.hosts and household.name == host }
     }
 
-    hosts.push(hosting.host_of(family, year.number, hosting.turn_of(at, shared_at)))
+    hosts.push(hosting.host_of(family, agenda.year.number, hosting.turn_of(at, agenda.shared_at)))
   }
 
   hosts
@@ -314,12 +311,12 @@ spec fn can_be_planned(holidays: Holidays, family: Family, year: Year) -> Bool {
 spec fn turns_suit_records(family: Family, year: Year) -> Bool {
   records = family.hosting else return true
   is_checked(family)
-    and occasions_in(family, year) returns occasions
-    and every at, held in occasions {
-      spec turn = hosting.turn_of(at, occasions.find_where(each => each[0].kind is :shared))
+    and agenda_for(family, year) returns agenda
+    and every at, occasion in agenda.occasions {
+      spec turn = hosting.turn_of(at, agenda.shared_at)
 
       rules.host_with_turn(family, year.number, turn) is some(host)
-        and rules.suits_records(records, held[0].day, host)
+        and rules.suits_records(records, occasion.day, host)
     }
 }
 

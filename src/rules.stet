@@ -11,6 +11,7 @@ import ./family {
   is_same_name, is_sound, is_usual_host_of,
 }
 import ./lunar { Day, MonthDay, Year }
+import ./occasions { Agenda }
 import ./rites { Rite }
 import ./week
 
@@ -413,24 +414,19 @@ pub spec fn may_host(family: Family, hosting: Hosting, held: [Rite], household: 
 
 // Each of these gatherings has a possible host, and each of the year's agreed dates has a
 // gathering.
-pub spec fn can_host_year(
-  family: Family,
-  hosting: Hosting,
-  year: Year,
-  occasions: [List<Rite>],
-) -> Bool {
+pub spec fn can_host_year(family: Family, hosting: Hosting, agenda: Agenda) -> Bool {
   opaque
-  agreed_days_are_held(hosting, year, occasions) and every held in occasions {
-    any household in family.households { may_host(family, hosting, held, household) }
+  agreed_days_are_held(hosting, agenda) and every occasion in agenda.occasions {
+    any household in family.households { may_host(family, hosting, occasion.rites, household) }
   }
 }
 
-pub spec fn agreed_days_are_held(hosting: Hosting, year: Year, occasions: [List<Rite>]) -> Bool {
+pub spec fn agreed_days_are_held(hosting: Hosting, agenda: Agenda) -> Bool {
   every agreement in hosting.agreed {
     spec day = agreement.date.day_number()
 
-    if year.first_day <= day <= year.last_day {
-      any held in occasions { held.size > 0 and held[0].day == day }
+    if agenda.year.first_day <= day <= agenda.year.last_day {
+      any occasion in agenda.occasions { occasion.day == day }
     }
   }
 }

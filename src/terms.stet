@@ -8,7 +8,8 @@ import ./family {
   Ancestor, AncestorKey, Excuse, Family, GatheringCount, Hosting, Name, identity, is_checked,
   is_excused, is_household, is_same_name, is_sound_hosting, is_usual_host_of,
 }
-import ./lunar { Day, Year }
+import ./lunar { Day }
+import ./occasions { Agenda, Occasion }
 import ./rites { Rite }
 import ./rules
 
@@ -139,38 +140,59 @@ pub fn Terms.agreed_host(self, day: Day) -> Size? {
   @agreed.get(day)
 }
 
-// Returns a day of this year that has an agreement, but none of these gatherings.
-pub fn Terms.agreed_in_vain(self, year: Year, occasions: [List<Rite>]) -> Day? {
-  proved require every held in occasions { held.size > 0 }
-  claim (result is none) == rules.agreed_days_are_held(@hosting, year, occasions)
+// Returns a day of the agenda's year that has an agreement, but no gathering.
+pub fn Terms.agreed_in_vain(self, agenda: Agenda) -> Day? {
+  claim (result is none) == rules.agreed_days_are_held(@hosting, agenda)
 
-  days = Set.of(occasions.map(held => held[0].day))
+  days = Set.of(agenda.occasions.map(occasion => occasion.day))
   for day, _ in @agreed {
-    if year.has(day) and not days.has(day) { return day }
+    if agenda.year.has(day) and not days.has(day) { return day }
   }
 
   none
 }
 
-// Returns the gathering's first usual host that's free on this day.
-pub fn Terms.usual_host(self, held: [Rite], day: Day) -> Size? {
-  proved require held.size > 0
-  claim (result is not none) == rules.has_free_usual_host(@family, @hosting, held, day)
+// Returns the occasion's first usual host that's free on this day.
+pub fn Terms.usual_host(self, occasion: Occasion, day: Day) -> Size? {
+  claim (result is not none) == rules.has_free_usual_host(@family, @hosting, occasion.rites, day)
   claim if result is some(place) {
     place < @family.households.size
-      and rules.is_usual_host(@hosting, held, @family.households[place].name)
+      and rules.is_usual_host(@hosting, occasion.rites, @family.households[place].name)
       and not is_excused(@hosting, @family.households[place].name, day)
   }
 
-  if held[0].kind is :shared {
+  if occasion.is_shared {
     place = try @shared_host
     return if @is_free(place, day) { place } else { none }
   }
 
-  for rite in held {
-    for ancestor in rite.ancestors {
-      if @free_host_of(ancestor, day) is some(place) { return place }
+  for rite in occasion.rites {
+    if @usual_host_at_home(rite, day) is some(place) { return place }
+  }
+
+  none
+}
+
+// Returns the same for one rite at home, whatever others it's held with.
+pub fn Terms.usual_host_at_home(self, rite: Rite, day: Day) -> Size? {
+  claim if result is some(place) {
+    place < @family.households.size
+      and not is_excused(@hosting, @family.households[place].name, day)
+      and any ancestor in rite.ancestors {
+        rules.usually_hosts(@hosting, ancestor, @family.households[place].name)
+      }
+  } else {
+    every ancestor in rite.ancestors {
+      every household in @family.households {
+        if rules.usually_hosts(@hosting, ancestor, household.name) {
+          is_excused(@hosting, household.name, day)
+        }
+      }
     }
+  }
+
+  for ancestor in rite.ancestors {
+    if @free_host_of(ancestor, day) is some(place) { return place }
   }
 
   none

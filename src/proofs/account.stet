@@ -32,15 +32,10 @@ spec fn counts_are_level(round: [Size], standings: [Standing]) -> Bool {
   }
 }
 
-spec fn are_hosts(
-  family: Family,
-  hosting: Hosting,
-  occasions: [List<Rite>],
-  places: [Size],
-) -> Bool {
+spec fn are_hosts(family: Family, hosting: Hosting, occasions: [Occasion], places: [Size]) -> Bool {
   places.size == occasions.size and every at, place in places {
     place < family.households.size
-      and rules.may_host(family, hosting, occasions[at], family.households[place])
+      and rules.may_host(family, hosting, occasions[at].rites, family.households[place])
   }
 }
 
