@@ -117,24 +117,13 @@ pub fn hosts_for(months: Table, family: Family, hosting: Hosting, agenda: Agenda
       })
 
   claim if succeeds {
-    result.size == agenda.occasions.size and every at, host in result {
-      any household in family.households {
-        household.name == host
-          and rules.may_host(family, hosting, agenda.occasions[at].rites, household)
-      }
-    }
+    rules.may_host_all(family, hosting, agenda.occasions, result)
   }
 
-  claim if succeeds and rules.is_plain(hosting) { is_fair(family, result) }
+  claim if succeeds and rules.is_plain(hosting) { rules.is_fair(family, result) }
 
   var account = Account.up_to(months, family, hosting, agenda.year.number)
-  places = account.host_year(family, agenda)
-  hosts = places.map(place => family.households[place].name)
-  prove every place, household in family.households {
-    hosts.count(name => name == household.name) == places.count(each => each == place)
-  }
-
-  hosts
+  account.host_year(family, agenda)
 }
 
 // A year before the account has no way to choose another host, so it's refused if its turns clash
@@ -160,16 +149,6 @@ pub fn check_turns(family: Family, hosting: Hosting, agenda: Agenda, hosts: [Nam
     if not terms.is_free(place, day) { fail :turn_while_excused(date, host, hosting.from_year) }
     if terms.agreed_host(day) is some(agreed) and agreed != place {
       fail :turn_against_agreement(date, host, family.households[agreed].name, hosting.from_year)
-    }
-  }
-}
-
-pub spec fn is_fair(family: Family, hosts: [Name]) -> Bool {
-  every one in family.households {
-    every other in family.households {
-      if one.hosts and other.hosts {
-        hosts.count(name => name == one.name) <= hosts.count(name => name == other.name) + 1
-      }
     }
   }
 }
@@ -222,16 +201,18 @@ fn Account.add_year(edit self, months: Table, family: Family, number: Int) {
 }
 
 // Chooses the host of each of the next year's gatherings, and counts it.
-fn Account.host_year(edit self, family: Family, agenda: Agenda) -> List<Size> {
-  proved require totals_fit(@standings, agenda.year.number)
+fn Account.host_year(edit self, family: Family, agenda: Agenda) -> List<Name> {
+  proved require is_checked(family),
+    @terms.family == family,
+    totals_fit(@standings, agenda.year.number)
   claim never panics
   claim identical(@terms, old @terms)
   claim succeeds == rules.can_host_year(@terms.family, @terms.hosting, agenda)
   claim if succeeds {
-    are_hosts(@terms.family, @terms.hosting, agenda.occasions, result)
+    rules.may_host_all(family, @terms.hosting, agenda.occasions, result)
   }
 
-  claim if succeeds and rules.is_plain(@terms.hosting) { is_level(@terms.family, result) }
+  claim if succeeds and rules.is_plain(@terms.hosting) { rules.is_fair(family, result) }
   claim if succeeds { totals_fit(@standings, agenda.year.number + 1) }
 
   if @terms.agreed_in_vain(agenda) is some(day) {
@@ -254,14 +235,14 @@ fn Account.host_year(edit self, family: Family, agenda: Agenda) -> List<Size> {
   }
 
   spec opening = @standings
-  var hosts = List<Size>()
+  var hosts = List<Name>()
   for at, occasion in agenda.occasions {
     invariant @standings.size == opening.size and @shared_days.size == opening.size
-    invariant are_hosts(@terms.family, @terms.hosting, agenda.occasions[..at], hosts)
+    invariant rules.may_host_all(family, @terms.hosting, agenda.occasions[..at], hosts)
     invariant every k in 0..@standings.size {
       @standings[k].earlier == opening[k].earlier
         and @standings[k].this_year
-          == hosts.count(each => each == k) + times_expected(expected, k, at)
+          == hosts.count_of(family.households[k].name) + times_expected(expected, k, at)
     }
 
     invariant if every k in 0..at { not agenda.occasions[k].is_shared } {
@@ -274,7 +255,7 @@ fn Account.host_year(edit self, family: Family, agenda: Agenda) -> List<Size> {
     recount(edit @standings, beginning.get(at) else [], ending.get(at) else [])
     prove every k in 0..@standings.size {
       @standings[k].this_year
-        == hosts.count(each => each == k) + times_expected(expected, k, at + 1)
+        == hosts.count_of(family.households[k].name) + times_expected(expected, k, at + 1)
     } by {
       expectations_begin_and_end(expected, k, at)
     }
@@ -283,7 +264,7 @@ fn Account.host_year(edit self, family: Family, agenda: Agenda) -> List<Size> {
     @standings[host].this_year += 1
     @standings[host].last_hosted = day
     if occasion.is_shared { @shared_days[host].push(day) }
-    hosts.push(host)
+    hosts.push(family.households[host].name)
   }
 
   hosts

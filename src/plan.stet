@@ -1,11 +1,7 @@
 // Turns the secretary's records into one lunar year's gatherings.
-part proofs/plan
 
 import ./account
-import ./family {
-  Ancestor, BadFamily, Family, Household, Name, have_different_names, is_checked, is_excused,
-  is_sound,
-}
+import ./family { Ancestor, BadFamily, Family, Household, Name, is_checked, is_excused, is_sound }
 import ./hosting
 import ./lunar { Day, Table, Year }
 import ./notice { Holidays, is_deadline }
@@ -179,7 +175,7 @@ pub fn for_year(months: Table, holidays: Holidays, family: Family, year_number: 
   // No household that takes turns has two more gatherings than another, unless the records see to
   // it.
   claim if succeeds and not rules.has_arrangements(family, year_number) {
-    is_fair(family, result.gatherings)
+    rules.is_fair(family, result.gatherings.map(gathering => gathering.host))
   }
 
   // In any year, no household hosts while it's excused, and no gathering goes against an agreement.
@@ -263,14 +259,14 @@ pub fn for_year(months: Table, holidays: Holidays, family: Family, year_number: 
     turn_by_rule(gatherings, at) == hosting.turn_of(at, shared_at)
   }
 
-  prove if family.hosting_in(year_number) is none { is_fair(family, gatherings) } by {
-    hosting_is_fair(family, year_number, shared_at, gatherings)
-  }
-
-  prove if family.hosting_in(year_number) is some(records) and rules.is_plain(records) {
-    is_fair(family, gatherings)
-  } by {
-    same_hosts_are_as_fair(family, hosts, gatherings)
+  prove gatherings.map(gathering => gathering.host) == hosts
+  prove if family.hosting_in(year_number) is none { rules.is_fair(family, hosts) } by {
+    hosting.turns_are_fair(
+      family.households.filter(each => each.hosts),
+      year_number - family.first_turn_year,
+      shared_at,
+      hosts,
+    )
   }
 
   Plan { year, gatherings, not_yet_begun: left_out_of(agenda.occasions, family.ancestors) }
@@ -336,20 +332,6 @@ spec fn is_shared(gatherings: [Gathering], at: Int) -> Bool {
   gatherings.get(at) is some(gathering)
     and gathering.rites.first() is some(rite)
     and rite.kind is :shared
-}
-
-spec fn is_fair(family: Family, gatherings: [Gathering]) -> Bool {
-  every one in family.households {
-    every other in family.households {
-      if one.hosts and other.hosts {
-        times_hosting(gatherings, one.name) <= times_hosting(gatherings, other.name) + 1
-      }
-    }
-  }
-}
-
-spec fn times_hosting(gatherings: [Gathering], household: Name) -> Int {
-  gatherings.count(gathering => gathering.host == household)
 }
 
 spec fn gives_notice(

@@ -11,7 +11,7 @@ import ./family {
   is_same_name, is_sound, is_usual_host_of,
 }
 import ./lunar { Day, MonthDay, Year }
-import ./occasions { Agenda }
+import ./occasions { Agenda, Occasion }
 import ./rites { Rite }
 import ./week
 
@@ -339,6 +339,17 @@ pub spec fn host_with_turn(family: Family, year: Int, turn: Int) -> Name? {
   hosts[(year - family.first_turn_year + turn).floor_mod(hosts.size)].name
 }
 
+// No household that takes turns is among these hosts two more times than another.
+pub spec fn is_fair(family: Family, hosts: [Name]) -> Bool {
+  every one in family.households {
+    every other in family.households {
+      if one.hosts and other.hosts {
+        hosts.count(name => name == one.name) <= hosts.count(name => name == other.name) + 1
+      }
+    }
+  }
+}
+
 // The year is in the account, and there are usual hosts, agreements or excuses.
 pub spec fn has_arrangements(family: Family, year: Int) -> Bool {
   family.hosting is some(hosting) and hosting.from_year <= year and not is_plain(hosting)
@@ -410,6 +421,20 @@ pub spec fn may_host(family: Family, hosting: Hosting, held: [Rite], household: 
   }
 
   household.hosts
+}
+
+// There's one of these hosts for each occasion, and it's a household that may host it.
+pub spec fn may_host_all(
+  family: Family,
+  hosting: Hosting,
+  occasions: [Occasion],
+  hosts: [Name],
+) -> Bool {
+  hosts.size == occasions.size and every at, host in hosts {
+    any household in family.households {
+      household.name == host and may_host(family, hosting, occasions[at].rites, household)
+    }
+  }
 }
 
 // Each of these gatherings has a possible host, and each of the year's agreed dates has a

@@ -31,20 +31,3 @@ spec fn counts_are_level(round: [Size], standings: [Standing]) -> Bool {
     }
   }
 }
-
-spec fn are_hosts(family: Family, hosting: Hosting, occasions: [Occasion], places: [Size]) -> Bool {
-  places.size == occasions.size and every at, place in places {
-    place < family.households.size
-      and rules.may_host(family, hosting, occasions[at].rites, family.households[place])
-  }
-}
-
-spec fn is_level(family: Family, places: [Size]) -> Bool {
-  every i, one in family.households {
-    every j, other in family.households {
-      if one.hosts and other.hosts {
-        places.count(place => place == i) <= places.count(place => place == j) + 1
-      }
-    }
-  }
-}
