@@ -3,6 +3,7 @@
 pub module
 
 import ./src/account
+import ./src/cannot_host
 import ./src/choices
 import ./src/customs
 import ./src/family
@@ -87,7 +88,7 @@ pub type Tally = account.Tally
 // Why something is refused
 pub type BadTable = lunar.BadTable
 pub type BadFamily = family.BadFamily
-pub type CannotHost = account.CannotHost
+pub type CannotHost = cannot_host.CannotHost
 pub type MissingRecord = rites.MissingRecord
 pub type NoAccount = account.NoAccount
 pub type OutsideHolidays = notice.OutsideHolidays

@@ -3,36 +3,13 @@
 part proofs/account
 
 import time { Date }
+import ./cannot_host { CannotHost }
 import ./family { BadFamily, Family, Hosting, Name, is_checked, is_excused, is_sound }
 import ./forecast { Expectation }
 import ./lunar { Day, Table }
 import ./occasions { Agenda, Occasion, agenda_for }
 import ./rules
 import ./terms { Terms }
-
-// Why a year can't be hosted as the records stand. The last two are for years before the account.
-pub type CannotHost =
-  | nobody_free(Date)
-  | no_gathering(agreed: Date)
-  | turn_while_excused(date: Date, host: Name, from_year: time.Year)
-  | turn_against_agreement(date: Date, host: Name, agreed: Name, from_year: time.Year)
-
-CannotHost is Shown {
-  fn text(self) -> Text {
-    match self {
-      :nobody_free(date) => "every household that could host on {date} is excused"
-      :no_gathering(date) => "a host is agreed for {date}, but there's no gathering on that day"
-      :turn_while_excused(date, host, from_year) => turn_text(date, host, "it's excused", from_year)
-      :turn_against_agreement(date, host, agreed, from_year) =>
-        turn_text(date, host, "{agreed} is agreed for", from_year)
-    }
-  }
-}
-
-fn turn_text(date: Date, host: Name, clash: Str, from_year: time.Year) -> Text {
-  "the gathering on {date} is {host}'s turn, but {clash} that day, "
-    + "and the account of hosting only starts in lunar year {from_year}"
-}
 
 // The records have no `hosting`, or its account starts after the year that was asked for.
 pub type NoAccount = not_kept | too_early(wanted: Int, from_year: time.Year)
@@ -68,10 +45,10 @@ pub fn for_year(months: Table, family: Family, year_number: Int) -> List<Tally> 
   // There's an account exactly when it has begun, and every year of it so far can be kept.
   claim succeeds
     == (is_sound(family)
-      and family.hosting is some(records)
-      and records.from_year <= year_number
-      and every number in records.from_year..=year_number {
-        can_be_kept(months, family, records, number)
+      and family.hosting is some(hosting)
+      and hosting.from_year <= year_number
+      and every number in hosting.from_year..=year_number {
+        can_be_kept(months, family, hosting, number)
       })
 
   // Faulty records are reported as such whatever the year, and sound ones never are.
@@ -124,33 +101,6 @@ pub fn hosts_for(months: Table, family: Family, hosting: Hosting, agenda: Agenda
 
   var account = Account.up_to(months, family, hosting, agenda.year.number)
   account.host_year(family, agenda)
-}
-
-// A year before the account has no way to choose another host, so it's refused if its turns clash
-// with an excuse or an agreement.
-pub fn check_turns(family: Family, hosting: Hosting, agenda: Agenda, hosts: [Name])
-    fails CannotHost {
-  proved require is_checked(family), family.hosting == hosting
-  proved require hosts.size == agenda.occasions.size,
-    every host in hosts {
-      any household in family.households { household.name == host }
-    }
-
-  claim never panics
-  claim succeeds
-    == every at, host in hosts { rules.suits_records(hosting, agenda.occasions[at].day, host) }
-
-  terms = Terms(family, hosting)
-  for at, host in hosts {
-    day = agenda.occasions[at].day
-    date = Date.from_day_number(day)
-    place =
-      family.households.find_where(each => each.name == host) else panic("a host is a household")
-    if not terms.is_free(place, day) { fail :turn_while_excused(date, host, hosting.from_year) }
-    if terms.agreed_host(day) is some(agreed) and agreed != place {
-      fail :turn_against_agreement(date, host, family.households[agreed].name, hosting.from_year)
-    }
-  }
 }
 
 // What one household has hosted.

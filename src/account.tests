@@ -1,11 +1,11 @@
 import time
 import ./family { Agreement, Excuse, HostedBefore, Household, UsualHost }
 import ./plan
+import ./rites
 import ./samples {
   agreement, date, excuse, hosts_in, kims, kims_with, korean_holidays, korean_table, plan_for,
   usual, yeong_su, yong_gyun,
 }
-import ./rites
 
 fn kims_from(from_year: time.Year) -> Family { Family { ..kims(), hosting: Hosting { from_year } } }
 

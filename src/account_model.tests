@@ -2,7 +2,8 @@
 // reads it afresh for each choice. It takes the gatherings from the plans of the same family
 // without `hosting`, which model.tests checks, and shares no logic with the account.
 import time { Date }
-import ./account { CannotHost }
+import ./account
+import ./cannot_host { CannotHost }
 import ./family { Agreement, Excuse, Family, HostedBefore, Hosting, Name, UsualHost }
 import ./lunar { Day, Table }
 import ./model { EdgeDate, EdgeYear, Few, Person, Wish, World, names, usable_choices }

@@ -2,7 +2,6 @@
 
 import ./account
 import ./family { Ancestor, BadFamily, Family, Household, Name, is_checked, is_excused, is_sound }
-import ./hosting
 import ./lunar { Day, Table, Year }
 import ./notice { Holidays, is_deadline }
 import ./occasions { Agenda, agenda_for, left_out_of }
@@ -11,6 +10,7 @@ import ./rules {
   follows_customs, has_its_company, is_near_anniversary, is_owed_a_rite, may_be_one_gathering,
   may_come_before, moves_only_if_marked, sorts_generations, times_honored,
 }
+import ./turns
 
 pub data Invitation { household: Name, send_by: Day }
 
@@ -29,19 +29,12 @@ pub fn for_year(months: Table, holidays: Holidays, family: Family, year_number: 
   claim never panics
   claim terminates
 
-  // A year gets a plan exactly when the table, the records and the holidays all cover it, and any
-  // account can be kept from its first year through this one. Before that, the turns have to suit
-  // its excuses and agreements.
+  // A year gets a plan exactly when the table, the records and the holidays all cover it, and it
+  // can be hosted as arranged.
   claim succeeds
     == (months.year(year_number) returns wanted
       and can_be_planned(holidays, family, wanted)
-      and if family.hosting_in(year_number) is some(records) {
-        every number in records.from_year..=year_number {
-          account.can_be_kept(months, family, records, number)
-        }
-      } else {
-        turns_suit_records(family, wanted)
-      })
+      and can_be_hosted(months, family, wanted))
 
   // Faulty records are reported as such whatever the year, and sound ones never are.
   claim (fails BadFamily) == not is_sound(family)
@@ -179,19 +172,19 @@ pub fn for_year(months: Table, holidays: Holidays, family: Family, year_number: 
   }
 
   // In any year, no household hosts while it's excused, and no gathering goes against an agreement.
-  claim if succeeds and family.hosting is some(records) {
+  claim if succeeds and family.hosting is some(hosting) {
     every gathering in result.gatherings {
-      not is_excused(records, gathering.host, gathering.day)
-        and rules.keeps_agreements(records, gathering.day, gathering.host)
+      not is_excused(hosting, gathering.host, gathering.day)
+        and rules.keeps_agreements(hosting, gathering.day, gathering.host)
     }
   }
 
   // Where there's no agreement, a usual host that's free comes before those that take turns.
-  claim if succeeds and family.hosting_in(year_number) is some(records) {
+  claim if succeeds and family.hosting_in(year_number) is some(hosting) {
     every gathering in result.gatherings {
       any household in family.households {
         household.name == gathering.host
-          and rules.may_host(family, records, gathering.rites, household)
+          and rules.may_host(family, hosting, gathering.rites, household)
       }
     }
   }
@@ -204,25 +197,50 @@ pub fn for_year(months: Table, holidays: Holidays, family: Family, year_number: 
   }
 
   family.check()
-  year = months.year(year_number)
-  agenda = agenda_for(family, year)
-  prove if family.hosting is some(records) {
-    account.can_be_kept(months, family, records, year_number)
-      == rules.can_host_year(family, records, agenda)
+  agenda = agenda_for(family, months.year(year_number))
+  hosts = hosts_for(months, family, agenda)
+  gatherings = gatherings_for(holidays, family, agenda, hosts)
+  Plan {
+    year: agenda.year,
+    gatherings,
+    not_yet_begun: left_out_of(agenda.occasions, family.ancestors),
   }
+}
 
-  hosts = if family.hosting_in(year.number) is some(records) {
-    account.hosts_for(months, family, records, agenda)
+// The account chooses the hosts of its own years, and any other year goes by turns.
+fn hosts_for(months: Table, family: Family, agenda: Agenda) -> List<Name> {
+  if family.hosting_in(agenda.year.number) is some(hosting) {
+    account.hosts_for(months, family, hosting, agenda)
   } else {
-    by_turn = hosts_by_turn(family, agenda)
-    if family.hosting is some(records) { account.check_turns(family, records, agenda, by_turn) }
-    by_turn
+    turns.hosts_for(family, agenda)
+  }
+}
+
+// Makes a gathering of each occasion, by giving it its host and its invitations.
+fn gatherings_for(
+  holidays: Holidays,
+  family: Family,
+  agenda: Agenda,
+  hosts: [Name],
+) -> List<Gathering> {
+  proved require hosts.size == agenda.occasions.size
+  claim never panics
+  claim succeeds
+    == every occasion in agenda.occasions { can_invite(holidays, family, occasion.day) }
+  claim if succeeds {
+    result.size == hosts.size and every at, gathering in result {
+      gathering.day == agenda.occasions[at].day
+        and gathering.rites == agenda.occasions[at].rites
+        and gathering.host == hosts[at]
+        and gives_notice(holidays, family, gathering.day, gathering.invitations)
+    }
   }
 
-  prove if family.hosting is some(records) {
-    every at, host in hosts {
-      not is_excused(records, host, agenda.occasions[at].day)
-        and rules.keeps_agreements(records, agenda.occasions[at].day, host)
+  // Nobody is dropped or repeated on the way.
+  claim if succeeds {
+    every ancestor: Ancestor {
+      result.sum(gathering => times_honored(gathering.rites, ancestor))
+        == agenda.occasions.sum(occasion => times_honored(occasion.rites, ancestor))
     }
   }
 
@@ -234,63 +252,22 @@ pub fn for_year(months: Table, holidays: Holidays, family: Family, year_number: 
         and gatherings[k].host == hosts[k]
     }
 
-    // Making a gathering of each occasion neither drops an ancestor nor repeats one.
     invariant every ancestor: Ancestor {
       gatherings.sum(gathering => times_honored(gathering.rites, ancestor))
         == agenda.occasions[..at].sum(done => times_honored(done.rites, ancestor))
     }
 
-    // The holidays have covered every gathering so far, which is why a plan implies that they do.
     invariant every k in 0..at { can_invite(holidays, family, agenda.occasions[k].day) }
 
-    prove occasion.rites[0].ancestors.has(occasion.rites[0].ancestors[0])
-    day = occasion.day
     gatherings.push(Gathering {
-      day,
+      day: occasion.day,
       rites: occasion.rites,
       host: hosts[at],
-      invitations: invite(holidays, family, day),
+      invitations: invite(holidays, family, occasion.day),
     })
   }
 
-  spec shared_at = agenda.shared_at
-  prove every at in 0..gatherings.size { is_shared(gatherings, at) == (shared_at == at) }
-  prove every at in 0..gatherings.size {
-    turn_by_rule(gatherings, at) == hosting.turn_of(at, shared_at)
-  }
-
-  prove gatherings.map(gathering => gathering.host) == hosts
-  prove if family.hosting_in(year_number) is none { rules.is_fair(family, hosts) } by {
-    hosting.turns_are_fair(
-      family.households.filter(each => each.hosts),
-      year_number - family.first_turn_year,
-      shared_at,
-      hosts,
-    )
-  }
-
-  Plan { year, gatherings, not_yet_begun: left_out_of(agenda.occasions, family.ancestors) }
-}
-
-fn hosts_by_turn(family: Family, agenda: Agenda) -> List<Name> {
-  proved require family.households.any(household => household.hosts)
-  claim never panics
-  claim result.size == agenda.occasions.size and every at, host in result {
-    rules.host_with_turn(family, agenda.year.number, hosting.turn_of(at, agenda.shared_at)) == host
-      and any household in family.households { household.hosts and household.name == host }
-  }
-
-  var hosts = List<Name>()
-  for at in 0..agenda.occasions.size {
-    invariant hosts.size == at and every k, host in hosts {
-      rules.host_with_turn(family, agenda.year.number, hosting.turn_of(k, agenda.shared_at)) == host
-        and any household in family.households { household.hosts and household.name == host }
-    }
-
-    hosts.push(hosting.host_of(family, agenda.year.number, hosting.turn_of(at, agenda.shared_at)))
-  }
-
-  hosts
+  gatherings
 }
 
 spec fn can_be_planned(holidays: Holidays, family: Family, year: Year) -> Bool {
@@ -304,16 +281,19 @@ spec fn can_be_planned(holidays: Holidays, family: Family, year: Year) -> Bool {
     }
 }
 
-spec fn turns_suit_records(family: Family, year: Year) -> Bool {
-  records = family.hosting else return true
-  is_checked(family)
-    and agenda_for(family, year) returns agenda
-    and every at, occasion in agenda.occasions {
-      spec turn = hosting.turn_of(at, agenda.shared_at)
-
-      rules.host_with_turn(family, year.number, turn) is some(host)
-        and rules.suits_records(records, occasion.day, host)
+// Any account can be kept from its first year through this one. Before that, the turns have to suit
+// its excuses and agreements.
+spec fn can_be_hosted(months: Table, family: Family, year: Year) -> Bool {
+  hosting = family.hosting else return true
+  if hosting.from_year <= year.number {
+    every number in hosting.from_year..=year.number {
+      account.can_be_kept(months, family, hosting, number)
     }
+  } else {
+    is_checked(family)
+      and agenda_for(family, year) returns agenda
+      and turns.suit_records(family, agenda)
+  }
 }
 
 spec fn can_invite(holidays: Holidays, family: Family, day: Int) -> Bool {

@@ -1,5 +1,31 @@
 // Why taking turns round a list is fair.
-part of hosting
+part of turns
+
+spec fn are_chosen_by_turn(
+  hosts: [Household],
+  start: Int,
+  shared_at: Size?,
+  chosen: [Name],
+) -> Bool {
+  hosts.size > 0 and chosen.size <= Size.max_items() and every at in 0..chosen.size {
+    chosen[at] == hosts[(start + turn_of(at, shared_at)).floor_mod(hosts.size)].name
+  }
+}
+
+// Among the hosts that are chosen for a year's gatherings, none has two more than another.
+proof fn turns_are_fair(hosts: [Household], start: Int, shared_at: Size?, chosen: [Name]) {
+  require have_different_names(hosts), are_chosen_by_turn(hosts, start, shared_at, chosen)
+  require if shared_at is some(at) { at < chosen.size }
+  claim every i in 0..hosts.size {
+    every j in 0..hosts.size {
+      chosen.count(name => name == hosts[i].name) <= chosen.count(name => name == hosts[j].name) + 1
+    }
+  } by {
+    hosted_so_far(hosts, start, shared_at, chosen, i, chosen.size)
+    hosted_so_far(hosts, start, shared_at, chosen, j, chosen.size)
+    turns_stay_level(i, j, hosts.size, start, chosen.size)
+  }
+}
 
 // Counts how many of the first `turns` turns go to this place, in a round of `size` from `start`.
 spec fn turns_at(place: Int, size: Int, start: Int, turns: Int) -> Int {
