@@ -4,11 +4,12 @@ part proofs/account
 
 import time { Date }
 import ./cannot_host { CannotHost }
-import ./family { BadFamily, Family, Hosting, Name, is_checked, is_excused, is_sound }
-import ./forecast { Expectation }
+import ./family { BadFamily, Family, Hosting, Name, is_checked, is_sound }
+import ./forecast { Forecast }
 import ./lunar { Day, Table }
 import ./occasions { Agenda, Occasion, agenda_for }
 import ./rules
+import ./shared_history { SharedHistory, recency }
 import ./terms { Terms }
 
 // The records have no `hosting`, or its account starts after the year that was asked for.
@@ -74,7 +75,7 @@ pub fn for_year(months: Table, family: Family, year_number: Int) -> List<Tally> 
       household: family.households[place].name,
       this_year: standing.this_year,
       in_all: standing.earlier + standing.this_year,
-      shared: account.shared_days[place].size,
+      shared: account.shared.days[place].size,
     })
   }
 
@@ -105,14 +106,13 @@ pub fn hosts_for(months: Table, family: Family, hosting: Hosting, agenda: Agenda
 
 // What one household has hosted.
 data Standing {
-  earlier: i128,   // This is its total when the year began.
-  this_year: Int,  // Until the year ends, this includes those that it's expected to host.
+  earlier: i128,  // This is its total when the year began.
+  this_year: Int,
   last_hosted: Day?,
 }
 
-// Each household has a standing, and a list of the days on which it has had the shared rite.
-type Account { terms: Terms, standings: List<Standing>, shared_days: List<List<Day>> }
-  claim @standings.size == @terms.family.households.size and @shared_days.size == @standings.size
+type Account { terms: Terms, standings: List<Standing>, shared: SharedHistory }
+  claim @standings.size == @terms.family.households.size and @shared.days.size == @standings.size
 
 // Returns the account of the years before `end`.
 fn Account.up_to(months: Table, family: Family, hosting: Hosting, end: Int) -> Account {
@@ -129,7 +129,7 @@ fn Account.up_to(months: Table, family: Family, hosting: Hosting, end: Int) -> A
   terms = Terms(family, hosting)
   standings =
     terms.hosted_before.map(count => Standing { earlier: count, this_year: 0, last_hosted: none })
-  var account = Account { shared_days: List.filled(standings.size, []), terms, standings }
+  var account = Account { shared: SharedHistory(standings.size), terms, standings }
   for number in hosting.from_year..end {
     // The first year that can't be kept ends the loop, and so refuses all the later ones.
     invariant every done in hosting.from_year..number { can_be_kept(months, family, hosting, done) }
@@ -150,7 +150,7 @@ fn Account.add_year(edit self, months: Table, family: Family, number: Int) {
   _ = @host_year(family, agenda_for(family, months.year(number)))
 }
 
-// Chooses the host of each of the next year's gatherings, and counts it.
+// Takes the account through its next year, and returns that year's hosts.
 fn Account.host_year(edit self, family: Family, agenda: Agenda) -> List<Name> {
   proved require is_checked(family),
     @terms.family == family,
@@ -165,194 +165,123 @@ fn Account.host_year(edit self, family: Family, agenda: Agenda) -> List<Name> {
   claim if succeeds and rules.is_plain(@terms.hosting) { rules.is_fair(family, result) }
   claim if succeeds { totals_fit(@standings, agenda.year.number + 1) }
 
-  if @terms.agreed_in_vain(agenda) is some(day) {
-    fail CannotHost.no_gathering(Date.from_day_number(day))
+  @terms.check_agreed_days(agenda)
+  carry_over(edit @standings)
+  @host_occasions(family, agenda)
+}
+
+// Adds the year that has ended to the totals, and starts the next from nothing.
+fn carry_over(edit standings: List<Standing>) {
+  proved require totals_fit(standings, 10_000)
+  claim never panics
+  claim standings.size == (old standings).size and every k, before in old standings {
+    standings[k].earlier == before.earlier + before.this_year and standings[k].this_year == 0
   }
 
-  // A household with work ahead is spared, by counting that work until its turn comes. This only
-  // looks at the year's first day, or an agreement or an excuse could change an earlier host.
-  expected = expected_hosts(family, @terms, @shared_days, agenda)
-  beginning = expected.group_by(each => each.from)
-  ending = expected.group_by(each => each.until)
-  for place, edit standing in @standings {
-    invariant every k in 0..place {
-      @standings[k].earlier == (old @standings)[k].earlier + (old @standings)[k].this_year
-        and @standings[k].this_year == 0
-    }
-
+  for edit standing in standings {
     standing.earlier += standing.this_year
     standing.this_year = 0
   }
+}
 
-  spec opening = @standings
-  var hosts = List<Name>()
+// Gives each occasion its host, and counts that before it goes on to the next.
+fn Account.host_occasions(edit self, family: Family, agenda: Agenda) -> List<Name> {
+  proved require is_checked(family), @terms.family == family
+  proved require every each in @standings { each.this_year == 0 }
+  claim never panics
+  claim identical(@terms, old @terms)
+  claim succeeds == every occasion in agenda.occasions {
+    any household in family.households {
+      rules.may_host(family, @terms.hosting, occasion.rites, household)
+    }
+  }
+
+  claim if succeeds {
+    rules.may_host_all(family, @terms.hosting, agenda.occasions, result)
+  }
+
+  claim if succeeds and rules.is_plain(@terms.hosting) { rules.is_fair(family, result) }
+  claim if succeeds {
+    every k, each in @standings {
+      each.earlier == (old @standings)[k].earlier and 0 <= each.this_year <= agenda.occasions.size
+    }
+  }
+
+  var forecast = Forecast(family, @terms, @shared, agenda), hosts = List<Name>()
+  spec expected = forecast.expected
   for at, occasion in agenda.occasions {
-    invariant @standings.size == opening.size and @shared_days.size == opening.size
+    invariant identical(@terms, old @terms)
+    invariant @standings.size == family.households.size and @shared.days.size == @standings.size
+    invariant forecast.reached == at
+      and forecast.expected == expected
+      and forecast.ahead.size == @standings.size
     invariant rules.may_host_all(family, @terms.hosting, agenda.occasions[..at], hosts)
-    invariant every k in 0..@standings.size {
-      @standings[k].earlier == opening[k].earlier
-        and @standings[k].this_year
-          == hosts.count_of(family.households[k].name) + times_expected(expected, k, at)
+    invariant every k, each in @standings {
+      each.earlier == (old @standings)[k].earlier
+        and each.this_year == hosts.count_of(family.households[k].name)
     }
 
-    invariant if every k in 0..at { not agenda.occasions[k].is_shared } {
-      @shared_days == old @shared_days
+    invariant if agenda.shared_at is some(shared_at) and at <= shared_at { @shared == old @shared }
+    invariant if rules.is_plain(@terms.hosting) {
+      burdens_are_level(@terms.round, @standings, forecast.ahead)
     }
 
-    invariant if rules.is_plain(@terms.hosting) { counts_are_level(@terms.round, @standings) }
-
-    day = occasion.day
-    recount(edit @standings, beginning.get(at) else [], ending.get(at) else [])
-    prove every k in 0..@standings.size {
-      @standings[k].this_year
-        == hosts.count_of(family.households[k].name) + times_expected(expected, k, at + 1)
-    } by {
-      expectations_begin_and_end(expected, k, at)
-    }
-
-    host = @choose(occasion) else fail CannotHost.nobody_free(Date.from_day_number(day))
+    forecast.advance()
+    host = @choose(occasion, forecast)
+      else fail CannotHost.nobody_free(Date.from_day_number(occasion.day))
     @standings[host].this_year += 1
-    @standings[host].last_hosted = day
-    if occasion.is_shared { @shared_days[host].push(day) }
+    @standings[host].last_hosted = occasion.day
+    if occasion.is_shared { @shared.record(host, occasion.day) }
     hosts.push(family.households[host].name)
   }
 
   hosts
 }
 
-// Counts the expectations that begin at an occasion, and stops counting those that end there.
-fn recount(edit standings: List<Standing>, begun: [Expectation], ended: [Expectation]) {
-  proved require every each in begun { each.place < standings.size }
-  proved require every each in ended { each.place < standings.size }
-  proved require every each in standings { 0 <= each.this_year <= 2 * Size.max_items() }
-  claim never panics
-  claim standings.size == (old standings).size and every k, before in old standings {
-    standings[k].earlier == before.earlier
-      and standings[k].this_year
-        == before.this_year
-          + begun.count(each => each.place == k)
-          - ended.count(each => each.place == k)
-  }
+// Takes the four steps that README.md gives, and returns none if nobody is free.
+fn Account.choose(self, occasion: Occasion, forecast: Forecast) -> Size? {
+  proved require can_weigh(@standings, forecast)
+  spec households = @terms.family.households
 
-  for each in begun { standings[each.place].this_year += 1 }
-  for each in ended { standings[each.place].this_year -= 1 }
-}
-
-fn Account.choose(self, occasion: Occasion) -> Size? {
   claim never panics
   claim if result is some(place) {
-    place < @standings.size
-      and rules.may_host(
-        @terms.family,
-        @terms.hosting,
-        occasion.rites,
-        @terms.family.households[place],
-      )
+    place < households.size
+      and rules.may_host(@terms.family, @terms.hosting, occasion.rites, households[place])
   } else {
-    every household in @terms.family.households {
+    every household in households {
       not rules.may_host(@terms.family, @terms.hosting, occasion.rites, household)
     }
   }
 
   claim if rules.is_plain(@terms.hosting) and result is some(place) {
     if occasion.is_shared {
-      result == next_for_shared_rite(@terms.round, @shared_days)
+      result == @shared.next_among(@terms.round)
     } else {
-      @terms.round.has(place) and every other in @terms.round {
-        @standings[place].this_year <= @standings[other].this_year
-      }
+      has_least_burden(place, @terms.round, @standings, forecast.ahead)
     }
   }
 
-  day = occasion.day
-  @terms.agreed_host(day)
-    else natural_host(@terms, @shared_days, occasion, day)
-    else least_burdened(@terms.free_on(day), @standings)
+  if @terms.agreed_host(occasion.day) is some(place) { return place }           // Step 1
+  if @terms.usual_host(occasion, occasion.day) is some(place) { return place }  // Step 2
+
+  free = @terms.free_on(occasion.day)
+  if occasion.is_shared { return @shared.next_among(free) }  // Step 3
+  least_burdened(free, @standings, forecast)                 // Step 4
 }
 
-fn expected_hosts(
-  family: Family,
-  terms: Terms,
-  shared_days: [List<Day>],
-  agenda: Agenda,
-) -> List<Expectation> {
-  proved require shared_days.size == terms.family.households.size
-  claim never panics
-  claim every each in result {
-    each.place < shared_days.size and each.until < agenda.occasions.size
-  }
-
-  // With no arrangements, only the shared rite's next host is expected, until that rite.
-  claim if rules.is_plain(terms.hosting) {
-    if agenda.shared_at is some(at)
-        and next_for_shared_rite(terms.round, shared_days) is some(place) {
-      result == [Expectation { place, from: 0, until: at }]
-    } else {
-      result.size == 0
-    }
-  }
-
-  var expected = forecast.at_home(family, terms, agenda)
-  if agenda.shared_at is some(at)
-      and natural_host(terms, shared_days, agenda.occasions[at], agenda.year.first_day)
-        is some(place) {
-    expected.push(Expectation { place, from: 0, until: at })
-  }
-
-  expected
-}
-
-// Returns the household that a gathering falls to, of those that are free on this day, whatever
-// else they've hosted this year.
-fn natural_host(terms: Terms, shared_days: [List<Day>], occasion: Occasion, day: Day) -> Size? {
-  proved require shared_days.size == terms.family.households.size
-  spec has_usual = rules.has_free_usual_host(terms.family, terms.hosting, occasion.rites, day)
-
+// Step 4 takes the household with the fewest gatherings this year, both hosted and still expected.
+// Then it's the smallest total when the year began, the longest wait, and the earliest in `free`.
+fn least_burdened(free: [Size], standings: [Standing], forecast: Forecast) -> Size? {
+  proved require can_weigh(standings, forecast), every place in free { place < standings.size }
   claim never panics
   claim if result is some(place) {
-    place < terms.family.households.size
-      and not is_excused(terms.hosting, terms.family.households[place].name, day)
-      and if has_usual {
-        rules.is_usual_host(terms.hosting, occasion.rites, terms.family.households[place].name)
-      } else {
-        terms.family.households[place].hosts
-      }
-  } else {
-    not has_usual
-  }
-
-  claim if rules.is_plain(terms.hosting) {
-    result == if occasion.is_shared { next_for_shared_rite(terms.round, shared_days) } else { none }
-  }
-
-  if terms.usual_host(occasion, day) is some(place) { return place }
-  if not occasion.is_shared { return none }
-  next_for_shared_rite(terms.free_on(day), shared_days)
-}
-
-fn next_for_shared_rite(free: [Size], shared_days: [List<Day>]) -> Size? {
-  proved require every place in free { place < shared_days.size }
-  claim never panics
-  claim if result is some(place) { free.has(place) } else { free.size == 0 }
-
-  free.min_by(place => recency(shared_days[place].last()))
-}
-
-fn least_burdened(free: [Size], standings: [Standing]) -> Size? {
-  proved require every place in free { place < standings.size }
-  claim never panics
-  claim if result is some(place) {
-    free.has(place)
-      and every other in free { standings[place].this_year <= standings[other].this_year }
+    has_least_burden(place, free, standings, forecast.ahead)
   } else {
     free.size == 0
   }
 
   free.min_by(place => {
     standing = standings[place]
-    (standing.this_year, standing.earlier, recency(standing.last_hosted))
+    (standing.this_year + forecast.ahead[place], standing.earlier, recency(standing.last_hosted))
   })
 }
-
-// Never is longer ago than any day.
-fn recency(day: Day?) -> Int { day else Int.min_value() }

@@ -26,12 +26,19 @@ pub type Agenda {
   pub readonly year: Year,
   pub readonly occasions: List<Occasion>,
   pub readonly shared_at: Size?,  // This is the shared rite's position, if it's held this year.
+
+  // The same rites before they're gathered, in the order that any gathering would have them in.
+  pub readonly rites: List<Rite>,
 }
   claim if @shared_at is some(at) { at < @occasions.size }
   claim every at, occasion in @occasions { occasion.is_shared == (@shared_at == at) }
-  claim every occasion in @occasions {
-    every rite in occasion.rites { rite.ancestors.size > 0 and @year.has(rite.due) }
+  claim every rite in @rites { @year.has(rite.due) and is_held_among(@occasions, rite) }
+
+pub spec fn is_held_among(occasions: [Occasion], rite: Rite) -> Bool {
+  any occasion in occasions {
+    occasion.day == rite.day and occasion.is_shared == (rite.kind is :shared)
   }
+}
 
 spec fn are_gathered(combine_same_day: Bool, occasions: [Occasion]) -> Bool {
   (every occasion in occasions { may_be_one_gathering(combine_same_day, occasion.rites) })
@@ -75,7 +82,12 @@ pub fn agenda_for(family: Family, year: Year) -> Agenda {
 
   all = rites.of_year(family, year)
   occasions = gather(all, family.customs.combine_same_day)
-  Agenda { year, shared_at: occasions.find_where(occasion => occasion.is_shared), occasions }
+  Agenda {
+    year,
+    shared_at: occasions.find_where(occasion => occasion.is_shared),
+    occasions,
+    rites: all,
+  }
 }
 
 // Returns those of the ancestors who are honored on none of these occasions.
@@ -120,9 +132,7 @@ fn gather(all: [Rite], combine_same_day: Bool) -> List<Occasion> {
     result.sum(occasion => times_honored(occasion.rites, ancestor)) == times_honored(all, ancestor)
   }
 
-  claim every rite in all {
-    any occasion in result { occasion.day == rite.day }
-  }
+  claim every rite in all { is_held_among(result, rite) }
 
   claim are_gathered(combine_same_day, result)
 
@@ -142,9 +152,7 @@ fn gather(all: [Rite], combine_same_day: Bool) -> List<Occasion> {
         == times_honored(in_order[..at], ancestor)
     }
 
-    invariant every k in 0..at {
-      any occasion in occasions { occasion.day == in_order[k].day }
-    }
+    invariant every k in 0..at { is_held_among(occasions, in_order[k]) }
 
     invariant are_gathered(combine_same_day, occasions)
     invariant every occasion in occasions {

@@ -2,8 +2,9 @@
 // here by its place in the family's list.
 part proofs/terms
 
-import time
+import time { Date }
 import unicode
+import ./cannot_host { CannotHost }
 import ./family {
   Ancestor, AncestorKey, Excuse, Family, GatheringCount, Hosting, Name, identity, is_checked,
   is_excused, is_household, is_same_name, is_sound_hosting, is_usual_host_of,
@@ -140,16 +141,14 @@ pub fn Terms.agreed_host(self, day: Day) -> Size? {
   @agreed.get(day)
 }
 
-// Returns a day of the agenda's year that has an agreement, but no gathering.
-pub fn Terms.agreed_in_vain(self, agenda: Agenda) -> Day? {
-  claim (result is none) == rules.agreed_days_are_held(@hosting, agenda)
+// Refuses an agreement for a day of the agenda's year that has no gathering.
+pub fn Terms.check_agreed_days(self, agenda: Agenda) fails CannotHost {
+  claim succeeds == rules.agreed_days_are_held(@hosting, agenda)
 
   days = Set.of(agenda.occasions.map(occasion => occasion.day))
   for day, _ in @agreed {
-    if agenda.year.has(day) and not days.has(day) { return day }
+    if agenda.year.has(day) and not days.has(day) { fail :no_gathering(Date.from_day_number(day)) }
   }
-
-  none
 }
 
 // Returns the occasion's first usual host that's free on this day.

@@ -10,24 +10,30 @@ spec fn totals_fit(standings: [Standing], years: Int) -> Bool {
   }
 }
 
-// How many gatherings a household has ahead of it, just before the year comes to this occasion.
-spec fn times_expected(expected: [Expectation], place: Int, at: Int) -> Int {
-  expected.count(each => each.place == place and each.from < at <= each.until)
+// The forecast has a count for each standing, and adding the two can't overflow.
+spec fn can_weigh(standings: [Standing], forecast: Forecast) -> Bool {
+  forecast.ahead.size == standings.size
+    and every each in standings { 0 <= each.this_year <= Size.max_items() }
 }
 
-proof fn expectations_begin_and_end(expected: [Expectation], place: Int, at: Int) {
-  claim times_expected(expected, place, at + 1)
-    == times_expected(expected, place, at)
-      + expected.filter(each => each.from == at).count(each => each.place == place)
-      - expected.filter(each => each.until == at).count(each => each.place == place)
+// No other of these households has fewer gatherings this year, both hosted and still expected.
+spec fn has_least_burden(place: Size, among: [Size], standings: [Standing], ahead: [Int]) -> Bool {
+  among.has(place)
+    and place < standings.size
+    and ahead.size == standings.size
+    and every other in among {
+      other < standings.size
+        and standings[place].this_year + ahead[place] <= standings[other].this_year + ahead[other]
+    }
 }
 
-spec fn counts_are_level(round: [Size], standings: [Standing]) -> Bool {
-  every one in round {
+// Giving each gathering to such a household keeps those counts within one of each other.
+spec fn burdens_are_level(round: [Size], standings: [Standing], ahead: [Int]) -> Bool {
+  ahead.size == standings.size and every one in round {
     every other in round {
       one < standings.size
         and other < standings.size
-        and standings[one].this_year <= standings[other].this_year + 1
+        and standings[one].this_year + ahead[one] <= standings[other].this_year + ahead[other] + 1
     }
   }
 }
