@@ -136,13 +136,14 @@ fn gather(all: [Rite], combine_same_day: Bool) -> List<Occasion> {
 
   claim are_gathered(combine_same_day, result)
 
-  in_order = all.sorted_by(rite => (rite.day, rite.kind is not :shared))
+  sorted = all.sorted_by(rite => (rite.day, rite.kind is not :shared))
+  spec in_order = sorted
   prove every j in 0..in_order.size {
     every i in 0..j { may_come_before(false, in_order[i], in_order[j]) }
   }
 
   var occasions = List<Occasion>()
-  for at, rite in in_order {
+  for at, rite in take sorted {
     invariant every occasion in occasions {
       every each in occasion.rites { all.has(each) }
     }

@@ -199,11 +199,11 @@ pub fn for_year(months: Table, holidays: Holidays, family: Family, year_number: 
   family.check()
   agenda = agenda_for(family, months.year(year_number))
   hosts = hosts_for(months, family, agenda)
-  gatherings = gatherings_for(holidays, family, agenda, hosts)
+  not_yet_begun = left_out_of(agenda.occasions, family.ancestors)
   Plan {
     year: agenda.year,
-    gatherings,
-    not_yet_begun: left_out_of(agenda.occasions, family.ancestors),
+    gatherings: gatherings_for(holidays, family, agenda, hosts),
+    not_yet_begun,
   }
 }
 
