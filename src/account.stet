@@ -235,6 +235,18 @@ fn Account.host_occasions(edit self, family: Family, agenda: Agenda) -> List<Nam
     hosts.push(family.households[host].name)
   }
 
+  prove if rules.is_plain(@terms.hosting) {
+    every count in forecast.ahead { count == 0 }
+  }
+
+  prove every k, household in family.households {
+    @standings[k].this_year == hosts.count(name => name == household.name)
+  }
+
+  prove every k, household in family.households {
+    if household.hosts { @terms.round.has(k) }
+  }
+
   hosts
 }
 

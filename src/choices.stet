@@ -72,11 +72,8 @@ pub fn Choices.new(family: Family, year: Year) -> Choices fails UnusableChoice {
     fail UnusableChoice { choice, reason: :misfiled(year.number) }
   }
 
-  Choices {
-    family: proof_only(family),
-    year: proof_only(year.number),
-    by_ancestor: Map.of(chosen, each => (each.ancestor_key(), each)),
-  }
+  by_ancestor = Map.of_pairs(chosen.map(each => (each.ancestor_key(), each)))
+  Choices { family: proof_only(family), year: proof_only(year.number), by_ancestor }
 }
 
 // Returns the choice for the rite that honors these ancestors. Naming any of them will do.
@@ -131,6 +128,20 @@ pub fn Choices.check_honored(self, all: [Rite]) fails UnusableChoice {
   if @by_ancestor.is_empty() { return }
 
   honored = Set.of(all.flat_map(rite => rite.ancestors.map(each => each.key())))
+  prove every rite in all {
+    every each in rite.ancestors { each.key() returns _ }
+  }
+
+  prove every rite in all {
+    every each in rite.ancestors { each.key() == identity(each.name, each.generation) }
+  }
+
+  prove every key in honored {
+    any rite in all {
+      any each in rite.ancestors { identity(each.name, each.generation) == key }
+    }
+  }
+
   for key, choice in @by_ancestor {
     if not honored.has(key) { fail UnusableChoice { choice, reason: :not_honored } }
   }

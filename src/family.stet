@@ -26,9 +26,9 @@ pub data Ancestor {
 
 // What tells one ancestor from another, however the name was typed. A name may recur in another
 // generation, since a register often names a wife by her clan alone.
-pub data AncestorKey { name_key: Text, generation: Generation }
+pub data AncestorKey { name_key: Text, generation: Int }
 
-fn key_for(name: Name, generation: Generation) -> AncestorKey {
+fn key_for(name: Str, generation: Int) -> AncestorKey {
   AncestorKey { name_key: unicode.name_key(name), generation }
 }
 
@@ -200,7 +200,7 @@ pub spec fn has_sound_choices(family: Family) -> Bool {
 }
 
 // The key that the claims expect. It's kept apart from `key_for`, so that a slip there shows.
-pub spec fn identity(name: Name, generation: Generation) -> AncestorKey {
+pub spec fn identity(name: Text, generation: Int) -> AncestorKey {
   AncestorKey { name_key: unicode.name_key(name), generation }
 }
 

@@ -136,6 +136,10 @@ fn for_combined_rites(family: Family, terms: Terms, agenda: Agenda) -> List<Expe
 
   var held_at = Map<Day, Size>()
   for at, occasion in agenda.occasions {
+    invariant every k in 0..at {
+      agenda.occasions[k].is_shared or held_at.has(agenda.occasions[k].day)
+    }
+
     if not occasion.is_shared { held_at[occasion.day] = at }
   }
 

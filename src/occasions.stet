@@ -80,8 +80,29 @@ pub fn agenda_for(family: Family, year: Year) -> Agenda {
     }
   }
 
+  claim if succeeds {
+    family.head_in(year.number) is some(head) and every occasion in result.occasions {
+      any ancestor in family.ancestors {
+        is_owed_a_rite(family, head, year.number, ancestor)
+          and rules.day_of_rite(family, head, year, ancestor) == occasion.day
+      }
+    }
+  }
+
+  claim if succeeds {
+    every occasion in result.occasions {
+      every rite in occasion.rites {
+        rules.passes_over_no_choice(family, year, rite.ancestors, occasion.day)
+      }
+    }
+  }
+
   all = rites.of_year(family, year)
   occasions = gather(all, family.customs.combine_same_day)
+  prove every occasion in occasions {
+    occasion.rites[0].ancestors.has(occasion.rites[0].ancestors[0])
+  }
+
   Agenda {
     year,
     shared_at: occasions.find_where(occasion => occasion.is_shared),

@@ -209,6 +209,34 @@ pub fn for_year(months: Table, holidays: Holidays, family: Family, year_number: 
 
 // The account chooses the hosts of its own years, and any other year goes by turns.
 fn hosts_for(months: Table, family: Family, agenda: Agenda) -> List<Name> {
+  proved require is_checked(family)
+  proved require months.year(agenda.year.number) returns year and year == agenda.year
+  proved require agenda_for(family, agenda.year) returns same and same == agenda
+  claim never panics
+  claim succeeds == can_be_hosted(months, family, agenda.year)
+  claim if succeeds {
+    if family.hosting_in(agenda.year.number) is some(hosting) {
+      rules.may_host_all(family, hosting, agenda.occasions, result)
+    } else {
+      turns.are_by_turn(family, agenda, result)
+    }
+  }
+
+  claim if succeeds and not rules.has_arrangements(family, agenda.year.number) {
+    rules.is_fair(family, result) and every host in result {
+      any household in family.households { household.hosts and household.name == host }
+    }
+  }
+
+  claim if succeeds and family.hosting is some(hosting) {
+    every at, host in result { rules.suits_records(hosting, agenda.occasions[at].day, host) }
+  }
+
+  prove if family.hosting is some(hosting) {
+    account.can_be_kept(months, family, hosting, agenda.year.number)
+      == rules.can_host_year(family, hosting, agenda)
+  }
+
   if family.hosting_in(agenda.year.number) is some(hosting) {
     account.hosts_for(months, family, hosting, agenda)
   } else {
@@ -233,6 +261,12 @@ fn gatherings_for(
         and gathering.rites == agenda.occasions[at].rites
         and gathering.host == hosts[at]
         and gives_notice(holidays, family, gathering.day, gathering.invitations)
+    }
+  }
+
+  claim if succeeds {
+    every at in 0..result.size {
+      turn_by_rule(result, at) == turns.turn_of(at, agenda.shared_at)
     }
   }
 
@@ -267,6 +301,7 @@ fn gatherings_for(
     })
   }
 
+  prove every at in 0..gatherings.size { is_shared(gatherings, at) == (agenda.shared_at == at) }
   gatherings
 }
 

@@ -93,7 +93,7 @@ fn usual_places(
   proved require are_places(family, places), is_sound_hosting(family, hosting)
   claim has_usual_hosts(family, hosting, result)
 
-  Map.of(hosting.usual, each => (each.ancestor_key(), place_of(places, each.household)))
+  Map.of_pairs(hosting.usual.map(each => (each.ancestor_key(), place_of(places, each.household))))
 }
 
 fn excuses_by_place(family: Family, hosting: Hosting) -> List<List<Excuse>> {
