@@ -2,6 +2,9 @@
 
 No question about the spec is open.
 
+A comment on each claim or test that checks a rule gives its number. To find those of rule 5, run
+`git grep -nw "Rule 5" src test`.
+
 ## Rules that must always hold
 1. From the year after death on, every ancestor is honored exactly once in each lunar year, even one
    with a repeated month. Every ancestor is in every plan exactly once, either in a rite or as not yet

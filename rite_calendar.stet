@@ -13,7 +13,9 @@ import ./src/plan
 import ./src/report
 import ./src/rites
 
-// Plans a lunar year, or refuses it if the table, the holidays or the records don't cover it.
+// Plans a lunar year. It refuses faulty records, and a year that the table, the holidays or the
+// records don't cover. It also refuses a year with a chosen day that can't be used, or that can't
+// be hosted as arranged. In the account of hosting, such a choice or host refuses later years too.
 pub fn plan_year(months: Table, holidays: Holidays, family: Family, year_number: Int) -> Plan
     fails BadFamily | CannotHost | MissingRecord | OutsideHolidays | OutsideTable | UnusableChoice {
   claim same as plan.for_year

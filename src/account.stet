@@ -52,7 +52,7 @@ pub fn for_year(months: Table, family: Family, year_number: Int) -> List<Tally> 
         can_be_kept(months, family, hosting, number)
       })
 
-  // Faulty records are reported as such whatever the year, and sound ones never are.
+  // Rule 12: Faulty records are reported as such whatever the year, and sound ones never are.
   claim (fails BadFamily) == not is_sound(family)
 
   claim if succeeds {

@@ -21,6 +21,7 @@ test "a household that has hosted more before the account began comes later" {
   expect hosts_in(family, 2027) == "Daegu, Andong, Seoul, Seoul, Daegu"
 }
 
+// Rule 29
 test "with more households than gatherings, those that have waited come first" {
   households =
     "ABCDEFGHIJKL".char_list().map(letter => Household { name: "{letter}", notice_days: 5 })
@@ -36,6 +37,7 @@ test "years before the account are planned by turns" {
   expect hosts_in(kims_from(each(2030, 9999)), year) == hosts_in(kims(), year)
 }
 
+// Rule 26
 test "the account's earlier years need no holidays" {
   expect plan.for_year(korean_table(), korean_holidays(), kims_from(2025), 2027)
     == plan.for_year(korean_table(), korean_holidays(), kims(), 2027)
@@ -58,6 +60,7 @@ fn arranged(agreements: [Agreement], excuses: [Excuse]) -> Family {
   Family { ..kims(), hosting: Hosting { from_year: 2027, agreed: agreements, excused: excuses } }
 }
 
+// Rule 23
 test "an agreed host has the gathering, and it counts from then on" {
   expect hosts_in(arranged([agreement("2027-06-13", "ANDONG")], []), 2027)
     == "Andong, Andong, Daegu, Seoul, Daegu"
@@ -73,6 +76,7 @@ test "an agreed host has all of its day's gatherings" {
   expect hosts_in(family, 2027) == "Jeju, Jeju, Andong, Daegu, Seoul, Andong"
 }
 
+// Rule 30
 test "an excuse only changes what's expected of a household if it covers the year's first day" {
   first_day = each("2027-02-08", "2027-10-01", "2027-11-13")
   expect hosts_in(arranged([], [excuse("Seoul", first_day, "2027-11-13")]), 2027)
@@ -95,6 +99,7 @@ test "an agreed date with no gathering refuses its year and the later ones" {
   ) fails CannotHost.no_gathering(_)
 }
 
+// Rule 31
 test "an agreed date with no gathering is ignored before the account, and after the year asked for" {
   family = arranged(
     [
@@ -106,6 +111,12 @@ test "an agreed date with no gathering is ignored before the account, and after 
   )
   year = each(2026, 2027)
   expect hosts_in(family, year) == hosts_in(kims(), year)
+}
+
+// Rule 31
+test "a fault in an agreement is reported, even if its date would be ignored" {
+  family = arranged([agreement(each("2026-05-16", "2028-01-27"), "Busan")], [])
+  expect hosts_in(family, 2027) fails BadFamily.unknown_household("Busan")
 }
 
 test "an agreement against a turn before the account refuses that year alone" {
@@ -134,6 +145,7 @@ test "a usual host has its ancestors' rites, and is spared the others beforehand
   expect hosts_in(family, 2028) == "Daegu, Seoul, Andong, Andong, Andong"
 }
 
+// Rule 28
 test "the shared rite has a usual host of its own, and its ancestors' have no bearing on it" {
   family = kims_with(
     `"shared_host": "Andong", "usual": [`
@@ -163,12 +175,14 @@ test "an agreement comes before a usual host, who is still spared until that day
   expect hosts_in(family, 2027) == "Daegu, Jeju, Andong, Seoul, Daegu"
 }
 
+// Rule 30
 test "a usual host is spared for a gathering that's printed later on the same day" {
   var family = with_usual([usual("Kim Hyeon-dong", 27, "Andong")])
   family.customs.combine_same_day = false
   expect hosts_in(family, 2027) == "Daegu, Andong, Seoul, Andong, Seoul, Daegu"
 }
 
+// Rule 20
 test "a usual host isn't spared for an ancestor whose rites haven't begun" {
   var family = with_usual(each([], [usual("Kim Yeong-su", 28, "Andong")]))
   family.ancestors[yeong_su].died_in = 2027
@@ -215,6 +229,7 @@ test "a gathering counts for its real host alone, even one that takes no turns" 
     == [(2, 2, 0), (1, 1, 0), (1, 1, 0), (1, 1, 1), (0, 0, 0)]
 }
 
+// Rule 29.
 // Daegu is printed first on 05-04, but Andong is earlier in the round, so it has the fourth
 // gathering.
 test "two households that last hosted on the same day have waited equally long" {

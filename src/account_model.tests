@@ -291,6 +291,7 @@ test "plans and accounts match the model" (scene: Scene) {
   scene.check_against_model(plans, scene.hosting(plans))
 }
 
+// Rule 29.
 // With no arrangements, no year is refused, and the rules for ties decide far more.
 test "plans and accounts match the model when nothing is arranged" (scene: Scene) {
   plans = scene.plans_by_turn()
@@ -299,12 +300,14 @@ test "plans and accounts match the model when nothing is arranged" (scene: Scene
   scene.check_against_model(plans, hosting)
 }
 
+// Rule 30
 test "plans and accounts match the model when choices join and part gatherings" (crowd: Crowd) {
   scene = crowd.as_scene()
   plans = scene.plans_by_turn()
   scene.check_against_model(plans, scene.hosting(plans))
 }
 
+// Rule 9.
 // This doesn't use the model. It drops all the agreements and excuses from some day on.
 test "an agreement or an excuse never changes a host before its own day" (scene: Scene, drawn: u8) {
   hosting = scene.hosting(scene.plans_by_turn())
@@ -357,6 +360,7 @@ fn Scene.check_earlier_hosts(self) {
   }
 }
 
+// Rule 11
 test "a choice never changes a host before both its day and the one that it leaves" (crowd: Crowd) {
   crowd.scene.check_earlier_hosts()
   crowd.as_scene().check_earlier_hosts()

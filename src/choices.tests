@@ -175,6 +175,7 @@ test "where rites aren't combined, each on a day counts for its own usual host" 
     == "Seoul, Andong, Daegu, Andong, Daegu, Seoul, Andong"
 }
 
+// Rule 30.
 // With no choices she'd be with Kim Jong-han on 09-19, at Jeju. Once that gathering has been held,
 // her rite counts for Seoul, which would otherwise have Lady Choe's on 09-22.
 test "a rite that's still to come after the rest of its gathering counts for its own usual host" {
@@ -226,6 +227,7 @@ test "a choice can't take a rite out of its lunar year" {
     == :outside_year(date("2027-02-07"), date("2028-01-26"))
 }
 
+// Rule 32
 test "a choice that's filed under another year refuses this one from its first day to its last" {
   year = each(0, 2026, 2028, 9999)
   inside = ChosenDay { ..for_jong_han(each("2027-02-07", "2028-01-26")), year }
@@ -235,6 +237,7 @@ test "a choice that's filed under another year refuses this one from its first d
   expect planned(kims(), [outside]) == planned(kims(), [])
 }
 
+// Rule 33.
 // A choice never overrides the rule on which rites move, or how far.
 test "a rite that isn't movable can only be chosen for the day that it's due" {
   expect planned(kims(), [choice("Kim Hyeon-dong", 27, "2027-05-04")]) == planned(kims(), [])

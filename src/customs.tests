@@ -45,6 +45,7 @@ test "a short leap month lacks the thirtieth that its regular month has" {
     == "2028-07-21"
 }
 
+// Rule 15
 test "the eve is the day before the one that the other customs give" {
   eve = Customs { ..plain, on_eve: true }
   expect due(eve, 2027, 8, 15) == "2027-09-14"
@@ -53,6 +54,7 @@ test "the eve is the day before the one that the other customs give" {
   expect due(Customs { ..eve, missing_thirtieth: :next_day }, 2027, 3, 30) == "2027-05-05"
 }
 
+// Rule 16
 test "no custom takes a rite out of its lunar year" {
   expect due(Customs { ..plain, on_eve: true }, 2027, 1, 1) == "2028-01-26"
   expect due(Customs { ..plain, missing_thirtieth: :next_day }, 2028, 12, 30) == "2029-02-12"
@@ -60,6 +62,7 @@ test "no custom takes a rite out of its lunar year" {
   expect moved(each(Weekend.all), 2027, "2028-01-26") == "2028-01-23"
 }
 
+// Rule 17
 test "a rite moves to the weekend that the family prefers" {
   weekday = each("2027-03-01", "2027-03-03", "2027-03-05")
   expect moved(:before, 2027, weekday) == "2027-02-28"
@@ -68,6 +71,7 @@ test "a rite moves to the weekend that the family prefers" {
   expect moved(:nearest, 2027, "2027-03-04") == "2027-03-06"
 }
 
+// Rule 17
 test "a rite that's due on a weekend stays there" {
   date = each("2027-03-06", "2027-03-07")
   expect moved(each(Weekend.all), 2027, date) == date

@@ -29,6 +29,7 @@ test "a missing custom, a misspelled field or an impossible value is refused" {
   }
 }
 
+// Rule 23
 test "an ancestor can't be listed twice, however the name was typed" {
   var family = kims()
   family.ancestors.push(Ancestor { name: "김", generation: 20 })
@@ -41,6 +42,14 @@ test "an ancestor can't be listed twice, however the name was typed" {
   })
 
   expect family.check() fails :repeated_ancestor(_, 21)
+}
+
+// Rule 23
+test "a space inside a name, or an invisible character, makes it another name" {
+  var family = kims()
+  name = each("Kim  Tae-jin", "Kim\u{a0}Tae-jin", "Kim Tae\u{ad}-jin")
+  family.ancestors.push(Ancestor { name, generation: 25 })
+  family.check()
 }
 
 test "a misspelled combined rite is refused" {
@@ -59,6 +68,7 @@ test "each year has one head, in whatever order they're listed" {
   expect family.check() fails :two_heads(2028)
 }
 
+// Rule 23
 test "households need different names, and one of them has to host" {
   var family = kims()
   family.households[1].name = "andong"

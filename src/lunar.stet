@@ -120,7 +120,7 @@ pub type Table { pub readonly months: List<Month> }
   claim are_whole_years(@months)
 
 pub fn Table.new(take months: List<Month>) -> Table fails BadTable {
-  // Every sound table is accepted as it is, and no other.
+  // Rule 13: Every sound table is accepted as it is, and no other.
   claim succeeds == (are_whole_years(old months) and has_one_leap_month_at_most(old months))
   claim if succeeds { result.months == old months }
 
@@ -190,6 +190,8 @@ pub fn Table.date_of(self, date: time.Date) -> Date fails OutsideTable {
   spec wanted = date.day_number()
 
   claim never panics
+
+  // Rule 3: A date is converted exactly when the table has it.
   claim succeeds == @months.any(month => 0 <= wanted - month.first_day < month.days)
   claim if succeeds {
     any month in @months {

@@ -460,6 +460,7 @@ test "a choice is refused just when the model refuses it" (
   world.check_against_model(world.choices(wishes, whims))
 }
 
+// Rule 10.
 // This doesn't use the model. It compares the plans with and without one of the choices.
 test "a choice never changes the day of another rite, or anything in another year" (
   world: World,
@@ -497,6 +498,7 @@ fn World.around_new_year(self) -> World {
   world
 }
 
+// Rule 7
 test "a plan matches the model when many have just died around the new year" (drawn: World) {
   world = drawn.around_new_year()
   leaves = almanac(world.months()).filter(leaf => leaf.year == middle_year)
@@ -529,6 +531,7 @@ test "an own rite falls due about a year after the death, and after the rite bef
   }
 }
 
+// Rule 5
 test "in a year, no host has two more gatherings than another" (world: World) {
   meetings = world.planned(middle_year)
   hosts = world.records().households.filter(household => household.hosts)

@@ -43,6 +43,7 @@ test "she isn't honored on the day of her death, in a combined rite for 1/2" {
   expect outline(family, 2028) == `Thu 2028-01-27; Combined rite "Both" for 1/2; Kim; Yi`
 }
 
+// Rule 20
 test "until she's honored, she doesn't keep a combined rite from moving" {
   family = combined([Ancestor { ..kim(3, 3), movable: true }, yi()])
   expect outline(family, 2027)
@@ -51,6 +52,7 @@ test "until she's honored, she doesn't keep a combined rite from moving" {
   expect outline(family, 2028) == `Mon 2028-03-27; Combined rite "Both" for 3/3; Kim; Yi`
 }
 
+// Rule 7
 test "if she's listed first, a combined rite goes by her date from the year of her death" {
   family = combined([yi(), kim(3, 3)])
   expect outline(family, 2026)
@@ -97,6 +99,7 @@ test "she doesn't join a rite for another date that happens to end the year" {
     == `Mon 2029-02-12; Combined rite "Both" for 12/30; Kim` + waiting("Yi")
 }
 
+// Rule 21.
 // Such a rite doesn't wait for the first anniversary.
 test "a death at the year's end joins a combined rite in the next, however early that's held" {
   widow = Ancestor { ..yi(), memorial: MonthDay { month: 12, day: 30 } }
@@ -117,6 +120,7 @@ fn leap_table() -> Table {
   Table.new(months)
 }
 
+// Rule 7
 test "a death on leap 1/1 is honored on the eve of its first anniversary" {
   var family = alone(Ancestor { ..yi(), memorial: leap_new_years_day, died_in: 2028 })
   family.customs.leap_month = each(LeapMonth.all)
@@ -142,6 +146,7 @@ test "leap 1/1 counts as 1/1 in a combined rite, for the one who has died and fo
     == `Thu 2028-01-27; Combined rite "Both" for 1/2; Kim` + waiting("Yi")
 }
 
+// Rule 18
 test "leap 1/2 keeps to the leap month, and so does leap 1/1 if it isn't taken on the eve" {
   var family = alone(Ancestor { ..yi(), memorial: leap_new_years_day, died_in: none })
   family.customs.on_eve = false

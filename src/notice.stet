@@ -62,6 +62,8 @@ proof fn starting_sooner_counts_more(holidays: Holidays, sooner: Int, later: Int
 // Returns the working day that is `notice` working days before the gathering.
 pub fn Holidays.deadline(self, gathering: Day, notice: WorkingDays) -> Day fails OutsideHolidays {
   claim if succeeds { is_deadline(self, result, gathering, notice) }
+
+  // Rule 3: A count that would leave the list of holidays is refused.
   claim succeeds == can_count(self, gathering, notice)
 
   if gathering - 1 <= @through.day_number() {

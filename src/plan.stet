@@ -25,6 +25,7 @@ pub data Plan {
   not_yet_begun: List<Ancestor>,
 }
 
+// The claims are in the order of the rules in NOTES.md.
 pub fn for_year(months: Table, holidays: Holidays, family: Family, year_number: Int) -> Plan {
   claim never panics
   claim terminates
@@ -36,16 +37,7 @@ pub fn for_year(months: Table, holidays: Holidays, family: Family, year_number: 
       and can_be_planned(holidays, family, wanted)
       and can_be_hosted(months, family, wanted))
 
-  // Faulty records are reported as such whatever the year, and sound ones never are.
-  claim (fails BadFamily) == not is_sound(family)
-
-  // A year that the table lacks is refused, and any other is taken from the table.
-  claim if succeeds {
-    months.months.any(month => month.year == year_number)
-      and result.year == months.year(year_number)
-  }
-
-  // Every ancestor whose rites have begun is honored exactly once, and nobody else is.
+  // Rule 1: Every ancestor whose rites have begun is honored exactly once, and nobody else is.
   claim if succeeds {
     family.head_in(year_number) is some(head) and every ancestor: Ancestor {
       result.gatherings.sum(gathering => times_honored(gathering.rites, ancestor)) == Int(
@@ -54,25 +46,7 @@ pub fn for_year(months: Table, holidays: Holidays, family: Family, year_number: 
     }
   }
 
-  // Every ancestor is in the plan exactly once, either in a rite or as not yet begun, and nobody
-  // else is in it.
-  claim if succeeds {
-    every ancestor: Ancestor {
-      result.gatherings.sum(gathering => times_honored(gathering.rites, ancestor))
-          + result.not_yet_begun.count_of(ancestor)
-        == Int(family.ancestors.has(ancestor))
-    }
-  }
-
-  // Those who aren't honored are in the order of the records.
-  claim if succeeds {
-    family.head_in(year_number) is some(head)
-      and result.not_yet_begun
-        == family.ancestors.filter(each => not is_owed_a_rite(family, head, year_number, each))
-  }
-
-  // Whatever the rule for the year of death, it leaves nobody out of a later year, and in that year
-  // itself, it only allows a rite that's due on the eve of the first anniversary.
+  // Rule 1: Whatever is owed in the year of death, nobody is left out of a later year.
   claim if succeeds {
     every ancestor in family.ancestors {
       if not (ancestor.died_in is some(death_year) and death_year >= year_number) {
@@ -81,30 +55,25 @@ pub fn for_year(months: Table, holidays: Holidays, family: Family, year_number: 
     }
   }
 
+  // Rule 1: Every ancestor is in the plan exactly once, either in a rite or as not yet begun, and
+  // nobody else is in it.
   claim if succeeds {
-    every gathering in result.gatherings {
-      every rite in gathering.rites { rules.honors_nobody_too_soon(family, result.year, rite) }
+    every ancestor: Ancestor {
+      result.gatherings.sum(gathering => times_honored(gathering.rites, ancestor))
+          + result.not_yet_begun.count_of(ancestor)
+        == Int(family.ancestors.has(ancestor))
     }
   }
 
-  // Each rite is held inside the year, on its own day unless it's movable, for the right
-  // generations. Those who name one combined rite are in it together, and any other is alone.
+  // Rule 1: Those who aren't honored are listed in the order of the records.
   claim if succeeds {
-    result.year.number == year_number
-      and family.head_in(year_number) is some(head)
-      and every gathering in result.gatherings {
-        every rite in gathering.rites {
-          rite.day == gathering.day
-            and result.year.first_day <= rite.day <= result.year.last_day
-            and moves_only_if_marked(family, year_number, rite)
-            and sorts_generations(family, head, rite)
-            and has_its_company(family, head, year_number, rite)
-        }
-      }
+    family.head_in(year_number) is some(head)
+      and result.not_yet_begun
+        == family.ancestors.filter(each => not is_owed_a_rite(family, head, year_number, each))
   }
 
-  // Each rite is due on the day that the customs give its memorial date, and so is never far from
-  // it. No choice has any bearing on the day that it's held, except one for that rite in this year.
+  // Rule 2: Each rite is due on the day that the customs give, and so is never far from its date.
+  // They also give the day on which it's held, unless one is chosen for it in this year.
   claim if succeeds {
     every gathering in result.gatherings {
       every rite in gathering.rites {
@@ -114,7 +83,79 @@ pub fn for_year(months: Table, holidays: Holidays, family: Family, year_number: 
     }
   }
 
-  // Every choice for this year is followed.
+  // Rule 2: Each rite is held inside the year, and on the day that it's due unless it's movable.
+  claim if succeeds {
+    every gathering in result.gatherings {
+      every rite in gathering.rites {
+        rite.day == gathering.day
+          and result.year.first_day <= rite.day <= result.year.last_day
+          and moves_only_if_marked(family, year_number, rite)
+      }
+    }
+  }
+
+  // Rule 3: A year that the table lacks is refused, and any other is taken from the table.
+  claim if succeeds {
+    months.months.any(month => month.year == year_number)
+      and result.year == months.year(year_number)
+      and result.year.number == year_number
+  }
+
+  // Rule 4: The shared rite has just the older generations. Of the rest, those who name one
+  // combined rite are in it together, and any other is alone.
+  claim if succeeds {
+    family.head_in(year_number) is some(head) and every gathering in result.gatherings {
+      every rite in gathering.rites {
+        sorts_generations(family, head, rite) and has_its_company(family, head, year_number, rite)
+      }
+    }
+  }
+
+  // Rule 5: In the account, the host is the household that's agreed, or else a usual host that's
+  // free, or else one that takes turns.
+  claim if succeeds and family.hosting_in(year_number) is some(hosting) {
+    every gathering in result.gatherings {
+      any household in family.households {
+        household.name == gathering.host
+          and rules.may_host(family, hosting, gathering.rites, household)
+      }
+    }
+  }
+
+  // Rule 5: Unless the records see to it, every host is a household that takes turns, and none of
+  // those has two more gatherings than another.
+  claim if succeeds and not rules.has_arrangements(family, year_number) {
+    rules.is_fair(family, result.gatherings.map(gathering => gathering.host))
+      and every gathering in result.gatherings {
+        any household in family.households { household.hosts and household.name == gathering.host }
+      }
+  }
+
+  // Rule 6: Every household is invited to every gathering, with its full notice.
+  claim if succeeds {
+    every gathering in result.gatherings {
+      gives_notice(holidays, family, gathering.day, gathering.invitations)
+    }
+  }
+
+  // Rule 7: Nobody is honored before the year of death, or in it except on the eve of 1/1. The
+  // first claims of rules 1 and 2 say who is honored then, and that such a rite ends the year.
+  claim if succeeds {
+    every gathering in result.gatherings {
+      every rite in gathering.rites { rules.honors_nobody_too_soon(family, result.year, rite) }
+    }
+  }
+
+  // Rule 8: In any year, no household hosts while it's excused, or when another is agreed.
+  claim if succeeds and family.hosting is some(hosting) {
+    every gathering in result.gatherings {
+      not is_excused(hosting, gathering.host, gathering.day)
+        and rules.keeps_agreements(hosting, gathering.day, gathering.host)
+    }
+  }
+
+  // Rule 10: Every choice for this year is followed. By rule 2's first claim, it moves no other
+  // rite.
   claim if succeeds {
     every gathering in result.gatherings {
       every rite in gathering.rites {
@@ -123,16 +164,10 @@ pub fn for_year(months: Table, holidays: Holidays, family: Family, year_number: 
     }
   }
 
-  // No day of this year that the family has chosen is passed over, whatever year it's filed under.
-  claim if succeeds {
-    every gathering in result.gatherings {
-      every rite in gathering.rites {
-        rules.passes_over_no_choice(family, result.year, rite.ancestors, gathering.day)
-      }
-    }
-  }
+  // Rule 12: Faulty records are reported as such whatever the year, and sound ones never are.
+  claim (fails BadFamily) == not is_sound(family)
 
-  // The gatherings are in order of date, and rites share one exactly when the customs say so.
+  // Rule 22: The gatherings are in order of date, and rites share one just when the customs say so.
   claim if succeeds {
     every at, later in result.gatherings {
       may_be_one_gathering(family.customs.combine_same_day, later.rites)
@@ -143,21 +178,8 @@ pub fn for_year(months: Table, holidays: Holidays, family: Family, year_number: 
     }
   }
 
-  // Every gathering's host is one of the households. Unless the records name another, it takes
-  // turns.
-  claim if succeeds {
-    every gathering in result.gatherings {
-      any household in family.households { household.name == gathering.host }
-    }
-  }
-
-  claim if succeeds and not rules.has_arrangements(family, year_number) {
-    every gathering in result.gatherings {
-      any household in family.households { household.hosts and household.name == gathering.host }
-    }
-  }
-
-  // Outside the account, the shared rite has the year's first turn, and the others follow by date.
+  // Rule 27: Outside the account, the shared rite has the first turn, and the others follow by
+  // date.
   claim if succeeds and family.hosting_in(year_number) is none {
     every at, gathering in result.gatherings {
       rules.host_with_turn(family, year_number, turn_by_rule(result.gatherings, at))
@@ -165,34 +187,12 @@ pub fn for_year(months: Table, holidays: Holidays, family: Family, year_number: 
     }
   }
 
-  // No household that takes turns has two more gatherings than another, unless the records see to
-  // it.
-  claim if succeeds and not rules.has_arrangements(family, year_number) {
-    rules.is_fair(family, result.gatherings.map(gathering => gathering.host))
-  }
-
-  // In any year, no household hosts while it's excused, and no gathering goes against an agreement.
-  claim if succeeds and family.hosting is some(hosting) {
-    every gathering in result.gatherings {
-      not is_excused(hosting, gathering.host, gathering.day)
-        and rules.keeps_agreements(hosting, gathering.day, gathering.host)
-    }
-  }
-
-  // Where there's no agreement, a usual host that's free comes before those that take turns.
-  claim if succeeds and family.hosting_in(year_number) is some(hosting) {
-    every gathering in result.gatherings {
-      any household in family.households {
-        household.name == gathering.host
-          and rules.may_host(family, hosting, gathering.rites, household)
-      }
-    }
-  }
-
-  // Every household is invited to every gathering, with its full notice.
+  // Rule 32: No chosen day of this year is passed over, whatever year it's filed under.
   claim if succeeds {
     every gathering in result.gatherings {
-      gives_notice(holidays, family, gathering.day, gathering.invitations)
+      every rite in gathering.rites {
+        rules.passes_over_no_choice(family, result.year, rite.ancestors, gathering.day)
+      }
     }
   }
 

@@ -22,6 +22,7 @@ test "a missing thirtieth can bring two rites together, if the family combines t
   expect outline(family, 2027)[..2] == [("2027-05-04", 1), ("2027-05-04", 1)]
 }
 
+// Rule 18
 test "the shared rite is never combined with one at home" {
   var family = kims()
   family.shared_rite = SharedRite { date: lunar.MonthDay { month: 3, day: 28 } }
@@ -45,6 +46,7 @@ test "the shared rite takes the first turn, and the rites at home follow by date
   expect hosts_in(kims(), 2027) == "Andong, Daegu, Seoul, Seoul, Andong"
 }
 
+// Rule 27
 test "the shared rite passes down the list each year, even before the first turn's year" {
   family = Family { ..kims(), first_turn_year: 2027 }
   hosts = [2025, 2026, 2027, 2028, 2029, 2030].flat_map(year => {
@@ -74,6 +76,7 @@ test "each household's notice is counted from the day that a rite has moved to" 
   ]
 }
 
+// Rule 26
 test "a year whose holidays aren't listed is refused" {
   expect for_year(
     korean_table(),

@@ -21,6 +21,7 @@ test "a new head moves the oldest generation at home into the shared rite" {
   expect shared.ancestors.map(ancestor => ancestor.generation) == [22, 23, 24]
 }
 
+// Rule 18
 test "the shared rite is never on the eve, and only moves if it's marked" {
   var family = kims()
   expect held_on(family, 2027, sang_ro) == "2027-11-13"
@@ -28,12 +29,14 @@ test "the shared rite is never on the eve, and only moves if it's marked" {
   expect held_on(family, 2027, sang_ro) == "2027-11-12"
 }
 
+// Rule 18
 test "there's no shared rite until someone is in it" {
   var family = kims()
   family.ancestors.remove_range(0, yong_gyun)
   expect not rites_of(family, 2027).any(rite => rite.kind is :shared)
 }
 
+// Rule 19
 test "a combined rite is on the first ancestor's date, and only moves if all are movable" {
   var family = kims()
   expect held_on(family, 2027, each(jong_han, lady_yi)) == "2027-09-19"
@@ -41,6 +44,7 @@ test "a combined rite is on the first ancestor's date, and only moves if all are
   expect held_on(family, 2027, each(jong_han, lady_yi)) == "2027-09-21"
 }
 
+// Rule 19
 test "a combined rite passes to the next ancestor's date when the first joins the shared rite" {
   var family = kims()
   family.ancestors[yong_gyun].combined_rite = family.ancestors[jong_han].combined_rite
@@ -48,6 +52,7 @@ test "a combined rite passes to the next ancestor's date when the first joins th
   expect rite_for(family, 2028, lady_yi).date == MonthDay { month: 8, day: 22 }
 }
 
+// Rule 19, Rule 23
 test "a combined rite is one rite however its name was typed, and goes by the first spelling" {
   // Korean syllables can be stored whole or as their letters, and look the same either way.
   (first, second) = each(
@@ -78,6 +83,7 @@ test "rites begin with the first anniversary" {
   expect not rites_of(family, 2026).any(rite => rite.kind is :own("Kim Yeong-su", _))
 }
 
+// Rule 14, Rule 19
 test "a record that a year needs is never guessed" {
   var family = kims()
   family.ancestors[yong_gyun].memorial = none

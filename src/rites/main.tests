@@ -297,6 +297,7 @@ test "a year before the account is refused if another host is agreed" with scena
   })
 }
 
+// Rule 27
 test "an agreement refuses a day before the account on which two households have turns"
     with scenarios {
   var family = Family { ..kims(), hosting: Hosting { from_year: 2028 } }
@@ -472,6 +473,7 @@ test "both commands refuse a choice that can't be used, and the account's later 
   })
 }
 
+// Rule 32
 test "a choice that's filed under its solar year refuses both years" with scenarios {
   var family = samples.kims_with_late_rite()
   family.ancestors[yeong_su].movable = true
@@ -491,6 +493,7 @@ test "a choice that's filed under its solar year refuses both years" with scenar
   })
 }
 
+// Rule 32
 test "a misfiled choice refuses the year of its date, and later ones only in the account"
     with scenarios {
   misfiled = ChosenDay { ..choice("Kim Jong-han", 26, "2027-09-25"), year: 2072 }
