@@ -19,7 +19,7 @@ A comment on each claim or test that checks a rule gives its number. To find tho
 6. Every household gets its full notice, however the public holidays fall.
 7. With rites on the eve, a rite at home for 1/1 is due on the last day of the lunar year. An ancestor
    is honored in the year of death exactly when that death was on 1/1 and the ancestor's rite is such a
-   rite, and never sooner. A combined rite may be one by that ancestor's own date (rule 19). Here a
+   rite, and never sooner. A combined rite may go by that ancestor's own date, as rule 19 says. Here a
    memorial date of leap 1/1 counts as 1/1, under either custom for leap months, though it's still
    printed as "leap 1/1".
 8. No plan, in any year, has a household host while it's excused.

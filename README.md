@@ -1,14 +1,22 @@
 # Ancestral Rite Calendar
 
-Turns a lineage's lunar memorial dates into yearly gatherings, each with a date, a host and
-invitation deadlines. It's a Stet library, with a small command that drives it.
+This is for the secretary of a Korean lineage association, who keeps the ancestors' memorial dates by
+the lunar calendar. It turns those dates into a year's gatherings, each with a solar date, a host and
+deadlines for the invitations. It's a Stet library, with a small command that drives it.
 
-    stet build src/rites/main.stet -o tmp/rites
-    tmp/rites plan example 2027         # the gatherings of a lunar year
-    tmp/rites hosts FOLDER 2027         # who has hosted what, if the family keeps an account
-    tmp/rites lunar example 2028-06-23  # 2028-06-23 is leap 5/1 of lunar year 2028
+Each recent ancestor has a yearly rite at home. Several of them, such as a couple, can be honored
+together in a **combined rite**. The older generations have no rites of their own, and are all honored
+once a year in the **shared rite**. Households host by turns, or by an account of who has hosted.
 
-The first prints [example/2027.txt](example/2027.txt), where a gathering looks like this:
+## Running it
+Run these in this folder. They build the command, and plan lunar year 2027 for an example family.
+
+```sh
+stet build src/rites/main.stet -o tmp/rites
+tmp/rites plan example 2027
+```
+
+That prints [example/2027.txt](example/2027.txt), where a gathering looks like this:
 
     Sun 2027-09-19 (lunar 8/19), hosted by Seoul
       Combined rite "Jong-han and his wife" for 8/22, moved from Tue 2027-09-21
@@ -18,11 +26,18 @@ The first prints [example/2027.txt](example/2027.txt), where a gathering looks l
       Invite by Wed 2027-09-01: Jeju
       Invite by Wed 2027-09-08: Andong, Daegu, Seoul
 
-A plan ends with anyone who isn't honored that year. Check that list, since a wrong `died_in` puts an
-ancestor there. A death on 2027-01-17, for one, is in lunar year 2026.
+A plan ends with anyone who isn't honored that year, in the order of the records. Check that list, since
+a wrong `died_in` puts an ancestor there. A death on 2027-01-17, for one, is in lunar year 2026.
 
     Rites not yet begun:
       Kim Yeong-su (generation 28), died in lunar year 2027
+
+Two more commands give a day's lunar date, and what each household has hosted by a year's end.
+
+```sh
+tmp/rites lunar example 2028-06-23
+tmp/rites hosts example_with_account 2027
+```
 
 The exit code is 1 if the files don't cover what was asked, a chosen day can't be used or a year can't
 be hosted as arranged, 2 for a faulty file or command line, and 3 if output was lost. A closed pipe
@@ -71,6 +86,10 @@ years too.
 - A `leap` memorial date in a year of death that had no such month, since most deaths are older than
   the table.
 
+**A faulty record refuses every year.** No household may be listed twice, nor any ancestor twice in one
+generation. No two heads may begin in one year, a combined rite needs at least two ancestors, and some
+household has to host.
+
 [NOTES.md](NOTES.md) has the finer rules, such as what happens around the new year.
 
 ## Choosing a rite's day
@@ -94,7 +113,8 @@ year, makes the file faulty for every year.
 refuses both that one and 2027.
 
 ## An account of hosting
-Add this to family.json. Only `from_year` is required, and earlier years still go by turns.
+Add this to family.json, as example_with_account/ does. Only `from_year` is required, and earlier
+years still go by turns.
 
     "hosting": {"from_year": 2027, "shared_host": "Andong",
       "hosted_before": [{"household": "Seoul", "gatherings": 2}],
@@ -112,8 +132,12 @@ Gatherings get their hosts in the order printed, and each goes to the first of t
    expected to host later, as they'd be with no chosen days. Then it's the smallest total when the year
    began, which includes `hosted_before`, and then the longest since it hosted.
 
-Only the first two can choose a household with `"hosts": false`. `rites hosts FOLDER YEAR` needs no
-holidays.json, and prints a line for each household as at that year's end:
+Only the first two can choose a household with `"hosts": false`. The file is faulty if `hosting` names
+an unknown household or ancestor, gives a household's count, an ancestor's usual host or an agreed date
+twice, or agrees a household for a day on which it's excused.
+
+The `hosts` command needs no holidays.json, and refuses a year that isn't in the account. It prints a
+line for each household, in their order:
 
     Andong: 2 this year, 2 in all, 1 shared
 
@@ -131,7 +155,15 @@ gathering since `from_year`. Otherwise those years are worked out again with the
 account credits households that didn't host.
 
 ## As a library
-Add this folder to a Stet project with `stet add FOLDER lineage/rite_calendar`.
+These commands start a Stet project beside this folder, and add the library to it.
+
+```sh
+library=$PWD
+stet new ../my_app tool empty
+cd ../my_app
+stet add "$library" lineage/rite_calendar
+```
+
 [rite_calendar.stet](rite_calendar.stet) lists what it offers. `plan_year` is the entry point, and
 `hosting_account` gives the account's figures. They read no files, and their inputs can be built as
 values too.
@@ -151,93 +183,35 @@ pub fn print_hosts(months_csv: Str, holidays_json: Str, family_json: Str) {
 ```
 
 ## What's proved, and what's tested
-It's **proved** that `plan_year` and `hosting_account` never crash or loop forever, short of running
-out of memory. It's also proved when they answer and when they refuse. Whatever the year, both report
-the records as faulty exactly when they aren't sound, which means that they break one of these:
-- No household is listed twice, nor any ancestor twice in one generation. No two heads begin in one
-  year, each combined rite has at least two ancestors, and some household hosts.
-- Any `hosting` names only known households and ancestors, has no household's count, ancestor's usual
-  host or agreed date twice, and has no agreement with a household that's excused that day.
-- Every choice, for any year, names a known ancestor, and none names one twice for a year.
+These are **proved** of the library. The exact claims are in [src/plan.stet](src/plan.stet) and
+[src/rules.stet](src/rules.stet), and NOTES.md says how to find those for one rule.
+- Planning a year or working out the account never crashes or loops forever, short of running out of
+  memory. Each gives an answer exactly when the files cover the year and the records allow it, and
+  reports faulty records whatever the year.
+- Every ancestor is in a plan exactly once, in the right rite or as not yet begun.
+- Every rite is on the day that the customs or a valid choice give. Only a movable one is moved, to a
+  weekend of its year: five days at most by the customs, and six by a choice.
+- Gatherings are in order of date, and each deadline is the last day that leaves its household the
+  full notice.
+- Outside the account, hosts take their turns. In it, the host is the one agreed, or else a free usual
+  host, or else one that takes turns. No household hosts while it's excused, or against an agreement.
+- In a year, no household that takes turns has two more gatherings than another, unless the year is in
+  an account that has usual hosts, agreements or excuses.
+- A table is accepted exactly when it has whole years of months in order, with at most one leap month
+  in each, and ends by 9999-12-31. A solar date is converted exactly when the table has it.
 
-With sound records, `plan_year` returns a plan exactly when all of these hold:
-- The table has the year, and the family has a head for it.
-- Each rite at home has a memorial date to go by.
-- Each of the year's choices names someone who is honored in it, and those for one rite agree.
-- No day of the year is chosen under another `year`.
-- A movable rite's chosen day is on a weekend of that lunar year, less than a week from the day that
-  it's due. Any other rite's chosen day is the day that it's due.
-- The list of holidays covers every household's notice for every rite.
-- If the year is in the account, the account can be kept that far. That is, in each year from
-  `from_year` through this one, the table and the records give the gatherings, each gathering has a
-  possible host, and each agreed date has a gathering.
-- If the year is before the account, no gathering's turn falls to a household that's excused that day,
-  or on a day for which another is agreed.
-
-With sound records, `hosting_account` returns figures exactly when the year is in the account, and the
-account can be kept that far. It lists every household, in order.
-
-These are **proved** of every plan. [src/rules.stet](src/rules.stet) has most of the exact wording.
-- Every ancestor is in the plan exactly once, either in a rite or as not yet begun. Those not yet begun
-  are in the order of the records.
-- Each of the family's ancestors is honored exactly once, from the year after death on, and nobody
-  else is. An ancestor with no `died_in` is honored in every year. A combined or shared rite has its
-  own date, which may come before an ancestor's first anniversary.
-- An ancestor is honored in the year of death exactly when the family keeps the eve, the death was on
-  1/1 or leap 1/1, and the rite is at home and for one of those two dates. Nobody is honored sooner.
-- The shared rite is for those who are more than `generations_at_home` above that year's head. Of the
-  rest, those who name one combined rite are honored together, and the others have a rite each.
-- A rite at home is due on the day that the customs give its first ancestor's memorial date. The shared
-  rite goes by its own date, and is never on the eve. A date in a regular month is counted from that
-  month, even in a year that repeats it.
-- With rites on the eve, a rite at home for 1/1 or leap 1/1 is due on the last day of the lunar year.
-  Any other rite is due on its lunar date, or a day sooner for the eve. In a month with no thirtieth,
-  the custom for that may make it one more day sooner.
-- A rite is held on the day that it's due, unless it's marked movable. Then it's on a weekend of that
-  lunar year. The customs move it five days at most, and a choice six.
-- Every choice whose `year` is the plan's is followed, and no chosen date in that year is passed over.
-  No choice changes the day that a rite is due, or the day of another rite, or any day in another year.
-- Gatherings are in order of date. Rites at home on one day share a gathering exactly when the family
-  combines them, and the shared rite never does.
-- Outside the account, hosts take turns. The shared rite has the first, the other gatherings follow by
-  date, and each year starts one household further down the list.
-- In any year, no household hosts while it's excused, or on a day for which another is agreed.
-- In the account, the host is the household agreed for that day, or else one of the gathering's usual
-  hosts if any is free, or else one that takes turns. The choice among several such households is only
-  tested.
-- In a year, no household that takes turns has two more gatherings than another, unless the year is
-  in the account and there are usual hosts, agreements or excuses.
-- Every household has a deadline for every gathering. It's the last day that leaves the full notice,
-  and the list of holidays covers every day that was counted.
-
-It's also **proved** that a list of months is accepted as a table exactly when it runs from a month 1
-to a month 12, with no gap, overlap, misnumbered month or second leap month in a year, and ends by
-9999-12-31. A solar date is converted exactly when the table has it, and as the table says.
+These are only **tested**, on examples, and many of them against slow models on generated families:
+- The tests check reading the files, printing, the reason that a refusal gives, and the exit codes.
+- They check which usual host comes first, steps 3 and 4 of the account, and its figures.
+- They check that an agreement, an excuse or a choice never changes an earlier host.
+- They check the order of a gathering's rites, and of the gatherings at home on one day.
+- Scripts run the commands and the code on this page, and the largest inputs. A plan for 200,000
+  ancestors and 1,000 households takes about a second, and an account of 9,990 years some six.
 
 **The proofs take the records at their word.** A `died_in` that's too late only shows in the list of
 rites not yet begun, and one that's too early isn't noticed. A table that stops just before a leap
-month 12 is accepted as whole.
-
-**The proofs stop** at the library's values. They rely on Stet's own libraries for solar dates and
-weekdays, and for whether two spellings are one name (NOTES.md says when). These are only **tested**:
-- Reading the three files and printing a plan. The command's output is compared with a model that
-  walks a day at a time through generated tables of up to three years. It's also run on examples and
-  on damaged files. With choices, that model is compared with the library's plans, and the printed
-  plan is checked by examples.
-- Which usual host comes first, steps 3 and 4 with their ties, and the account's figures. These are
-  compared with a model on generated tables of six years, and on examples.
-- That an agreement or an excuse never changes a host on a day before its own, on those tables.
-- That a choice never changes the host of a gathering that's earlier than both the chosen day and the
-  day that its rite would have had, on those tables.
-- Which fault or other reason a refusal gives, its wording, and the exit codes, by examples.
-- The order of the rites within a gathering, and of gatherings at home on one day, against the model.
-- That an ancestor's own rite is due 12 to 14 months after the death or the rite before it, on
-  generated tables of three years.
-- That hosting evens out over a round of years that each have as many gatherings, by examples.
-- That another project can add the library and run the example above, by a script.
-- Size. A script plans for 200,000 ancestors and 1,000 households, which takes about a second.
-  Another keeps an account for 9,990 years, in some seven seconds, and one of ten years for 100,000
-  ancestors, in three. A third chooses a day for every rite, over as many years and as many ancestors.
+month 12 is accepted as whole. The proofs also rely on Stet's own libraries for solar dates and
+weekdays, and for whether two spellings are one name.
 
 The files are **checked when they're read**, for values out of range, misspelled fields in the JSON,
 excuses that end before they begin, and holidays outside their list's span. Nothing checks the months

@@ -1,18 +1,12 @@
 #!/bin/sh
-# Adds the library to a new project, as a user would, and runs the README's example there.
+# Adds the library to a new project, by the README's commands, and runs its example there.
 set -eu
 
-library=$(cd "$(dirname "$0")/.." && pwd)
-scratch=$(mktemp -d)
-trap 'rm -rf "$scratch"' EXIT
-cd "$scratch"
+. "$(dirname "$0")/support/readme.sh"
 
-stet new user tool empty
-cd user
-stet add "$library" lineage/rite_calendar
-
-sed -n '/^```stet$/,/^```$/p' "$library/README.md" | grep -v '^```' > src/readme.stet
-cp "$library"/example/* src/
+eval "$(readme_code sh 'As a library')"
+readme_code stet 'As a library' > src/readme.stet
+cp "$project"/example/* src/
 cat > src/main.stet <<'STET'
 import ./readme
 
