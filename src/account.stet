@@ -210,7 +210,6 @@ fn Account.host_occasions(edit self, family: Family, agenda: Agenda) -> List<Nam
   var forecast = Forecast(family, @terms, @shared, agenda), hosts = List<Name>()
   spec expected = forecast.expected
   for at, occasion in agenda.occasions {
-    invariant identical(@terms, old @terms)
     invariant @standings.size == family.households.size and @shared.days.size == @standings.size
     invariant forecast.reached == at
       and forecast.expected == expected

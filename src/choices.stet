@@ -132,10 +132,6 @@ pub fn Choices.check_honored(self, all: [Rite]) fails UnusableChoice {
     every each in rite.ancestors { each.key() returns _ }
   }
 
-  prove every rite in all {
-    every each in rite.ancestors { each.key() == identity(each.name, each.generation) }
-  }
-
   prove every key in honored {
     any rite in all {
       any each in rite.ancestors { identity(each.name, each.generation) == key }

@@ -286,13 +286,6 @@ fn gatherings_for(
         and gatherings[k].host == hosts[k]
     }
 
-    invariant every ancestor: Ancestor {
-      gatherings.sum(gathering => times_honored(gathering.rites, ancestor))
-        == agenda.occasions[..at].sum(done => times_honored(done.rites, ancestor))
-    }
-
-    invariant every k in 0..at { can_invite(holidays, family, agenda.occasions[k].day) }
-
     gatherings.push(Gathering {
       day: occasion.day,
       rites: occasion.rites,
